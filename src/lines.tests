@@ -1,0 +1,36 @@
+fn split(chunks: [Text]) -> List<Text> {
+  var splitter = Splitter.new()
+  chunks.flat_map(chunk => splitter.push(chunk))
+}
+
+test "half a line waits for the rest" {
+  expect split(["one\ntw"]) == ["one"]
+  expect split(["one\ntw", "o\r", "\n\n"]) == ["one", "two", ""]
+}
+
+test "a line that isn't UTF-8 still counts" {
+  var splitter = Splitter.new()
+  expect splitter.push([u8('a'), 0xff, '\n']) == ["a\u{fffd}"]
+}
+
+test "a very long line is one line, and is cut between characters" {
+  expect split(["x", "é".repeat(5000), "\nnext\n"]) == ["x" + "é".repeat(2047), "next"]
+}
+
+type Piece = letter | accent | line_break
+
+test "it doesn't matter where a read ends" (pieces: List<Piece>, size: u8) {
+  var text = ""
+  for piece in pieces {
+    text.add(match piece {
+      :letter => "a"
+      :accent => "é"
+      :line_break => "\n"
+    })
+  }
+
+  var splitter = Splitter.new(), lines = List<Text>()
+  for chunk in text.bytes.chunks(size % 7 + 1) { lines.append(splitter.push(chunk)) }
+  parts = text.split('\n').list()
+  expect lines == parts[..parts.size - 1].map(part => "{part}")
+}

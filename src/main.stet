@@ -1,0 +1,48 @@
+// logrates FILE...
+//
+// Follows log files, and shows their lines as patterns until the user quits.
+import cli
+import io
+import screen_io { ScreenIo }
+import tasks
+import terminal
+import extra/term_ui as ui
+import ./view
+import ./watch { Watch, Watcher }
+
+// Follows log files, folds similar lines into patterns and lifts new or busy ones to the top.
+data Options { files: Files }
+
+type Files = List<cli.File> where it.size > 0
+
+Options is cli.Cli { files as "FILE" }
+
+// How long the program has to finish after a signal such as SIGTERM.
+const time_to_stop = 5s
+
+fn run_view() -> ui.Ending {
+  ui.run_without_undo((edit provider) => with ui.View = edit provider { view.show() })
+}
+
+// Takes over the terminal, reads the files while the view runs, and then puts the terminal back.
+fn run(options: Options) -> ui.Ending {
+  paths = options.files.map(file => file.path())
+  (ending, received) = terminal.full_screen(time_to_stop, screen => {
+    with ScreenIo = screen.io(), Watch = Watcher.new() {
+      tasks.cancel_when(run_view, () => watch.keep_reading(paths))
+    }
+  })
+
+  // If a signal stopped the program, it exits by that signal once main has returned.
+  if received is some(signal) { Signals.exit_with_signal(signal) }
+  ending
+}
+
+fn main() -> u8 {
+  options = cli.read<Options>("logrates") catch e { return cli.report(e) }
+  ending = run(options) catch e { return io.report(1, "logrates: can't use the terminal: {e}") }
+  match ending {
+    :quit => 0
+    :interrupted => 130  // as a shell reports Ctrl-C
+  }
+}

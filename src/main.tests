@@ -1,0 +1,74 @@
+// These tests run the real main on a fake terminal. Time is simulated, so waiting takes no time.
+import sockets { FakeSignals }
+import system { FakeDisk, FakeEnv, FakeLog, FakeStdin, FakeStdout }
+import unix { FakeTerminal }
+import extra/tui
+
+with Env = FakeEnv { vars: Map(), arguments: ["a.log", "b.log"] },
+  Fs, Disk, FileInfo, FileControl = FakeDisk.new(),
+  Log = FakeLog.new(),
+  Signals = FakeSignals.new(),
+  Stdin = FakeStdin { input: [], stays_open: true },
+  Stdout, Console = FakeStdout.new(),
+  Terminal = FakeTerminal.new()
+
+fn append(path: Path, text: Str) { io.open_to_write(path).add(text) }
+
+fn wait(time: Duration) { _ = tasks.sleep(time) }
+
+fn screen() -> Text {
+  var pane = tui.Pane.new(80, 24, 0)
+  _ = pane.push(Stdout.out)
+  pane.frame(0).text()
+}
+
+// Runs the program, and lets `scene` act beside it.
+fn while_running(scene: fn()) {
+  run_as_written()
+  tasks.cancel_when(
+    () => {
+      wait(1s)
+      scene()
+    },
+    () => { _ = main() },
+  )
+}
+
+test "lines are counted as they're written, and a missing file is named" {
+  append("a.log", "started\n")
+  while_running(() => {
+    expect screen().contains("1 line") and screen().contains("b.log: no such file")
+    append("b.log", "ready\nhalf a li")
+    wait(1s)
+    expect screen().contains("2 lines") and not screen().contains("no such file")
+  })
+}
+
+test "q quits, and the terminal is put back" {
+  run_as_written()  // If the q were lost, the program would rightly keep running.
+  Stdin.after(2s, "q")
+  expect main() == 0 and Terminal.mode is :normal
+}
+
+test "Ctrl-C isn't a success" {
+  run_as_written()
+  Stdin.after(1s, "\x03")
+  expect main() == 130
+}
+
+test "the terminal is put back after SIGTERM" {
+  run_as_written()  // If the signal were lost, the program would rightly keep running.
+  Signals.after(1s, :term)
+  _ = main()
+  expect Terminal.mode is :normal and Signals.exit_signal == :term
+}
+
+test "it says so if there's no terminal" {
+  Terminal.attached = false
+  expect main() == 1 and Log.lines.any(line => line.contains("can't use the terminal"))
+}
+
+test "it needs a file" {
+  Env.arguments = []
+  expect main() == 2
+}
