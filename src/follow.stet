@@ -1,9 +1,20 @@
-// Follows log files as they grow.
+// Follows log files by name, as they grow and as they're rotated, emptied or replaced.
+//
+// Names and open files are kept apart. A file is read once however many names lead to it, and it
+// keeps its place when a rotation moves it from one name to another.
 import io
 import ./lines { Splitter }
 
 // Each file gets a read of this size in turn, so that a flood in one doesn't starve the others.
 const chunk_bytes = 65_536
+
+// How much of what was last read is read again each time, to see whether it's still there. A size
+// alone would miss a file that was emptied and has since grown past its old end.
+const overlap_bytes = 1024
+
+// A service goes on writing to a rotated file until it's told to reopen its log. So a file that
+// has lost its name is only closed when it has been quiet for this long.
+const linger_time = 60s
 
 // A name from the command line, and why it can't be read just now.
 pub data Source { name: Text, problem: Text? = none }
@@ -14,39 +25,102 @@ pub data Batch { source: Text, lines: List<Text> }
 // `is_caught_up` says that every file was read to its end.
 pub data Round { batches: List<Batch>, sources: List<Source>, is_caught_up: Bool }
 
-type Name { path: Path, source: Source, log: OpenLog? = none }
+// A device and an inode. No other file can take them over while this one is open.
+type FileId = (Int, Int)
 
-type OpenLog { file: io.File, offset: Size = 0, splitter: Splitter = Splitter.new() }
+// `file` is what the name led to when it could last be looked up.
+type Name { path: Path, source: Source, file: FileId? = none }
 
-pub type Follower { names: List<Name> }
+type OpenLog { file: io.File, name: Text, last_active: MonotonicTime, place: Place = Place {} }
+
+// How far a file has been read. `overlap` is the bytes just before `offset`.
+type Place { offset: Size = 0, overlap: List<u8> = [], splitter: Splitter = Splitter.new() }
+
+// `logs` has the oldest first, so a rotated file is read before the one that replaced it.
+pub type Follower { names: List<Name>, logs: Map<FileId, OpenLog> = Map() }
 
 pub fn Follower.new(paths: [Path]) -> Follower {
   Follower { names: paths.map(path => Name { path, source: Source { name: path.display() } }) }
 }
 
 // Reads the next chunk of each file. One that can't be read is tried again in the next round.
-pub fn Follower.poll(edit self) -> Round {
+pub fn Follower.poll(edit self, now: MonotonicTime) -> Round {
+  for edit name in @names { name.look_up(edit @logs, now) }
+
   var batches = List<Batch>(), is_caught_up = true
-  for edit name in @names {
-    name.source.problem = none
-    {
-      if name.log is none { name.log = OpenLog { file: io.open(name.path) } }
-      edit log = name.log else panic("it was just opened")
-      (lines, is_at_end) = log.read_chunk()
-      batches.push(Batch { source: name.source.name, lines })
-      if not is_at_end { is_caught_up = false }
-    } catch e {
-      name.source.problem = "{e.reason}"
+  for id, edit log in @logs {
+    (lines, is_at_end) = log.read_chunk(now) catch e {
+      log.last_active = now  // It may have unread lines, so it mustn't be closed as quiet.
+      for edit name in @names {
+        if name.file == some(id) { name.source.problem = "{e.reason}" }
+      }
+
+      continue
     }
+
+    batches.push(Batch { source: log.name, lines })
+    if not is_at_end { is_caught_up = false }
   }
+
+  @logs.retain((id, log) => {
+    now - log.last_active < linger_time or @names.any(name => name.file == some(id))
+  })
 
   Round { batches, sources: @names.map(name => name.source), is_caught_up }
 }
 
+fn Name.look_up(edit self, edit logs: Map<FileId, OpenLog>, now: MonotonicTime) {
+  id = @open_once(edit logs, now) catch e {
+    // After any other failure the file may well be there still, so it keeps its place.
+    if e.reason is :missing { @file = none }
+    @source.problem = "{e.reason}"
+    return
+  }
+
+  @file = id
+  @source.problem = none
+  logs[id].last_active = now
+}
+
+// Returns the file that this name leads to, and adds it to `logs` if it isn't there.
+fn Name.open_once(self, edit logs: Map<FileId, OpenLog>, now: MonotonicTime) -> FileId {
+  seen = @identify(io.stat(@path) else fail io.error(@path, :missing))
+  if logs.has(seen) { return seen }
+
+  // The name may have been given to another file since it was looked up.
+  file = io.open(@path)
+  opened = @identify(file.stat())
+  if not logs.has(opened) {
+    logs[opened] = OpenLog { file, name: @source.name, last_active: now }
+  }
+
+  opened
+}
+
+// A read from a pipe or a device could wait for ever, so only regular files are followed.
+fn Name.identify(self, stat: io.Stat) -> FileId {
+  match stat.kind {
+    :file => (stat.device, stat.inode)
+    :folder => fail io.error(@path, :is_folder)
+    else => fail io.error(@path, :not_file)
+  }
+}
+
 // Returns the lines that the next chunk completes, and whether it reached the file's end.
-fn OpenLog.read_chunk(edit self) -> (List<Text>, Bool) {
-  var buffer = List.filled(chunk_bytes, u8(0))
-  size = @file.read_at(@offset, edit buffer)
-  @offset += size
-  (@splitter.push(buffer[..size]), size < chunk_bytes)
+fn OpenLog.read_chunk(edit self, now: MonotonicTime) -> (List<Text>, Bool) {
+  known = @place.overlap.size
+  var buffer = List.filled(known + chunk_bytes, u8(0))
+  size = @file.read_at(@place.offset - known, edit buffer)
+  bytes = buffer[..size]
+  chunk = bytes.strip_prefix(@place.overlap) else {
+    // The file was emptied or rewritten. The rest of its unfinished line will never come.
+    @place = Place {}
+    @last_active = now
+    return ([], false)
+  }
+
+  if not chunk.is_empty() { @last_active = now }
+  @place.offset += chunk.size
+  @place.overlap = copy bytes.last_items(overlap_bytes)
+  (@place.splitter.push(chunk), chunk.size < chunk_bytes)
 }

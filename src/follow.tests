@@ -1,4 +1,6 @@
+import file_details
 import system { FakeDisk }
+import tasks
 
 with Fs, Disk, FileInfo, FileControl = FakeDisk.new()
 
@@ -8,13 +10,15 @@ fn append(path: Path, text: Str) { io.open_to_write(path).add(text) }
 fn Follower.drain(edit self) -> List<Text> {
   var lines = List<Text>()
   loop {
-    round = @poll()
+    round = @poll(Clock.monotonic())
     for batch in round.batches { lines.extend(batch.lines) }
     if round.is_caught_up { return lines }
   }
 }
 
-fn Follower.problems(edit self) -> List<Text?> { @poll().sources.map(source => source.problem) }
+fn Follower.problems(edit self) -> List<Text?> {
+  @poll(Clock.monotonic()).sources.map(source => source.problem)
+}
 
 test "each line of each file is read once, when it's complete" {
   append("a.log", "one\ntw")
@@ -37,7 +41,139 @@ test "a flood in one file doesn't hold up another" {
   append("a.log", "flood\n".repeat(30_000))
   append("b.log", "quiet\n")
   var follower = Follower.new(["a.log", "b.log"])
-  round = follower.poll()
+  round = follower.poll(Clock.monotonic())
   expect not round.is_caught_up and round.batches[1].lines == ["quiet"]
   expect round.batches[0].lines.size + follower.drain().size == 30_000
+}
+
+test "a folder is reported, and the other files are still read" {
+  io.make_folders("old")
+  append("a.log", "one\n")
+  var follower = Follower.new(["old", "a.log"])
+  expect follower.drain() == ["one"] and follower.problems() == ["it's a folder", none]
+}
+
+test "a rotated file is read to its end, and its half line isn't joined to the new file" {
+  append("a.log", "one\n")
+  var follower = Follower.new(["a.log"])
+  expect follower.drain() == ["one"]
+  append("a.log", "two\nhal")
+  io.rename("a.log", "a.log.1")
+  append("a.log", "three\n")
+  expect follower.drain() == ["two", "three"]
+
+  // The service hasn't reopened its log yet.
+  append("a.log.1", "f\n")
+  expect follower.drain() == ["half"]
+}
+
+test "a rotated file is closed once it has been quiet for a minute, but not a named one" {
+  append("a.log", "one\n")
+  var follower = Follower.new(["a.log"])
+  expect follower.drain() == ["one"]
+  _ = tasks.sleep(10m)
+  expect follower.drain() == []
+  io.rename("a.log", "a.log.1")
+  append("a.log", "two\n")
+  expect follower.drain() == ["two"] and Fs.open_count() == 2
+  _ = tasks.sleep(59s)
+  append("a.log.1", "late\n")
+  expect follower.drain() == ["late"] and Fs.open_count() == 2
+  _ = tasks.sleep(61s)
+  expect follower.drain() == [] and Fs.open_count() == 1
+}
+
+test "a file that's rewritten in place is read from its start, whatever its new size" {
+  append("a.log", "one\nhalf")
+  var follower = Follower.new(["a.log"])
+  expect follower.drain() == ["one"]
+  io.open_to_write("a.log").resize(0)
+  line = each("x", "as long", "much longer than before")
+  append("a.log", "{line}\n")
+  expect follower.drain() == [line]
+}
+
+test "a file that has several names is read once" {
+  append("a.log", "one\n")
+  file_details.make_symlink("a.log", "current")
+  var follower = Follower.new(["a.log", "a.log", "current", "a.log.1"])
+  expect follower.drain() == ["one"]
+  io.rename("a.log", "a.log.1")
+  append("a.log", "two\n")
+  expect follower.drain() == ["two"]
+}
+
+test "a read that fails is reported, and tried again from the same place" {
+  append("a.log", "one\n")
+  var follower = Follower.new(["a.log"])
+  expect follower.drain() == ["one"]
+  append("a.log", "two\n")
+  Disk.read_at_yielding.answer_next(:failed(:other))
+  expect follower.problems()[0] is not none
+  expect follower.drain() == ["two"]
+}
+
+type Step = write | write_half | rotate | empty | replace_whole | remove | poll
+
+test "every complete line is read exactly once, whatever happens to the file" (steps: List<Step>) {
+  var follower = Follower.new(["a.log", "a.log.1"])
+  var written = List<Text>(), found = List<Text>(), half = "", is_unseen = false
+  for number, step in steps {
+    // No program could read lines that are destroyed before it has had a chance to look.
+    if step is :empty or (step is :rotate | :replace_whole | :remove and is_unseen) {
+      found.append(follower.drain())
+    }
+
+    is_unseen =
+      step is :replace_whole or (step is not :poll and (is_unseen or not io.exists("a.log")))
+
+    match step {
+      :write => {
+        append("a.log", "line {number}\n")
+        written.push("{half}line {number}")
+      }
+      :write_half => append("a.log", "half {number} ")
+      :rotate => if io.exists("a.log") { io.rename("a.log", "a.log.1") }
+      :empty => io.open_to_write("a.log").resize(0)
+      :replace_whole => {
+        io.save("a.log", "saved {number}\n")
+        written.push("saved {number}")
+      }
+      :remove => io.remove("a.log")
+      :poll => found.append(follower.drain())
+    }
+
+    half = match step {
+      :write_half => "{half}half {number} "
+      :poll => half
+      else => ""
+    }
+  }
+
+  found.append(follower.drain())
+  expect found.sorted() == written.sorted()
+}
+
+// Rotates a file that has unread lines, lets `trouble` poll, and expects each line just once.
+fn check_rotation(trouble: fn(edit Follower) -> List<Text>) {
+  append("a.log", "one\ntw")
+  var follower = Follower.new(["a.log"]), found = follower.drain()
+  append("a.log", "o\n")
+  io.rename("a.log", "a.log.1")
+  append("a.log", "three\n")
+  found.append(trouble(edit follower))
+  found.append(follower.drain())
+  expect found.sorted() == ["one", "three", "two"]
+}
+
+test "no line is lost or repeated while the disk fails now and then" {
+  check_rotation((edit follower) => simulate(() => follower.drain() + follower.drain()))
+}
+
+test "a rotated file isn't closed as quiet while its reads are failing" {
+  check_rotation((edit follower) => {
+    _ = tasks.sleep(2m)
+    Disk.read_at_yielding.answer_next(:failed(:other))
+    follower.drain()
+  })
 }

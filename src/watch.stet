@@ -21,7 +21,7 @@ pub fn Watcher.summary(self) -> (Size, List<Source>) { (@lines_read, @sources) }
 pub fn keep_reading(paths: [Path]) {
   var follower = Follower.new(paths)
   loop {
-    round = follower.poll()
+    round = follower.poll(Clock.monotonic())
     Watch.set_sources(round.sources)
     for batch in round.batches {
       for line in batch.lines {
