@@ -1,0 +1,157 @@
+// What a group of lines has in common, and the rule for when two groups are alike enough to fold.
+// A single line is a template too, so one rule covers adding a line and merging two patterns.
+import ./shape
+
+pub type Level = debug | info | warning | error
+
+// `gaps` holds the punctuation and blanks before, between and after the words. `longest` is the
+// number of words in the longest line that has been folded in, and `levels` are the log levels that
+// each of its lines names.
+pub type Template {
+  pub readonly words: List<Text>,
+  pub readonly longest: Size,
+  pub readonly levels: List<Level>,
+  gaps: List<Text>,
+}
+  claim @gaps.size == @words.size + 1
+
+  // However often it's folded, it keeps most of its longest line's words. Without this, a pattern
+  // could wear away a word at a time until it swallowed everything.
+  claim @words.size <= @longest and (@longest == 0 or 2 * @words.size > @longest)
+
+pub fn Template.of_shape(line_shape: Str) -> Template {
+  claim result.longest == result.words.size
+
+  (words, gaps) = shape.split(line_shape)
+  Template { longest: words.size, levels: words.filter_map(level_named), words, gaps }
+}
+
+fn level_named(word: Str) -> Level? {
+  match word.lower_ascii() {
+    "trace" | "debug" => :debug
+    "info" | "notice" => :info
+    "warn" | "warning" => :warning
+    "err" | "error" | "crit" | "critical" | "fatal" | "panic" | "severe" => :error
+    else => none
+  }
+}
+
+// The template as a shape, with `shape.blank` for each part that changes.
+pub fn Template.text(self) -> Text {
+  var text = copy @gaps[0]
+  for at, word in @words { text.add("{word}{@gaps[at + 1]}") }
+  text
+}
+
+// Returns the template that covers both, or none if they aren't alike.
+pub fn Template.fold(self, other: Template) -> Template? {
+  claim if result is some(both) {
+    both.levels == @levels
+      and both.levels == other.levels
+      and both.longest == max(@longest, other.longest)
+  }
+
+  claim if result is some(both) {
+    every word in both.words { @words.has(word) and other.words.has(word) }
+  }
+
+  longest = max(@longest, other.longest)
+  needed = max(words_to_keep(longest), (2 * min(@words.size, other.words.size)).ceil_div(3))
+  if @levels != other.levels or min(@words.size, other.words.size) < needed { return none }
+  pairs = shared_words(@words, other.words)
+  if pairs.size < needed { return none }
+
+  var gaps = List<Text>(), from = (0, 0)
+  for (mine, theirs) in pairs + [(@words.size, other.words.size)] {
+    is_first = gaps.is_empty()
+    is_last = gaps.size == pairs.size
+    gaps.push(fold_gaps(@gaps[from.0..mine + 1], other.gaps[from.1..theirs + 1], is_first, is_last))
+    from = (mine + 1, theirs + 1)
+  }
+
+  Template { words: pairs.map(pair => copy @words[pair.0]), longest, levels: @levels, gaps }
+}
+
+// The fewest words that are most of this many.
+pub fn words_to_keep(word_count: Size) -> Size {
+  if word_count == 0 { 0 } else { word_count / 2 + 1 }
+}
+
+// Returns the positions in `a` and `b` of as many words as they share in the same order.
+fn shared_words(a: [Text], b: [Text]) -> List<(Size, Size)> {
+  claim result.size <= a.size and result.size <= b.size
+  claim every pair in result {
+    pair.0 < a.size and pair.1 < b.size and a[pair.0] == b[pair.1]
+  }
+
+  most = most_shared_from(a, b)
+  width = b.size + 1
+  var pairs = List<(Size, Size)>(), i = 0, j = 0
+  while i < a.size and j < b.size {
+    if a[i] == b[j] {
+      pairs.push((i, j))
+      (i, j) = (i + 1, j + 1)
+    } else if most[(i + 1) * width + j] >= most[i * width + j + 1] {
+      i += 1
+    } else {
+      j += 1
+    }
+  }
+
+  pairs
+}
+
+// A table whose row i and column j say how many words `a[i..]` and `b[j..]` share in order.
+fn most_shared_from(a: [Text], b: [Text]) -> List<u32> {
+  width = b.size + 1
+  var most = List.filled((a.size + 1) * width, u32(0))
+  for i in reverse 0..a.size {
+    for j in reverse 0..b.size {
+      at = i * width + j
+      most[at] = if a[i] == b[j] {
+        most[at + width + 1] + 1
+      } else {
+        max(most[at + width], most[at + 1])
+      }
+    }
+  }
+
+  most
+}
+
+// Folds what lies between two shared words. Each side is its gaps there, so it has more than one if
+// it has words that aren't shared. The punctuation that both begin and end with is kept.
+fn fold_gaps(a: [Text], b: [Text], is_first: Bool, is_last: Bool) -> Text {
+  if a.size == 1 and a == b { return a[0] }
+
+  var gap = common_start(a[0], b[0])
+  if gap.is_empty() and not is_first and (a[0].starts_with(" ") or b[0].starts_with(" ")) {
+    gap.push(' ')
+  }
+
+  shape.add_blank(edit gap)
+  (a_end, b_end) = (a[a.size - 1], b[b.size - 1])
+  ending = common_end(a_end, b_end)
+  for byte in ending.bytes {
+    if byte == shape.blank { shape.add_blank(edit gap) } else { gap.push(byte) }
+  }
+
+  if ending.is_empty() and not is_last and (a_end.ends_with(" ") or b_end.ends_with(" ")) {
+    gap.push(' ')
+  }
+
+  gap
+}
+
+// Gaps are ASCII, so these can't cut a character in two.
+fn common_start(a: Str, b: Str) -> Text {
+  var size = 0
+  while size < min(a.size, b.size) and a[size] == b[size] { size += 1 }
+  a[..size]
+}
+
+fn common_end(a: Str, b: Str) -> Text {
+  var size = 0
+  while size < min(a.size, b.size) and a[a.size - 1 - size] == b[b.size - 1 - size] { size += 1 }
+  a[a.size - size..]
+}

@@ -1,0 +1,99 @@
+fn template_of(line: Str) -> Template { Template.of_shape(shape.of(line)) }
+
+// Folds the lines in order, and returns the result with _ for each blank.
+fn folded(lines: [Str]) -> Text? {
+  var all = template_of(lines[0])
+  for line in lines[1..] { all = try all.fold(template_of(line)) }
+  all.text().replace("0", "_")
+}
+
+test "the words that change become blanks" {
+  expect folded(["user ann logged in", "user bob logged in"]) == "user _ logged in"
+  expect folded([`login user="ann" ok`, `login user="bob" ok`]) == `login user="_" ok`
+  expect folded(["took 5 (ann) in all", "took 7 (bob) in all"]) == "took _ (_) in all"
+}
+
+test "lines of different lengths fold" {
+  expect folded(["no account for Ann here", "no account for Bo de Wit here"])
+    == "no account for _ here"
+  expect folded(["job has ended", "job has ended early"]) == "job has ended _"
+  expect folded(["job has ended", "ann's job has ended", "job has ended"]) == "_ job has ended"
+}
+
+test "lines that don't share most of their words, in order, stay apart" {
+  expect folded(["cache hit", "cache miss"]) is none
+  expect folded(["one two three", "three two one"]) is none
+  expect folded(["job ended", "job ended with errors"]) is none
+}
+
+test "a first meeting takes two thirds, and a pattern with blanks takes more than half" {
+  expect folded(["user ann bought figs today", "user bob bought nuts today"]) is none
+  expect folded([
+    "user ann bought figs today",
+    "user ann bought nuts today",
+    "user bob bought rice today",
+  ]) == "user _ bought _ today"
+}
+
+test "a pattern can't wear away a word at a time" {
+  expect folded(["a b c d e f", "a b c d e x", "a b c d x x"]) == "a b c d _"
+  expect folded(["a b c d e f", "a b c d e x", "a b c d x x", "a b c x x x"]) is none
+}
+
+test "an error doesn't hide among other levels" {
+  expect folded(["INFO payment for the order", "ERROR payment for the order"]) is none
+  expect folded(["payment for the order", "payment for the order: fatal"]) is none
+  expect folded([`error=null level=info at=pay`, `error=null level=error at=pay`]) is none
+  expect folded(["WARN disk is slow", "warning disk is slow"]) == "_ disk is slow"
+}
+
+test "lines without words fold only with each other" {
+  expect folded(["", "12:00 17"]) == "_"
+  expect folded(["", "word"]) is none
+}
+
+// With so few words, generated lines often share some.
+type Word = ann | bob | cat | dog
+
+fn is_in_order(some_words: [Text], all_words: [Text]) -> Bool {
+  var found = 0
+  for word in all_words {
+    if found < some_words.size and some_words[found] == word { found += 1 }
+  }
+
+  found == some_words.size
+}
+
+// Tries every selection of a's words.
+fn slow_shared_count(a: [Text], b: [Text]) -> Int {
+  var best = 0
+  for chosen in 0..1 << a.size {
+    var words = List<Text>()
+    for at, word in a {
+      if ((chosen >> at) & 1) == 1 { words.push(word) }
+    }
+
+    if is_in_order(words, b) { best = max(best, words.size) }
+  }
+
+  best
+}
+
+test "two lines fold just when they share enough words" (first: List<Word>, second: List<Word>) {
+  a = first.first_items(8).map(word => "{word}")
+  b = second.first_items(8).map(word => "{word}")
+  count = slow_shared_count(a, b)
+  is_alike =
+    (a + b).is_empty() or (2 * count > max(a.size, b.size) and 3 * count >= 2 * min(a.size, b.size))
+
+  both = template_of(a.join(" ")).fold(template_of(b.join(" ")))
+  expect (both is not none) == is_alike
+  if both is some(found) {
+    expect found.words.size == count and is_in_order(found.words, a) and is_in_order(found.words, b)
+  }
+}
+
+test "any line folds with itself, and stays as it is" (line: Text) {
+  alone = template_of(line)
+  expect alone.fold(alone) == some(alone)
+}
