@@ -1,0 +1,105 @@
+// Chooses a pattern for each line, and merges patterns that have become alike.
+import ./shape
+import ./tally { Id, Tally }
+import ./template { Template }
+
+// `with_word` has the patterns that contain each word. Those that have no words are under "".
+pub type Grouper { pub readonly tally: Tally = Tally.new(), with_word: Map<Text, Set<Id>> = Map() }
+
+// A pattern that a template folds with, and the template that would cover both.
+type Match { id: Id, both: Template }
+
+pub fn Grouper.new() -> Grouper { Grouper {} }
+
+pub fn Grouper.add_line(edit self, line: Str) {
+  claim @tally.lines_read == old @tally.lines_read + 1
+
+  _ = @place(Template.of_shape(shape.of(shape.without_colors(line))))
+}
+
+// Counts a line in the pattern that suits it best, or else in a new one, and returns that pattern.
+fn Grouper.place(edit self, take line: Template) -> Id {
+  claim @tally.lines_read == old @tally.lines_read + 1
+
+  // A pattern that already covers the line is better than one that would have to lose words.
+  matches = @matches(line)
+  best = matches.min_by(found => (@loses_words(found), -found.both.words.size, found.id)) else {
+    id = @tally.start(line)
+    @add_to_index(id)
+    return id
+  }
+
+  @tally.count_in(best.id)
+  has_lost_words = @loses_words(best)
+  @widen(best.id, best.both)
+  if has_lost_words { @merge_alike(best.id) } else { best.id }
+}
+
+fn Grouper.loses_words(self, found: Match) -> Bool {
+  found.both.words.size < @template(found.id).words.size
+}
+
+// Merges a pattern that has just lost words with all that are now like it, and returns the result.
+fn Grouper.merge_alike(edit self, changed: Id) -> Id {
+  claim @tally.lines_read == old @tally.lines_read
+
+  var id = changed
+  loop {
+    others = @matches(@template(id)).map(found => found.id).filter(other => other != id)
+    if others.is_empty() { return id }
+    for other in others {
+      // An earlier merge in this round may have changed the template.
+      both = @template(id).fold(@template(other)) else continue
+      (older, newer) = (min(id, other), max(id, other))
+      @remove_from_index(newer)
+      @tally.merge(older, newer)
+      @widen(older, both)
+      id = older
+    }
+  }
+}
+
+fn Grouper.widen(edit self, id: Id, both: Template) {
+  claim @tally.lines_read == old @tally.lines_read
+
+  if both == @template(id) { return }
+  @remove_from_index(id)
+  @tally.widen(id, both)
+  @add_to_index(id)
+}
+
+fn Grouper.template(self, id: Id) -> read Template { @tally.patterns[id].template }
+
+// Returns every pattern that folds with `wanted`, the oldest first.
+fn Grouper.matches(self, wanted: Template) -> List<Match> {
+  // A match can lack only so many of the words. So it has at least one of any selection that's
+  // larger than that, and the rarest words are the quickest to try.
+  may_lack = wanted.words.size - template.words_to_keep(wanted.longest)
+  rarest = index_words(wanted).sorted_by(word => @with_word.get(word)?.size else 0)
+  var candidates = Set<Id>()
+  for word in rarest[..may_lack + 1] {
+    if @with_word.get(word) is some(ids) { candidates.add_all(ids) }
+  }
+
+  candidates.keys().sorted().filter_map(id => Match { id, both: try @template(id).fold(wanted) })
+}
+
+const no_words: List<Text> = [""]
+
+fn index_words(of: Template) -> [Text] {
+  if of.words.is_empty() { no_words } else { of.words }
+}
+
+fn Grouper.add_to_index(edit self, id: Id) {
+  for word in index_words(@tally.patterns[id].template) {
+    @with_word.get_or_insert(word, Set()).add(id)
+  }
+}
+
+fn Grouper.remove_from_index(edit self, id: Id) {
+  for word in index_words(@tally.patterns[id].template) {
+    edit ids = @with_word.get(word) else continue  // A word can be in a template twice.
+    ids.swap_remove(id)
+    if ids.is_empty() { @with_word.swap_remove(word) }
+  }
+}

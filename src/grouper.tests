@@ -1,0 +1,71 @@
+fn grouped(lines: [Text]) -> Grouper {
+  var grouper = Grouper.new()
+  for line in lines { grouper.add_line(line) }
+  grouper
+}
+
+// Each pattern's count and text, in the order of their text.
+fn summary(lines: [Text]) -> List<(Int, Text)> {
+  patterns = grouped(lines).tally.patterns.values()
+  patterns
+    .map(each => (Int(each.count), each.template.text().replace("0", "_")))
+    .sorted_by(row => row.1)
+}
+
+test "similar lines share a pattern, and others get their own" {
+  expect summary([
+    "12:00:01 INFO user ann logged in",
+    "12:00:02 ERROR disk sda1 is full",
+    "",
+    "12:00:03 \x1b[32mINFO\x1b[0m user bob logged in",
+    "",
+  ]) == [(2, ""), (1, "_ ERROR disk _ is full"), (2, "_ INFO user _ logged in")]
+}
+
+test "patterns merge when a line shows that they're alike, and keep all of their lines" {
+  before: List<Text> = [
+    "user ann bought figs today",
+    "user bob bought nuts today",
+    "user bob bought nuts today",
+    "user cat bought rice today",
+  ]
+  expect summary(before).size == 3
+
+  after = before + ["user cat bought eggs today"]
+  expect summary(after) == [(5, "user _ bought _ today")]
+  expect grouped(after).tally.current_id(each(0, 1, 3)) == 0
+}
+
+test "a line goes to a pattern that covers it, before one that it would widen" {
+  expect summary(["x b c d e", "a b c p", "a b c q", "a b c d e"])
+    == [(3, "a b c _"), (1, "x b c d e")]
+}
+
+// With so few words, generated lines often fold and their patterns often merge.
+type Word = ann | bob | cat | dog | eel | error
+
+test "whatever the lines, each is counted in a pattern that keeps most of it" (
+  lines: List<List<Word>>,
+) {
+  var grouper = Grouper.new(), placed = List<(Id, List<Text>)>()
+  for line in lines {
+    words = line.first_items(9).map(word => "{word}")
+    placed.push((grouper.place(Template.of_shape(words.join(" "))), words))
+  }
+
+  patterns = grouper.tally.patterns
+  for id, pattern in patterns {
+    members = placed.filter(((first_id, _)) => grouper.tally.current_id(first_id) == id)
+    expect members.size == pattern.count
+    kept = pattern.template.words
+    for (_, words) in members {
+      expect kept.all(word => words.has(word)) and (words.is_empty() or 2 * kept.size > words.size)
+      expect words.has("error") == members[0].1.has("error")
+    }
+
+    // The index hasn't hidden a pattern that this one should have merged with.
+    expect patterns.all(
+      (other, rival) => other == id or pattern.template.fold(rival.template) is none
+    )
+  }
+}

@@ -1,0 +1,74 @@
+// The patterns and their counts. This module doesn't choose where a line goes. It makes sure that
+// no choice can lose a line or count it twice.
+import ./template { Template }
+
+// A pattern is known by how many lines were read before its first, so older ones have lower ids.
+pub type Id = Size
+
+pub data Pattern { template: Template, count: Size }
+
+// The patterns are Frozen so that the screen can hold on to them without a copy.
+pub type Tally {
+  pub readonly patterns: Map<Id, Frozen<Pattern>> = Map(),
+  pub readonly lines_read: Size = 0,
+  merged_into: Map<Id, Id> = Map(),
+}
+  // The counts add up to the number of lines read.
+  claim @patterns.values().sum(pattern => pattern.count) == @lines_read
+
+  claim every id, _ in @patterns { id < @lines_read }
+
+pub fn Tally.new() -> Tally {
+  claim result.lines_read == 0
+
+  Tally {}
+}
+
+// Counts a line as the first of a new pattern.
+pub fn Tally.start(edit self, take template: Template) -> Id {
+  claim @lines_read == old @lines_read + 1
+  claim not (old @patterns).has(result) and @patterns[result].count == 1
+
+  id = @lines_read
+  @patterns[id] = Frozen.of(Pattern { template, count: 1 })
+  @lines_read += 1
+  id
+}
+
+// Counts a line in a pattern that's already there.
+pub fn Tally.count_in(edit self, id: Id) {
+  require @patterns.has(id)
+
+  claim @lines_read == old @lines_read + 1
+  claim @patterns[id].count == (old @patterns)[id].count + 1
+
+  @patterns[id].edit_value(pattern => pattern.count += 1)
+  @lines_read += 1
+}
+
+pub fn Tally.widen(edit self, id: Id, template: Template) {
+  require @patterns.has(id)
+
+  claim @lines_read == old @lines_read
+
+  @patterns[id].edit_value(pattern => pattern.template = template)
+}
+
+// Moves the newer pattern's lines into the older one.
+pub fn Tally.merge(edit self, older: Id, newer: Id) {
+  require older < newer and @patterns.has(older) and @patterns.has(newer)
+
+  claim @lines_read == old @lines_read and not @patterns.has(newer)
+  claim @patterns[older].count == (old @patterns)[older].count + (old @patterns)[newer].count
+
+  gone = @patterns.swap_remove(newer) else panic("it's required to be there")
+  @patterns[older].edit_value(pattern => pattern.count += gone.count)
+  @merged_into[newer] = older
+}
+
+// Returns the pattern that now has the lines of the one that had this id.
+pub fn Tally.current_id(self, id: Id) -> Id {
+  var current = id
+  while @merged_into.get(current) is some(older) { current = older }
+  current
+}
