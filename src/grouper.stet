@@ -1,4 +1,5 @@
 // Chooses a pattern for each line, and merges patterns that have become alike.
+import ./pattern { Line }
 import ./shape
 import ./tally { Id, Tally }
 import ./template { Template }
@@ -11,25 +12,25 @@ type Match { id: Id, both: Template }
 
 pub fn Grouper.new() -> Grouper { Grouper {} }
 
-pub fn Grouper.add_line(edit self, line: Str) {
+pub fn Grouper.add_line(edit self, line: Line) {
   claim @tally.lines_read == old @tally.lines_read + 1
 
-  _ = @place(Template.of_shape(shape.of(shape.without_colors(line))))
+  _ = @place(Template.of_shape(shape.of(shape.without_colors(line.text))), line)
 }
 
 // Counts a line in the pattern that suits it best, or else in a new one, and returns that pattern.
-fn Grouper.place(edit self, take line: Template) -> Id {
+fn Grouper.place(edit self, take alone: Template, line: Line) -> Id {
   claim @tally.lines_read == old @tally.lines_read + 1
 
   // A pattern that already covers the line is better than one that would have to lose words.
-  matches = @matches(line)
+  matches = @matches(alone)
   best = matches.min_by(found => (@loses_words(found), -found.both.words.size, found.id)) else {
-    id = @tally.start(line)
+    id = @tally.start(alone, line)
     @add_to_index(id)
     return id
   }
 
-  @tally.count_in(best.id)
+  @tally.count_in(best.id, line)
   has_lost_words = @loses_words(best)
   @widen(best.id, best.both)
   if has_lost_words { @merge_alike(best.id) } else { best.id }

@@ -1,6 +1,6 @@
 fn grouped(lines: [Text]) -> Grouper {
   var grouper = Grouper.new()
-  for line in lines { grouper.add_line(line) }
+  for text in lines { grouper.add_line(Line { text, arrival: :existing }) }
   grouper
 }
 
@@ -50,7 +50,8 @@ test "whatever the lines, each is counted in a pattern that keeps most of it" (
   var grouper = Grouper.new(), placed = List<(Id, List<Text>)>()
   for line in lines {
     words = line.first_items(9).map(word => "{word}")
-    placed.push((grouper.place(Template.of_shape(words.join(" "))), words))
+    text = words.join(" ")
+    placed.push((grouper.place(Template.of_shape(text), Line { text, arrival: :existing }), words))
   }
 
   patterns = grouper.tally.patterns

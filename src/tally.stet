@@ -1,11 +1,10 @@
 // The patterns and their counts. This module doesn't choose where a line goes. It makes sure that
 // no choice can lose a line or count it twice.
+import ./pattern { Line, Pattern }
 import ./template { Template }
 
 // A pattern is known by how many lines were read before its first, so older ones have lower ids.
 pub type Id = Size
-
-pub data Pattern { template: Template, count: Size }
 
 // The patterns are Frozen so that the screen can hold on to them without a copy.
 pub type Tally {
@@ -14,7 +13,7 @@ pub type Tally {
   merged_into: Map<Id, Id> = Map(),
 }
   // The counts add up to the number of lines read.
-  claim @patterns.values().sum(pattern => pattern.count) == @lines_read
+  claim @patterns.values().sum(each => each.count) == @lines_read
 
   claim every id, _ in @patterns { id < @lines_read }
 
@@ -25,24 +24,24 @@ pub fn Tally.new() -> Tally {
 }
 
 // Counts a line as the first of a new pattern.
-pub fn Tally.start(edit self, take template: Template) -> Id {
+pub fn Tally.start(edit self, take template: Template, line: Line) -> Id {
   claim @lines_read == old @lines_read + 1
   claim not (old @patterns).has(result) and @patterns[result].count == 1
 
   id = @lines_read
-  @patterns[id] = Frozen.of(Pattern { template, count: 1 })
+  @patterns[id] = Frozen.of(Pattern.new(template, line))
   @lines_read += 1
   id
 }
 
 // Counts a line in a pattern that's already there.
-pub fn Tally.count_in(edit self, id: Id) {
+pub fn Tally.count_in(edit self, id: Id, line: Line) {
   require @patterns.has(id)
 
   claim @lines_read == old @lines_read + 1
   claim @patterns[id].count == (old @patterns)[id].count + 1
 
-  @patterns[id].edit_value(pattern => pattern.count += 1)
+  @patterns[id].edit_value(each => each.add(line))
   @lines_read += 1
 }
 
@@ -51,7 +50,7 @@ pub fn Tally.widen(edit self, id: Id, template: Template) {
 
   claim @lines_read == old @lines_read
 
-  @patterns[id].edit_value(pattern => pattern.template = template)
+  @patterns[id].edit_value(each => each.template = template)
 }
 
 // Moves the newer pattern's lines into the older one.
@@ -62,7 +61,7 @@ pub fn Tally.merge(edit self, older: Id, newer: Id) {
   claim @patterns[older].count == (old @patterns)[older].count + (old @patterns)[newer].count
 
   gone = @patterns.swap_remove(newer) else panic("it's required to be there")
-  @patterns[older].edit_value(pattern => pattern.count += gone.count)
+  @patterns[older].edit_value(each => each.absorb(gone.value))
   @merged_into[newer] = older
 }
 

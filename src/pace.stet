@@ -1,0 +1,41 @@
+// Says when lines arrived. Lines that had piled up are read all at once, which would look like a
+// burst in every pattern, so they get no time, and the watch's clock stands still meanwhile.
+import ./history { Second }
+
+// A longer pause between reads means that the program was suspended, or that the disk was stuck.
+const longest_pause = 3s
+
+pub type Arrival =
+  | existing      // It was in a file before the watch had first caught up.
+  | late(Second)  // It piled up during a pause, which ended at this second.
+  | live(Second)
+
+pub type Phase = starting | live | resuming
+
+pub type Pace {
+  pub readonly phase: Phase = :starting,
+  watched: Duration = 0s,
+  last_read: MonotonicTime,
+}
+
+pub fn Pace.new(now: MonotonicTime) -> Pace { Pace { last_read: now } }
+
+pub fn Pace.second(self) -> Second { @watched.seconds() }
+
+// Call this after each round of reads. Returns the arrival of the lines that the round found.
+pub fn Pace.after_read(edit self, now: MonotonicTime, is_caught_up: Bool) -> Arrival {
+  pause = now - replace(edit @last_read, now)
+  if @phase is :live {
+    if pause > longest_pause { @phase = :resuming } else { @watched += pause }
+  }
+
+  arrival: Arrival = match @phase {
+    :starting => :existing
+    :resuming => :late(@second())
+    :live => :live(@second())
+  }
+
+  // If there was a pause, it may have come after the reads, and more has piled up since.
+  if is_caught_up and pause <= longest_pause { @phase = :live }
+  arrival
+}
