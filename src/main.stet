@@ -7,6 +7,7 @@ import screen_io { ScreenIo }
 import tasks
 import terminal
 import extra/term_ui as ui
+import ./app { App }
 import ./view
 import ./watch { Watch, Watcher }
 
@@ -21,14 +22,20 @@ Options is cli.Cli { files as "FILE" }
 const time_to_stop = 5s
 
 fn run_view() -> ui.Ending {
-  ui.run_without_undo((edit provider) => with ui.View = edit provider { view.show() })
+  var state = App.new()
+
+  // With the mouse off, the terminal lets the user select and copy a line.
+  options = ui.Options { uses_mouse: false }
+  ui.run(edit state, options, (edit draft, edit provider) => with ui.View = edit provider {
+    view.show(edit draft)
+  })
 }
 
 // Takes over the terminal, reads the files while the view runs, and then puts the terminal back.
 fn run(options: Options) -> ui.Ending {
   paths = options.files.map(file => file.path())
   (ending, received) = terminal.full_screen(time_to_stop, screen => {
-    with ScreenIo = screen.io(), Watch = Watcher.new() {
+    with ScreenIo = screen.io(), Watch = Watcher.new(Clock.monotonic()) {
       tasks.cancel_when(run_view, () => watch.keep_reading(paths))
     }
   })

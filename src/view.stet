@@ -1,18 +1,89 @@
 // What the screen shows, and what each key does.
 import extra/term_ui as ui
-import ./watch { Watch }
+import extra/tui { Run, Style }
+import ./app { App }
+import ./cells
+import ./ranking
+import ./watch { Board, Watch }
 
 const refresh_interval = 500ms
 
-pub fn show() {
-  _ = ui.every("refresh", refresh_interval)
-  (lines_read, sources) = Watch.summary()
-  ui.label(lines_read.with_noun("line", "lines"))
-  for source in sources {
-    if source.problem is some(problem) { ui.label("{source.name}: {problem}") }
-  }
+table Column | title: Str | width: ui.Length | align: ui.Align {
+  standing   | ""         | :fixed(5)        | :left
+  count      | "COUNT"    | :fit             | :right
+  pattern    | "PATTERN"  | :fill            | :left
+}
 
-  ui.spacer()
+// This runs again after every key or timer, so it only changes the state inside a handler.
+pub fn show(edit state: App) {
+  if ui.every("refresh", refresh_interval) { state.refresh() }
+  header(state.board.value)
+  file_problems()
+  pattern_list(edit state)
   if ui.is_pressed(:char('q'), help: "quit") { ui.quit() }
   ui.key_help()
+}
+
+fn header(board: Board) {
+  status = match board.phase {
+    :starting | :resuming => cells.badge("CATCHING UP", :blue)
+    :live => cells.badge("LIVE", :green)
+  }
+
+  var runs: List<Run> = [
+    status,
+    Run {
+      text: " {cells.counted(board.lines_read, "line")} in {cells.counted(board.rows.size, "pattern")}",
+    },
+  ]
+  for standing in [ranking.Standing.burst, :new] {
+    count = board.rows.count(row => row.standing == standing)
+    if count > 0 {
+      runs.push(Run { text: "  {count} {standing.name}", style: cells.style(standing) })
+    }
+  }
+
+  ui.styled_text(runs, wraps: false)
+}
+
+fn file_problems() {
+  problems = Watch.sources().filter_map(source => "{source.name}: {try source.problem}")
+  first = problems.first() else return
+  more = if problems.size > 1 { " (and {problems.size - 1} more)" } else { "" }
+  ui.label("Waiting for {first}{more}", style: Style { color: :red })
+}
+
+fn pattern_list(edit state: App) {
+  board = state.board
+  if board.rows.is_empty() {
+    ui.label("No complete lines yet.", style: Style { dim: true })
+    return ui.spacer()
+  }
+
+  columns = Column.all.map(each => ui.TableColumn {
+    title: each.title,
+    width: each.width,
+    align: each.align,
+  })
+
+  state.selected = ui.table_list(
+    "patterns",
+    columns,
+    board.rows.size,
+    state.selected,
+    (at, column) => {
+      row = board.rows[at]
+      match Column.all[column] {
+        :standing => ui.label(cells.tag(row.standing), style: cells.style(row.standing))
+        :count => ui.label(row.pattern.count.with_commas(), align: :right)
+        :pattern => ui.styled_text(cells.pattern_runs(row), wraps: false)
+      }
+    },
+  )
+
+  if ui.is_pressed(:char('j')) {
+    state.selected = min(state.selected + 1, board.rows.size - 1)
+  }
+
+  if ui.is_pressed(:char('k')) { state.selected = max(state.selected - 1, 0) }
 }

@@ -2,30 +2,66 @@
 // nothing that happens there can stop the counting.
 import tasks
 import ./follow { Follower, Source }
+import ./grouper { Grouper }
+import ./history { Second }
+import ./pace { Arrival, Pace, Phase }
+import ./pattern { Line }
+import ./ranking { Row }
+import ./tally { Id }
 
 const poll_interval = 100ms
 
-pub shared port Watch = Watcher { add_line, set_sources, summary }
+// The patterns as they were at one moment.
+pub data Board { rows: List<Row>, lines_read: Size, now: Second, phase: Phase }
 
-pub type Watcher { lines_read: Size = 0, sources: List<Source> = [] }
+pub shared port Watch = Watcher { after_read, add_line, board, sources, current_id }
 
-pub fn Watcher.new() -> Watcher { Watcher {} }
+pub type Watcher { pace: Pace, grouper: Grouper = Grouper.new(), latest_sources: List<Source> = [] }
 
-pub fn Watcher.add_line(edit self, _line: Str) { @lines_read += 1 }
+pub fn Watcher.new(now: MonotonicTime) -> Watcher { Watcher { pace: Pace.new(now) } }
 
-pub fn Watcher.set_sources(edit self, take sources: List<Source>) { @sources = sources }
+pub fn Watcher.after_read(
+  edit self,
+  now: MonotonicTime,
+  is_caught_up: Bool,
+  take sources: List<Source>,
+) -> Arrival {
+  @latest_sources = sources
+  @pace.after_read(now, is_caught_up)
+}
 
-pub fn Watcher.summary(self) -> (Size, List<Source>) { (@lines_read, @sources) }
+pub fn Watcher.add_line(edit self, text: Str, arrival: Arrival) {
+  claim @grouper.tally.lines_read == old @grouper.tally.lines_read + 1
+
+  @grouper.add_line(Line { text, arrival })
+}
+
+pub fn Watcher.board(self) -> Board {
+  claim result.lines_read == @grouper.tally.lines_read
+  claim result.rows.sum(row => row.pattern.count) == result.lines_read
+
+  now = @pace.second()
+  Board {
+    rows: ranking.rows(@grouper.tally, now),
+    lines_read: @grouper.tally.lines_read,
+    now,
+    phase: @pace.phase,
+  }
+}
+
+pub fn Watcher.sources(self) -> List<Source> { @latest_sources }
+
+pub fn Watcher.current_id(self, id: Id) -> Id { @grouper.tally.current_id(id) }
 
 // Counts the files' lines until the task is canceled.
 pub fn keep_reading(paths: [Path]) {
   var follower = Follower.new(paths)
   loop {
     round = follower.poll(Clock.monotonic())
-    Watch.set_sources(round.sources)
+    arrival = Watch.after_read(Clock.monotonic(), round.is_caught_up, round.sources)
     for batch in round.batches {
       for line in batch.lines {
-        Watch.add_line(line)
+        Watch.add_line(line, arrival)
         if not tasks.yield_now() { return }
       }
     }

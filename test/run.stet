@@ -32,7 +32,7 @@ fn main() {
   var screen = tui.Pane.new(80, 24, 0)
   wait_for(terminal, edit screen, "1 line")
   io.append_lines("app.log", "user bob logged in\n")
-  wait_for(terminal, edit screen, "2 lines")
+  wait_for(terminal, edit screen, "user __ logged in")
   terminal.add("q".bytes)
 
   // Read to the end, since it can't end while the terminal's buffer is full.

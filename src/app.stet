@@ -1,0 +1,19 @@
+// The state of the screen, and what the user can do to it.
+import ./ranking { Row }
+import ./watch { Board, Watch }
+
+// `selected` is a row of the board, or 0 if it has none.
+pub data App { board: Frozen<Board>, selected: Size = 0 }
+
+pub fn App.new() -> App { App { board: Frozen.of(Watch.board()) } }
+
+pub fn App.selected_row(self) -> read Row? { @board.rows.get(@selected) }
+
+// Takes a new board. The cursor follows its pattern, unless it's on the top row. There it stays, so
+// that an unattended screen always shows what has been lifted.
+pub fn App.refresh(edit self) {
+  followed = if @selected > 0 { @selected_row()?.id } else { none }
+  @board = Frozen.of(Watch.board())
+  id = Watch.current_id(followed else return)
+  @selected = @board.rows.find_where(row => row.id == id) else panic("patterns only go by merging")
+}

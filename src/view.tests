@@ -1,0 +1,92 @@
+// A Session runs the view with no terminal, and the tests stand in for the task that reads.
+import tasks
+import ./follow { Source }
+import ./watch { Watcher }
+
+with Watch = Watcher.new(Clock.monotonic())
+
+const down = "\x1b[B"
+
+type Screen { state: App, session: ui.Session, frame: tui.Frame }
+
+// Starts on files that hold these lines.
+fn open(existing: [Str], size: (Int, Int) = (80, 24)) -> Screen {
+  arrival = Watch.after_read(Clock.monotonic(), true, [])
+  for line in existing { Watch.add_line(line, arrival) }
+  var screen = Screen {
+    state: App.new(),
+    session: ui.Session.new(size),
+    frame: tui.Frame.new(size),
+  }
+
+  screen.press("")
+  screen
+}
+
+fn Screen.press(edit self, keys: Str) {
+  @session.send_keys(keys)
+  @frame = @session.render((edit provider) => with ui.View = edit provider { show(edit @state) })
+}
+
+// Lets time pass, with these lines written in each second.
+fn Screen.pass(edit self, seconds: Int, lines: [Str] = [], sources: List<Source> = []) {
+  for _ in 0..seconds {
+    arrival = Watch.after_read(Clock.monotonic(), true, sources)
+    for line in lines { Watch.add_line(line, arrival) }
+    _ = tasks.sleep(1s)
+    _ = Watch.after_read(Clock.monotonic(), true, sources)
+    @session.advance(1s)
+    @press("")
+  }
+}
+
+// The screen's rows that aren't blank, with single spaces.
+fn Screen.rows(self) -> List<Text> {
+  @frame.text().lines().map(row => row.words().list().join(" ")).filter(row => not row.is_empty())
+}
+
+fn Screen.shows(self, text: Str) -> Bool { @rows().any(row => row.contains(text)) }
+
+fn Screen.is_on(self, text: Str) -> Bool { ui.highlighted_text(@frame).contains(text) }
+
+test "the list shows each pattern's count and blanks, with a new one on top" {
+  var screen = open(["user ann logged in", "user bob logged in", ""])
+  screen.pass(1, ["disk 3 is full"])
+  expect screen.rows().first_items(5) == [
+    "LIVE 4 lines in 3 patterns 1 new",
+    "COUNT PATTERN",
+    "NEW 1 disk __ is full",
+    "2 user __ logged in",
+    "1 (empty line)",
+  ]
+}
+
+test "files that can't be read are named" {
+  var screen = open([])
+  screen.pass(1, sources: [
+    Source { name: "a", problem: "gone" },
+    Source { name: "b", problem: "gone" },
+  ])
+  expect screen.shows("Waiting for a: gone (and 1 more)") and screen.shows("No complete lines yet.")
+}
+
+test "the cursor stays on the top row, and anywhere else it follows its pattern" {
+  var screen = open(["first", "second"])
+  screen.pass(1, ["third"])
+  expect screen.is_on("third")
+  screen.press(each(down, "jjk"))
+  screen.pass(1, ["fourth"])
+  expect screen.is_on("first")
+}
+
+test "the cursor follows a pattern into a merge" {
+  var screen = open(["tick", "user ann bought figs today", "user bob bought nuts today"])
+  screen.press("jj")
+  screen.pass(1, ["user ann bought rice today", "fresh"])
+  expect screen.is_on("user __ bought __ today")
+}
+
+test "a screen of any size can show any line" (columns: u8, rows: u8, line: Text) {
+  var screen = open([line], (Int(columns), Int(rows)))
+  screen.pass(1, [line])
+}
