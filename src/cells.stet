@@ -2,6 +2,9 @@
 import extra/tui { Color, Run, Style }
 import ./ranking { Row, Standing }
 import ./shape
+import ./trend { Rate, Trend }
+
+const bars: [Str; 8] = [" ", "▁", "▂", "▃", "▄", "▅", "▆", "▇"]
 
 pub table tag(standing: Standing) -> Str {
   :burst => "BURST"
@@ -44,3 +47,28 @@ pub fn pattern_runs(row: Row) -> List<Run> {
 
   runs
 }
+
+pub fn rate(of: Rate) -> Text { short_number(of.per_second() else return "-") }
+
+pub fn ratio(of: Trend) -> Text {
+  times = of.ratio() else return "-"
+  if times == F64.infinity() { "from 0" } else { "×{short_number(times)}" }
+}
+
+// Never rounds a small number to 0, which would say that nothing happened.
+fn short_number(number: F64) -> Text {
+  if number == 0.0 { return "0" }
+  if number < 0.05 { return "<0.1" }
+  number.to_fixed(if number < 9.95 { 1 } else { 0 })
+}
+
+// A bar for each count, scaled to the largest. Even one line shows, and the tallest bar stops short
+// of the row above.
+pub fn graph(counts: [Int]) -> Text {
+  largest = max(counts.max() else 0, 1)
+  counts.map(count => bars[(count * (bars.size - 1)).ceil_div(largest)]).join("")
+}
+
+expect graph([0, 1, 500, 1000]) == " ▁▄▇"
+expect graph([0, 0]) == "  "
+expect [0.0, 0.01, 0.26, 9.96, 1234.0].map(short_number) == ["0", "<0.1", "0.3", "10", "1234"]

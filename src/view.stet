@@ -3,15 +3,23 @@ import extra/term_ui as ui
 import extra/tui { Run, Style }
 import ./app { App }
 import ./cells
-import ./ranking
+import ./history { Second }
+import ./ranking { Row }
 import ./watch { Board, Watch }
 
 const refresh_interval = 500ms
 
-table Column | title: Str | width: ui.Length | align: ui.Align {
-  standing   | ""         | :fixed(5)        | :left
-  count      | "COUNT"    | :fit             | :right
-  pattern    | "PATTERN"  | :fill            | :left
+// A row's graph covers the last minute.
+const graph_columns = 12
+const graph_column_seconds = 5
+
+table Column | title: Str    | width: ui.Length      | align: ui.Align {
+  standing   | ""            | :fixed(5)             | :left
+  count      | "COUNT"       | :fit                  | :right
+  rate       | "/SEC"        | :fit                  | :right
+  ratio      | "VS PAST"     | :fit                  | :right
+  graph      | "LAST MINUTE" | :fixed(graph_columns) | :left
+  pattern    | "PATTERN"     | :fill                 | :left
 }
 
 // This runs again after every key or timer, so it only changes the state inside a handler.
@@ -71,14 +79,7 @@ fn pattern_list(edit state: App) {
     columns,
     board.rows.size,
     state.selected,
-    (at, column) => {
-      row = board.rows[at]
-      match Column.all[column] {
-        :standing => ui.label(cells.tag(row.standing), style: cells.style(row.standing))
-        :count => ui.label(row.pattern.count.with_commas(), align: :right)
-        :pattern => ui.styled_text(cells.pattern_runs(row), wraps: false)
-      }
-    },
+    (at, column) => { cell(board.rows[at], Column.all[column], board.now) },
   )
 
   if ui.is_pressed(:char('j')) {
@@ -86,4 +87,19 @@ fn pattern_list(edit state: App) {
   }
 
   if ui.is_pressed(:char('k')) { state.selected = max(state.selected - 1, 0) }
+}
+
+fn cell(row: Row, column: Column, now: Second) {
+  style = cells.style(row.standing)
+  match column {
+    :standing => ui.label(cells.tag(row.standing), style: style)
+    :count => ui.label(row.pattern.count.with_commas(), align: :right)
+    :rate => ui.label(cells.rate(row.trend.recent), align: :right)
+    :ratio => ui.label(cells.ratio(row.trend), style: style, align: :right)
+    :graph => {
+      counts = row.pattern.history.periods(now, graph_columns, graph_column_seconds)
+      ui.label(cells.graph(counts), style: style)
+    }
+    :pattern => ui.styled_text(cells.pattern_runs(row), wraps: false)
+  }
 }

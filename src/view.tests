@@ -54,10 +54,23 @@ test "the list shows each pattern's count and blanks, with a new one on top" {
   screen.pass(1, ["disk 3 is full"])
   expect screen.rows().first_items(5) == [
     "LIVE 4 lines in 3 patterns 1 new",
-    "COUNT PATTERN",
-    "NEW 1 disk __ is full",
-    "2 user __ logged in",
-    "1 (empty line)",
+    "COUNT /SEC VS PAST LAST MINUTE PATTERN",
+    "NEW 1 1.0 - ▇ disk __ is full",
+    "2 0 - user __ logged in",
+    "1 0 - (empty line)",
+  ]
+}
+
+test "each pattern has its rate, a comparison with its own past and a graph" {
+  var screen = open(["silent"])
+  screen.pass(60, ["steady", "steady", "steady", "rising"])
+  screen.pass(10, ["steady", "steady", "steady", "rising", "rising", "rising", "rising", "silent"])
+  expect screen.rows().first_items(5) == [
+    "LIVE 321 lines in 3 patterns 2 burst",
+    "COUNT /SEC VS PAST LAST MINUTE PATTERN",
+    "BURST 11 1.0 from 0 ▇▇ silent",
+    "BURST 100 4.0 ×4.0 ▂▂▂▂▂▂▂▂▂▂▇▇ rising",
+    "210 3.0 ×1.0 ▇▇▇▇▇▇▇▇▇▇▇▇ steady",
   ]
 }
 
