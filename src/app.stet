@@ -3,7 +3,7 @@ import ./ranking { Row }
 import ./watch { Board, Watch }
 
 // `selected` is a row of the board, or 0 if it has none.
-pub data App { board: Frozen<Board>, selected: Size = 0 }
+pub data App { board: Frozen<Board>, selected: Size = 0, is_frozen: Bool = false }
 
 pub fn App.new() -> App { App { board: Frozen.of(Watch.board()) } }
 
@@ -12,8 +12,16 @@ pub fn App.selected_row(self) -> read Row? { @board.rows.get(@selected) }
 // Takes a new board. The cursor follows its pattern, unless it's on the top row. There it stays, so
 // that an unattended screen always shows what has been lifted.
 pub fn App.refresh(edit self) {
+  claim if old @is_frozen { identical(self, old self) }
+
+  if @is_frozen { return }
   followed = if @selected > 0 { @selected_row()?.id } else { none }
   @board = Frozen.of(Watch.board())
   id = Watch.current_id(followed else return)
   @selected = @board.rows.find_where(row => row.id == id) else panic("patterns only go by merging")
+}
+
+pub fn App.toggle_freeze(edit self) {
+  @is_frozen = not @is_frozen
+  @refresh()
 }

@@ -44,6 +44,25 @@ test "lines are counted as they're written, and a missing file is named" {
   })
 }
 
+test "lines are counted through a rotation while the view is frozen" {
+  append("a.log", "job 1 done\n")
+  while_running(() => {
+    Stdin.after(0s, " ")
+    wait(1s)
+    append("a.log", "job 2 done\nhalf a li")
+    io.rename("a.log", "a.log.1")
+    append("a.log", "job 3 done\n")
+    append("b.log", "disk is full\n")
+    wait(1s)
+    expect screen().contains("1 line in 1 pattern  +3 lines since")
+    expect not screen().contains("disk is full")
+
+    Stdin.after(0s, " ")
+    wait(1s)
+    expect screen().contains("4 lines in 2 patterns") and screen().contains("disk is full")
+  })
+}
+
 test "q quits, and the terminal is put back" {
   run_as_written()  // If the q were lost, the program would rightly keep running.
   Stdin.after(2s, "q")

@@ -5,7 +5,7 @@ import ./app { App }
 import ./cells
 import ./history { Second }
 import ./ranking { Row }
-import ./watch { Board, Watch }
+import ./watch { Watch }
 
 const refresh_interval = 500ms
 
@@ -25,15 +25,21 @@ table Column | title: Str    | width: ui.Length      | align: ui.Align {
 // This runs again after every key or timer, so it only changes the state inside a handler.
 pub fn show(edit state: App) {
   if ui.every("refresh", refresh_interval) { state.refresh() }
-  header(state.board.value)
+  header(state)
   file_problems()
   pattern_list(edit state)
+  if ui.is_pressed(:char(' '), help: if state.is_frozen { "resume" } else { "freeze" }) {
+    state.toggle_freeze()
+  }
+
   if ui.is_pressed(:char('q'), help: "quit") { ui.quit() }
   ui.key_help()
 }
 
-fn header(board: Board) {
+fn header(state: App) {
+  board = state.board
   status = match board.phase {
+    _ if state.is_frozen => cells.badge("FROZEN", :yellow)
     :starting | :resuming => cells.badge("CATCHING UP", :blue)
     :live => cells.badge("LIVE", :green)
   }
@@ -49,6 +55,11 @@ fn header(board: Board) {
     if count > 0 {
       runs.push(Run { text: "  {count} {standing.name}", style: cells.style(standing) })
     }
+  }
+
+  if state.is_frozen {
+    since = cells.counted(Watch.lines_read() - board.lines_read, "line")
+    runs.push(Run { text: "  +{since} since", style: Style { color: :yellow } })
   }
 
   ui.styled_text(runs, wraps: false)

@@ -99,6 +99,19 @@ test "the cursor follows a pattern into a merge" {
   expect screen.is_on("user __ bought __ today")
 }
 
+test "a frozen list holds still, while the lines and their rates are still counted" {
+  var screen = open(["tick"])
+  screen.pass(20, ["tick"])
+  screen.press(" ")
+  before = screen.rows()
+  screen.pass(10, ["tick", "tick", "tick", "fresh"])
+  expect screen.rows()[0] == "FROZEN 21 lines in 1 pattern +40 lines since"
+  expect screen.rows()[1..] == before[1..]
+
+  screen.press(" ")
+  expect screen.shows("LIVE 61 lines in 2 patterns") and screen.shows("BURST 51 3.0 ×3.0")
+}
+
 test "a screen of any size can show any line" (columns: u8, rows: u8, line: Text) {
   var screen = open([line], (Int(columns), Int(rows)))
   screen.pass(1, [line])

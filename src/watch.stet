@@ -14,7 +14,7 @@ const poll_interval = 100ms
 // The patterns as they were at one moment.
 pub data Board { rows: List<Row>, lines_read: Size, now: Second, phase: Phase }
 
-pub shared port Watch = Watcher { after_read, add_line, board, sources, current_id }
+pub shared port Watch = Watcher { after_read, add_line, board, lines_read, sources, current_id }
 
 pub type Watcher { pace: Pace, grouper: Grouper = Grouper.new(), latest_sources: List<Source> = [] }
 
@@ -48,6 +48,8 @@ pub fn Watcher.board(self) -> Board {
     phase: @pace.phase,
   }
 }
+
+pub fn Watcher.lines_read(self) -> Size { @grouper.tally.lines_read }
 
 pub fn Watcher.sources(self) -> List<Source> { @latest_sources }
 
