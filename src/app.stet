@@ -3,19 +3,24 @@ import ./ranking { Row }
 import ./watch { Board, Watch }
 
 // `selected` is a row of the board, or 0 if it has none.
-pub data App { board: Frozen<Board>, selected: Size = 0, is_frozen: Bool = false }
+pub data App {
+  board: Frozen<Board>,
+  selected: Size = 0,
+  is_frozen: Bool = false,
+  shows_details: Bool = false,
+}
 
 pub fn App.new() -> App { App { board: Frozen.of(Watch.board()) } }
 
 pub fn App.selected_row(self) -> read Row? { @board.rows.get(@selected) }
 
-// Takes a new board. The cursor follows its pattern, unless it's on the top row. There it stays, so
-// that an unattended screen always shows what has been lifted.
+// Takes a new board. The cursor follows its pattern, unless it's on the list's top row. There it
+// stays, so that an unattended screen always shows what has been lifted.
 pub fn App.refresh(edit self) {
   claim if old @is_frozen { identical(self, old self) }
 
   if @is_frozen { return }
-  followed = if @selected > 0 { @selected_row()?.id } else { none }
+  followed = if @selected > 0 or @shows_details { @selected_row()?.id } else { none }
   @board = Frozen.of(Watch.board())
   id = Watch.current_id(followed else return)
   @selected = @board.rows.find_where(row => row.id == id) else panic("patterns only go by merging")

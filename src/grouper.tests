@@ -36,6 +36,20 @@ test "patterns merge when a line shows that they're alike, and keep all of their
   expect grouped(after).tally.current_id(each(0, 1, 3)) == 0
 }
 
+test "a merged pattern's samples are the latest five lines of both" {
+  lines: List<Text> = [
+    "user ann bought 1 fig today",
+    "user bob bought 2 nuts today",
+    "user ann bought 3 fig today",
+    "user bob bought 4 nuts today",
+    "user bob bought 5 nuts today",
+    "user ann bought 6 eggs today",
+  ]
+  expect grouped(lines).tally.patterns[0].samples.map(sample => sample.text) == lines[1..]
+  expect grouped(lines + lines[..1]).tally.patterns[0].samples.map(sample => sample.number)
+    == [2, 3, 4, 5, 6]
+}
+
 test "a line goes to a pattern that covers it, before one that it would widen" {
   expect summary(["x b c d e", "a b c p", "a b c q", "a b c d e"])
     == [(3, "a b c _"), (1, "x b c d e")]

@@ -4,18 +4,25 @@ import ./pace { Arrival }
 import ./template { Template }
 import ./trend { Trend }
 
-// A complete line, and when it came.
-pub data Line { text: Str, arrival: Arrival }
+const max_samples = 5
 
-// `first_seen` is none if one of its lines was in a file at the start.
+// A complete line, the file that it's from, and when it came.
+pub data Line { text: Str, source: Str = "", arrival: Arrival }
+
+// `number` is how many lines were read before this one.
+pub data Sample { number: Size, source: Text, text: Text }
+
+// `first_seen` is none if one of its lines was in a file at the start. `samples` are its latest
+// lines, the oldest first.
 pub type Pattern {
   pub template: Template,
   pub readonly count: Size,
   pub readonly first_seen: Second?,
   pub readonly history: History = History.new(),
+  pub readonly samples: List<Sample> = [],
 }
 
-pub fn Pattern.new(take template: Template, first: Line) -> Pattern {
+pub fn Pattern.new(take template: Template, first: Line, number: Size) -> Pattern {
   claim result.count == 1
 
   first_seen = match first.arrival {
@@ -24,15 +31,17 @@ pub fn Pattern.new(take template: Template, first: Line) -> Pattern {
   }
 
   var pattern = Pattern { template, count: 0, first_seen }
-  pattern.add(first)
+  pattern.add(first, number)
   pattern
 }
 
-pub fn Pattern.add(edit self, line: Line) {
+pub fn Pattern.add(edit self, line: Line, number: Size) {
   claim @count == old @count + 1
 
   @count += 1
   if line.arrival is :live(second) { @history.add_line(second) }
+  if @samples.size == max_samples { @samples.remove(0) }
+  @samples.push(Sample { number, source: line.source, text: line.text })
 }
 
 pub fn Pattern.absorb(edit self, other: Pattern) {
@@ -41,6 +50,8 @@ pub fn Pattern.absorb(edit self, other: Pattern) {
   @count += other.count
   @first_seen = if (@first_seen, other.first_seen) is (some(a), some(b)) { min(a, b) } else { none }
   @history.merge(other.history)
+  all = (@samples + other.samples).sorted_by(sample => sample.number)
+  @samples = copy all.last_items(max_samples)
 }
 
 pub fn Pattern.trend(self, now: Second) -> Trend { trend.of(@history, @first_seen else 0, now) }

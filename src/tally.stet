@@ -29,7 +29,7 @@ pub fn Tally.start(edit self, take template: Template, line: Line) -> Id {
   claim not (old @patterns).has(result) and @patterns[result].count == 1
 
   id = @lines_read
-  @patterns[id] = Frozen.of(Pattern.new(template, line))
+  @patterns[id] = Frozen.of(Pattern.new(template, line, @lines_read))
   @lines_read += 1
   id
 }
@@ -41,7 +41,7 @@ pub fn Tally.count_in(edit self, id: Id, line: Line) {
   claim @lines_read == old @lines_read + 1
   claim @patterns[id].count == (old @patterns)[id].count + 1
 
-  @patterns[id].edit_value(each => each.add(line))
+  @patterns[id].edit_value(each => each.add(line, @lines_read))
   @lines_read += 1
 }
 

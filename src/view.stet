@@ -3,6 +3,7 @@ import extra/term_ui as ui
 import extra/tui { Run, Style }
 import ./app { App }
 import ./cells
+import ./details
 import ./history { Second }
 import ./ranking { Row }
 import ./watch { Watch }
@@ -27,7 +28,13 @@ pub fn show(edit state: App) {
   if ui.every("refresh", refresh_interval) { state.refresh() }
   header(state)
   file_problems()
-  pattern_list(edit state)
+  if state.shows_details and state.selected_row() is some(row) {
+    details.show(row, state.board.now)
+    if ui.is_pressed(:escape, help: "back") or ui.is_pressed(:enter) { state.shows_details = false }
+  } else {
+    pattern_list(edit state)
+  }
+
   if ui.is_pressed(:char(' '), help: if state.is_frozen { "resume" } else { "freeze" }) {
     state.toggle_freeze()
   }
@@ -93,6 +100,7 @@ fn pattern_list(edit state: App) {
     (at, column) => { cell(board.rows[at], Column.all[column], board.now) },
   )
 
+  if ui.is_pressed(:enter, help: "samples") { state.shows_details = true }
   if ui.is_pressed(:char('j')) {
     state.selected = min(state.selected + 1, board.rows.size - 1)
   }

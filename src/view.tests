@@ -1,18 +1,20 @@
 // A Session runs the view with no terminal, and the tests stand in for the task that reads.
 import tasks
 import ./follow { Source }
+import ./pattern { Line }
 import ./watch { Watcher }
 
 with Watch = Watcher.new(Clock.monotonic())
 
 const down = "\x1b[B"
+const escape = "\x1b"
 
 type Screen { state: App, session: ui.Session, frame: tui.Frame }
 
 // Starts on files that hold these lines.
 fn open(existing: [Str], size: (Int, Int) = (80, 24)) -> Screen {
   arrival = Watch.after_read(Clock.monotonic(), true, [])
-  for line in existing { Watch.add_line(line, arrival) }
+  for text in existing { Watch.add_line(Line { text, source: "old.log", arrival }) }
   var screen = Screen {
     state: App.new(),
     session: ui.Session.new(size),
@@ -32,7 +34,7 @@ fn Screen.press(edit self, keys: Str) {
 fn Screen.pass(edit self, seconds: Int, lines: [Str] = [], sources: List<Source> = []) {
   for _ in 0..seconds {
     arrival = Watch.after_read(Clock.monotonic(), true, sources)
-    for line in lines { Watch.add_line(line, arrival) }
+    for text in lines { Watch.add_line(Line { text, source: "app.log", arrival }) }
     _ = tasks.sleep(1s)
     _ = Watch.after_read(Clock.monotonic(), true, sources)
     @session.advance(1s)
@@ -112,7 +114,42 @@ test "a frozen list holds still, while the lines and their rates are still count
   expect screen.shows("LIVE 61 lines in 2 patterns") and screen.shows("BURST 51 3.0 ×3.0")
 }
 
+test "Enter shows a pattern's latest lines, and stays with it when another is lifted" {
+  var screen = open(["user ann logged in"])
+  screen.press("\r")
+  screen.pass(1, ["user \x1b[1mbob\x1b[0m logged in", "fresh"])
+  expect screen.shows("user __ logged in") and not screen.shows("fresh")
+  expect screen.shows("app.log user bob logged in") and screen.shows("old.log user ann logged in")
+
+  screen.press(each("\r", escape))
+  expect screen.shows("fresh") and screen.is_on("logged in")
+}
+
+test "the details give both of the rates that are compared" {
+  var screen = open(["tick"])
+  screen.pass(30, ["tick"])
+  screen.pass(10, ["tick", "tick", "tick", "tick"])
+  screen.press("\r")
+  expect screen.shows("4.0/s in the last 10 s, against 1.0/s in the 30 s before (×4.0)")
+}
+
+test "a frozen view's samples hold still too" {
+  var screen = open(["job 1 done"])
+  screen.press(" ")
+  screen.pass(1, ["job 2 done"])
+  screen.press("\r")
+  expect screen.shows("job 1 done") and not screen.shows("job 2 done")
+}
+
+test "Enter does nothing on an empty list" {
+  var screen = open([])
+  screen.press("\r")
+  screen.pass(1, ["tick"])
+  expect screen.shows("PATTERN")
+}
+
 test "a screen of any size can show any line" (columns: u8, rows: u8, line: Text) {
   var screen = open([line], (Int(columns), Int(rows)))
   screen.pass(1, [line])
+  screen.press("\r")
 }

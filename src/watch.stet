@@ -30,10 +30,10 @@ pub fn Watcher.after_read(
   @pace.after_read(now, is_caught_up)
 }
 
-pub fn Watcher.add_line(edit self, text: Str, arrival: Arrival) {
+pub fn Watcher.add_line(edit self, line: Line) {
   claim @grouper.tally.lines_read == old @grouper.tally.lines_read + 1
 
-  @grouper.add_line(Line { text, arrival })
+  @grouper.add_line(line)
 }
 
 pub fn Watcher.board(self) -> Board {
@@ -62,8 +62,8 @@ pub fn keep_reading(paths: [Path]) {
     round = follower.poll(Clock.monotonic())
     arrival = Watch.after_read(Clock.monotonic(), round.is_caught_up, round.sources)
     for batch in round.batches {
-      for line in batch.lines {
-        Watch.add_line(line, arrival)
+      for text in batch.lines {
+        Watch.add_line(Line { text, source: batch.source, arrival })
         if not tasks.yield_now() { return }
       }
     }

@@ -1,0 +1,63 @@
+// The page for one pattern: its whole text, its rates, a larger graph and sample lines.
+import extra/term_ui as ui
+import extra/tui { Run, Style }
+import ./cells
+import ./history { Second }
+import ./ranking { Row }
+import ./shape
+import ./trend { Trend }
+
+// The graph covers five minutes.
+const graph_columns = 60
+const graph_column_seconds = 5
+
+const muted = Style { dim: true }
+
+pub fn show(row: Row, now: Second) {
+  ui.panel(title(row), height: :fill, padding: (1, 0), () => ui.scroll("details", () => {
+    ui.styled_text(cells.pattern_runs(row))
+    ui.text(comparison(row.trend), style: cells.style(row.standing))
+    graph(row, now)
+    ui.separator()
+    ui.label("Latest lines, the newest first", style: muted)
+    for _, sample in reverse row.pattern.samples {
+      ui.styled_text([
+        Run { text: "{sample.source}  ", style: Style { color: :cyan } },
+        Run { text: shape.without_colors(sample.text) },
+      ])
+    }
+  }))
+}
+
+fn title(row: Row) -> Text {
+  "{cells.tag(row.standing)} {cells.counted(row.pattern.count, "line")}".trim()
+}
+
+fn comparison(of: Trend) -> Text {
+  if of.recent.seconds == 0 { return "No rate yet" }
+  recent = "{cells.rate(of.recent)}/s in the last {of.recent.seconds} s"
+  if not of.has_past() { return "{recent}, with too short a past to compare" }
+  ratio = if of.ratio() is none { "" } else { " ({cells.ratio(of)})" }
+  "{recent}, against {cells.rate(of.past)}/s in the {of.past.seconds} s before{ratio}"
+}
+
+fn graph(row: Row, now: Second) {
+  counts = row.pattern.history.periods(now, graph_columns, graph_column_seconds)
+  peak = trend.Rate {
+    lines: counts.max() else panic("it has columns"),
+    seconds: graph_column_seconds,
+  }
+
+  ui.column(width: :at_most(graph_columns), () => {
+    ui.sparkline(
+      counts.map(count => Size(count)),
+      style: cells.style(row.standing),
+      height: :fixed(4),
+    )
+    ui.row(style: muted, () => {
+      ui.label("5 min ago")
+      ui.label("peak {cells.rate(peak)}/s", align: :center, width: :fill)
+      ui.label("now")
+    })
+  })
+}
