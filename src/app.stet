@@ -30,3 +30,20 @@ pub fn App.toggle_freeze(edit self) {
   @is_frozen = not @is_frozen
   @refresh()
 }
+
+// Marks the selected pattern as familiar, or takes its mark off.
+pub fn App.toggle_familiar(edit self) {
+  row = @selected_row() else return
+  is_familiar = not row.pattern.is_familiar
+  Watch.set_familiar(row.id, is_familiar)
+  if @is_frozen {
+    marked = row.with_familiar(is_familiar, @board.now)
+    @board.edit_value(board => board.rows[@selected] = marked)
+    return
+  }
+
+  // The cursor doesn't sink with a pattern that's dismissed. It stays for the next one.
+  place = @selected
+  @refresh()
+  if is_familiar and not @shows_details { @selected = min(place, @selected) }
+}

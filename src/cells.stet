@@ -7,15 +7,19 @@ import ./trend { Rate, Trend }
 const bars: [Str; 8] = [" ", "▁", "▂", "▃", "▄", "▅", "▆", "▇"]
 
 pub table tag(standing: Standing) -> Str {
-  :burst => "BURST"
-  :new   => "NEW"
-  :usual => ""
+  :burst          => "BURST"
+  :new            => "NEW"
+  :familiar_burst => "burst"
+  :usual          => ""
+  :familiar       => "fam."
 }
 
 pub table style(standing: Standing) -> Style {
-  :burst => Style { color: :magenta, bold: true }
-  :new   => Style { color: :green, bold: true }
-  :usual => Style {}
+  :burst          => Style { color: :magenta, bold: true }
+  :new            => Style { color: :green, bold: true }
+  :familiar_burst => Style { color: :magenta }
+  :usual          => Style {}
+  :familiar       => Style { dim: true }
 }
 
 pub fn badge(text: Str, color: Color) -> Run {
@@ -39,10 +43,14 @@ pub fn pattern_runs(row: Row) -> List<Run> {
     else => :usual
   }
 
+  dim = row.pattern.is_familiar
   var runs = List<Run>()
   for part in text.split(shape.blank) {
-    if not runs.is_empty() { runs.push(Run { text: "__", style: Style { color: :cyan } }) }
-    runs.push(Run { text: part, style: Style { color } })
+    if not runs.is_empty() {
+      runs.push(Run { text: "__", style: Style { color: :cyan, dim } })
+    }
+
+    runs.push(Run { text: part, style: Style { color, dim } })
   }
 
   runs

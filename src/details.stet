@@ -30,7 +30,14 @@ pub fn show(row: Row, now: Second) {
 }
 
 fn title(row: Row) -> Text {
-  "{cells.tag(row.standing)} {cells.counted(row.pattern.count, "line")}".trim()
+  lines = cells.counted(row.pattern.count, "line")
+  match row.standing {
+    :burst => "{lines}, in a burst"
+    :new => "{lines}, new"
+    :familiar_burst => "{lines}, familiar but in a burst"
+    :usual => lines
+    :familiar => "{lines}, familiar"
+  }
 }
 
 fn comparison(of: Trend) -> Text {

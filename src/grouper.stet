@@ -18,6 +18,10 @@ pub fn Grouper.add_line(edit self, line: Line) {
   _ = @place(Template.of_shape(shape.of(shape.without_colors(line.text))), line)
 }
 
+pub fn Grouper.set_familiar(edit self, id: Id, is_familiar: Bool) {
+  @tally.set_familiar(id, is_familiar)
+}
+
 // Counts a line in the pattern that suits it best, or else in a new one, and returns that pattern.
 fn Grouper.place(edit self, take alone: Template, line: Line) -> Id {
   claim @tally.lines_read == old @tally.lines_read + 1

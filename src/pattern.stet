@@ -16,6 +16,7 @@ pub data Sample { number: Size, source: Text, text: Text }
 // lines, the oldest first.
 pub type Pattern {
   pub template: Template,
+  pub is_familiar: Bool = false,
   pub readonly count: Size,
   pub readonly first_seen: Second?,
   pub readonly history: History = History.new(),
@@ -47,7 +48,11 @@ pub fn Pattern.add(edit self, line: Line, number: Size) {
 pub fn Pattern.absorb(edit self, other: Pattern) {
   claim @count == old @count + other.count
 
+  // A merge never makes lines familiar that the user hasn't marked.
+  claim @is_familiar == (old @is_familiar and other.is_familiar)
+
   @count += other.count
+  @is_familiar = @is_familiar and other.is_familiar
   @first_seen = if (@first_seen, other.first_seen) is (some(a), some(b)) { min(a, b) } else { none }
   @history.merge(other.history)
   all = (@samples + other.samples).sorted_by(sample => sample.number)

@@ -10,6 +10,13 @@ test "lines that had piled up are in the count, but in no rate" {
   expect pattern.count == 3 and pattern.trend(5).recent.lines == 1
 }
 
+test "a merged pattern is familiar only if both were" {
+  var first = pattern_with([:existing]), second = pattern_with([:existing])
+  (first.is_familiar, second.is_familiar) = (true, each(true, false))
+  first.absorb(second)
+  expect first.is_familiar == second.is_familiar
+}
+
 test "a merged pattern has the past of both" {
   var pattern = pattern_with([:live(25), :live(26)])
   pattern.absorb(pattern_with([:live(5)]))

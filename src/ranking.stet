@@ -7,7 +7,7 @@ import ./trend { Trend }
 const new_seconds = 60
 
 // From the top of the list to the bottom.
-pub type Standing = burst | new | usual
+pub type Standing = burst | new | familiar_burst | usual | familiar
 
 pub data Row { id: Id, pattern: Frozen<Pattern>, trend: Trend, standing: Standing }
 
@@ -16,7 +16,7 @@ pub fn rows(tally: Tally, now: Second) -> List<Row> {
   claim result.sum(row => row.pattern.count) == tally.lines_read
   claim every row in result { row.trend == row.pattern.trend(now) }
 
-  // Nothing that's new or bursting is below a pattern that's neither.
+  // Nothing that needs attention is below a pattern that doesn't.
   claim every upper in 0..result.size {
     every lower in upper..result.size {
       if needs_attention(result[lower], now) { needs_attention(result[upper], now) }
@@ -29,14 +29,31 @@ pub fn rows(tally: Tally, now: Second) -> List<Row> {
 }
 
 spec fn needs_attention(row: Row, now: Second) -> Bool {
-  row.trend.is_burst() or (row.pattern.first_seen is some(second) and now < second + 60)
+  row.trend.is_burst()
+    or (not row.pattern.is_familiar
+      and row.pattern.first_seen is some(second)
+      and now < second + 60)
 }
 
 fn row_for(id: Id, pattern: Frozen<Pattern>, now: Second) -> Row {
   trend = pattern.trend(now)
   is_new = pattern.first_seen is some(second) and now - second < new_seconds
-  standing: Standing = if trend.is_burst() { :burst } else if is_new { :new } else { :usual }
-  Row { id, pattern, trend, standing }
+  Row { id, pattern, trend, standing: standing_of(pattern.is_familiar, trend.is_burst(), is_new) }
+}
+
+table standing_of(is_familiar: Bool, is_burst: Bool, is_new: Bool) -> Standing {
+  false | true  | _     => :burst
+  false | false | true  => :new
+  true  | true  | _     => :familiar_burst
+  false | false | false => :usual
+  true  | false | _     => :familiar
+}
+
+// The same row with its mark changed, for a board that's frozen.
+pub fn Row.with_familiar(self, is_familiar: Bool, now: Second) -> Row {
+  var marked = @pattern
+  marked.edit_value(each => each.is_familiar = is_familiar)
+  row_for(@id, marked, now)
 }
 
 // Orders the rows of one standing, the heaviest first: the sharpest burst, the newest pattern and
@@ -44,8 +61,8 @@ fn row_for(id: Id, pattern: Frozen<Pattern>, now: Second) -> Row {
 fn weight(row: Row) -> Int {
   (recent, past) = (row.trend.recent, row.trend.past)
   match row.standing {
-    :burst => recent.lines * past.seconds / (past.lines + 1)
+    :burst | :familiar_burst => recent.lines * past.seconds / (past.lines + 1)
     :new => row.id
-    :usual => recent.lines + past.lines
+    :usual | :familiar => recent.lines + past.lines
   }
 }

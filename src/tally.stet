@@ -65,6 +65,12 @@ pub fn Tally.merge(edit self, older: Id, newer: Id) {
   @merged_into[newer] = older
 }
 
+pub fn Tally.set_familiar(edit self, id: Id, is_familiar: Bool) {
+  claim @lines_read == old @lines_read
+
+  @patterns[@current_id(id)].edit_value(each => each.is_familiar = is_familiar)
+}
+
 // Returns the pattern that now has the lines of the one that had this id.
 pub fn Tally.current_id(self, id: Id) -> Id {
   var current = id

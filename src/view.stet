@@ -35,6 +35,11 @@ pub fn show(edit state: App) {
     pattern_list(edit state)
   }
 
+  if state.selected_row()?.pattern.is_familiar is some(is_familiar)
+      and ui.is_pressed(:char('f'), help: if is_familiar { "unmark" } else { "mark familiar" }) {
+    state.toggle_familiar()
+  }
+
   if ui.is_pressed(:char(' '), help: if state.is_frozen { "resume" } else { "freeze" }) {
     state.toggle_freeze()
   }
@@ -57,11 +62,14 @@ fn header(state: App) {
       text: " {cells.counted(board.lines_read, "line")} in {cells.counted(board.rows.size, "pattern")}",
     },
   ]
-  for standing in [ranking.Standing.burst, :new] {
-    count = board.rows.count(row => row.standing == standing)
-    if count > 0 {
-      runs.push(Run { text: "  {count} {standing.name}", style: cells.style(standing) })
-    }
+  bursts = board.rows.count(row => row.standing is :burst | :familiar_burst)
+  if bursts > 0 {
+    runs.push(Run { text: "  {cells.counted(bursts, "burst")}", style: cells.style(:burst) })
+  }
+
+  new = board.rows.count(row => row.standing is :new)
+  if new > 0 {
+    runs.push(Run { text: "  {new} new", style: cells.style(:new) })
   }
 
   if state.is_frozen {

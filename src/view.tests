@@ -68,7 +68,7 @@ test "each pattern has its rate, a comparison with its own past and a graph" {
   screen.pass(60, ["steady", "steady", "steady", "rising"])
   screen.pass(10, ["steady", "steady", "steady", "rising", "rising", "rising", "rising", "silent"])
   expect screen.rows().first_items(5) == [
-    "LIVE 321 lines in 3 patterns 2 burst",
+    "LIVE 321 lines in 3 patterns 2 bursts",
     "COUNT /SEC VS PAST LAST MINUTE PATTERN",
     "BURST 11 1.0 from 0 ▇▇ silent",
     "BURST 100 4.0 ×4.0 ▂▂▂▂▂▂▂▂▂▂▇▇ rising",
@@ -146,6 +146,62 @@ test "Enter does nothing on an empty list" {
   screen.press("\r")
   screen.pass(1, ["tick"])
   expect screen.shows("PATTERN")
+}
+
+test "f sinks a new pattern and leaves the cursor for the next, and f again brings it back" {
+  var screen = open(["old"])
+  screen.pass(1, ["first", "second"])
+  screen.press("f")
+  expect screen.rows()[2..5] == ["NEW 1 1.0 - ▇ first", "1 0 - old", "fam. 1 1.0 - ▇ second"]
+  expect screen.is_on("first")
+
+  screen.press("jjf")
+  expect screen.rows()[2] == "NEW 1 1.0 - ▇ second" and screen.is_on("second")
+}
+
+test "a familiar pattern's burst is still lifted, but below what's new" {
+  var screen = open(["known", "busy"])
+  screen.press("f")
+  screen.pass(20, ["busy", "busy", "busy"])
+  screen.pass(10, ["busy", "busy", "busy", "known", "fresh"])
+  rows = screen.rows()
+  expect rows[2].ends_with("fresh") and rows[3].starts_with("burst") and rows[4].ends_with("busy")
+}
+
+test "a mark in a frozen view moves nothing, and reaches a pattern that has since merged" {
+  var screen = open(["user ann bought figs today", "user bob bought nuts today", "tick"])
+  screen.press(" ")
+  screen.pass(1, ["user ann bought rice today"])
+  screen.press("jf")
+  expect screen.rows()[3] == "fam. 1 - - user bob bought nuts today"
+  screen.press(" ")
+  expect screen.rows()[3] == "fam. 3 1.0 - ▇ user __ bought __ today"
+}
+
+type Step = key(u8) | write(List<Word>)
+type Word = ann | bob | cat | dog
+
+test "whatever is typed or written, the counts on the board add up" (steps: List<Step>) {
+  var screen = open([]), written = 0, shown = 0
+  for step in steps.first_items(40) {
+    match step {
+      :key(choice) => {
+        events = screen.session.active_events()
+        screen.session.send_event(events[choice % events.size])
+        screen.press("")
+        if screen.session.has_quit() { return }
+      }
+      :write(words) => {
+        screen.pass(1, [words.first_items(6).map(word => "{word}").join(" ")])
+        written += 1
+      }
+    }
+
+    if not screen.state.is_frozen { shown = written }
+    expect screen.state.board.rows.sum(row => row.pattern.count) == shown
+    expect Watch.lines_read() == written
+    expect shown == 0 or screen.state.selected_row() is not none
+  }
 }
 
 test "a screen of any size can show any line" (columns: u8, rows: u8, line: Text) {

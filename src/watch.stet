@@ -14,7 +14,15 @@ const poll_interval = 100ms
 // The patterns as they were at one moment.
 pub data Board { rows: List<Row>, lines_read: Size, now: Second, phase: Phase }
 
-pub shared port Watch = Watcher { after_read, add_line, board, lines_read, sources, current_id }
+pub shared port Watch = Watcher {
+  after_read,
+  add_line,
+  board,
+  lines_read,
+  sources,
+  current_id,
+  set_familiar,
+}
 
 pub type Watcher { pace: Pace, grouper: Grouper = Grouper.new(), latest_sources: List<Source> = [] }
 
@@ -54,6 +62,10 @@ pub fn Watcher.lines_read(self) -> Size { @grouper.tally.lines_read }
 pub fn Watcher.sources(self) -> List<Source> { @latest_sources }
 
 pub fn Watcher.current_id(self, id: Id) -> Id { @grouper.tally.current_id(id) }
+
+pub fn Watcher.set_familiar(edit self, id: Id, is_familiar: Bool) {
+  @grouper.set_familiar(id, is_familiar)
+}
 
 // Counts the files' lines until the task is canceled.
 pub fn keep_reading(paths: [Path]) {
