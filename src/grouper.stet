@@ -4,11 +4,15 @@ import ./shape
 import ./tally { Id, Tally }
 import ./template { Template }
 
+// A line that's only loosely like one pattern may be a different message. If it's loosely like this
+// many, they're one message with several parts that change.
+const crowd = 4
+
 // `with_word` has the patterns that contain each word. Those that have no words are under "".
 pub type Grouper { pub readonly tally: Tally = Tally.new(), with_word: Map<Text, Set<Id>> = Map() }
 
 // A pattern that a template folds with, and the template that would cover both.
-type Match { id: Id, both: Template }
+type Match { id: Id, both: Template, is_close: Bool }
 
 pub fn Grouper.new() -> Grouper { Grouper {} }
 
@@ -26,8 +30,12 @@ pub fn Grouper.set_familiar(edit self, id: Id, is_familiar: Bool) {
 fn Grouper.place(edit self, take alone: Template, line: Line) -> Id {
   claim @tally.lines_read == old @tally.lines_read + 1
 
+  var matches = @matches(alone)
+  if matches.size < crowd or matches.any(found => found.is_close) {
+    matches.retain(found => found.is_close)
+  }
+
   // A pattern that already covers the line is better than one that would have to lose words.
-  matches = @matches(alone)
   best = matches.min_by(found => (@loses_words(found), -found.both.words.size, found.id)) else {
     id = @tally.start(alone, line)
     @add_to_index(id)
@@ -50,15 +58,19 @@ fn Grouper.merge_alike(edit self, changed: Id) -> Id {
 
   var id = changed
   loop {
-    others = @matches(@template(id)).map(found => found.id).filter(other => other != id)
+    others = @matches(@template(id))
+      .filter(found => found.is_close and found.id != id)
+      .map(found => found.id)
     if others.is_empty() { return id }
     for other in others {
       // An earlier merge in this round may have changed the template.
-      both = @template(id).fold(@template(other)) else continue
+      found = @match_with(other, @template(id)) else continue
+      if not found.is_close { continue }
+
       (older, newer) = (min(id, other), max(id, other))
       @remove_from_index(newer)
       @tally.merge(older, newer)
-      @widen(older, both)
+      @widen(older, found.both)
       id = older
     }
   }
@@ -86,7 +98,12 @@ fn Grouper.matches(self, wanted: Template) -> List<Match> {
     if @with_word.get(word) is some(ids) { candidates.add_all(ids) }
   }
 
-  candidates.keys().sorted().filter_map(id => Match { id, both: try @template(id).fold(wanted) })
+  candidates.keys().sorted().filter_map(id => @match_with(id, wanted))
+}
+
+fn Grouper.match_with(self, id: Id, wanted: Template) -> Match? {
+  both = try @template(id).fold(wanted)
+  Match { id, is_close: @template(id).is_close(wanted, both), both }
 }
 
 const no_words: List<Text> = [""]

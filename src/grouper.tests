@@ -55,6 +55,14 @@ test "a line goes to a pattern that covers it, before one that it would widen" {
     == [(3, "a b c _"), (1, "x b c d e")]
 }
 
+test "a crowd of loosely similar lines folds, though no value ever repeats" {
+  lines = ["a", "b", "c", "d", "e"].map(letter => "user {letter}{letter} bought {letter} today")
+  expect summary(lines[..4]).size == 4
+  expect summary(lines) == [(5, "user _ bought _ today")]
+}
+
+fn are_close(a: Template, b: Template) -> Bool { a.fold(b) is some(both) and a.is_close(b, both) }
+
 // With so few words, generated lines often fold and their patterns often merge.
 type Word = ann | bob | cat | dog | eel | error
 
@@ -80,7 +88,7 @@ test "whatever the lines, each is counted in a pattern that keeps most of it" (
 
     // The index hasn't hidden a pattern that this one should have merged with.
     expect patterns.all(
-      (other, rival) => other == id or pattern.template.fold(rival.template) is none
+      (other, rival) => other == id or not are_close(pattern.template, rival.template)
     )
   }
 }

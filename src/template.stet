@@ -43,7 +43,7 @@ pub fn Template.text(self) -> Text {
   text
 }
 
-// Returns the template that covers both, or none if they aren't alike.
+// Returns the template that covers both, or none if that wouldn't keep most of their words.
 pub fn Template.fold(self, other: Template) -> Template? {
   claim if result is some(both) {
     both.levels == @levels
@@ -56,7 +56,7 @@ pub fn Template.fold(self, other: Template) -> Template? {
   }
 
   longest = max(@longest, other.longest)
-  needed = max(words_to_keep(longest), (2 * min(@words.size, other.words.size)).ceil_div(3))
+  needed = words_to_keep(longest)
   if @levels != other.levels or min(@words.size, other.words.size) < needed { return none }
   pairs = shared_words(@words, other.words)
   if pairs.size < needed { return none }
@@ -70,6 +70,12 @@ pub fn Template.fold(self, other: Template) -> Template? {
   }
 
   Template { words: pairs.map(pair => copy @words[pair.0]), longest, levels: @levels, gaps }
+}
+
+// Whether a fold that gave `both` kept two thirds of the words of the side that has fewer. If it
+// didn't, they may well be two different messages behind one prefix.
+pub fn Template.is_close(self, other: Template, both: Template) -> Bool {
+  3 * both.words.size >= 2 * min(@words.size, other.words.size)
 }
 
 // The fewest words that are most of this many.

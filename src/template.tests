@@ -26,13 +26,12 @@ test "lines that don't share most of their words, in order, stay apart" {
   expect folded(["job ended", "job ended with errors"]) is none
 }
 
-test "a first meeting takes two thirds, and a pattern with blanks takes more than half" {
-  expect folded(["user ann bought figs today", "user bob bought nuts today"]) is none
-  expect folded([
-    "user ann bought figs today",
-    "user ann bought nuts today",
-    "user bob bought rice today",
-  ]) == "user _ bought _ today"
+test "three words of five aren't close, until one side has a blank" {
+  figs = template_of("user ann bought figs today")
+  rice = template_of("user bob bought rice today")
+  wider = figs.fold(template_of("user ann bought nuts today")) else panic("they share four")
+  expect figs.fold(rice) is some(both) and not figs.is_close(rice, both)
+  expect wider.fold(rice) is some(all) and wider.is_close(rice, all)
 }
 
 test "a pattern can't wear away a word at a time" {
@@ -83,12 +82,13 @@ test "two lines fold just when they share enough words" (first: List<Word>, seco
   a = first.first_items(8).map(word => "{word}")
   b = second.first_items(8).map(word => "{word}")
   count = slow_shared_count(a, b)
-  is_alike =
-    (a + b).is_empty() or (2 * count > max(a.size, b.size) and 3 * count >= 2 * min(a.size, b.size))
+  is_alike = (a + b).is_empty() or 2 * count > max(a.size, b.size)
 
-  both = template_of(a.join(" ")).fold(template_of(b.join(" ")))
+  (left, right) = (template_of(a.join(" ")), template_of(b.join(" ")))
+  both = left.fold(right)
   expect (both is not none) == is_alike
   if both is some(found) {
+    expect left.is_close(right, found) == (3 * count >= 2 * min(a.size, b.size))
     expect found.words.size == count and is_in_order(found.words, a) and is_in_order(found.words, b)
   }
 }
