@@ -89,16 +89,27 @@ fn Grouper.template(self, id: Id) -> read Template { @tally.patterns[id].templat
 
 // Returns every pattern that folds with `wanted`, the oldest first.
 fn Grouper.matches(self, wanted: Template) -> List<Match> {
-  // A match can lack only so many of the words. So it has at least one of any selection that's
-  // larger than that, and the rarest words are the quickest to try.
+  @candidates(wanted).sorted().filter_map(id => @match_with(id, wanted))
+}
+
+// Returns the patterns that have enough of the words to be worth comparing.
+//
+// A match can lack only so many of the words. So it has at least one of any selection that's larger
+// than that, and the rarest are the quickest to try. More words narrow it down, while they're
+// cheap.
+fn Grouper.candidates(self, wanted: Template) -> List<Id> {
   may_lack = wanted.words.size - template.words_to_keep(wanted.longest)
-  rarest = index_words(wanted).sorted_by(word => @with_word.get(word)?.size else 0)
-  var candidates = Set<Id>()
-  for word in rarest[..may_lack + 1] {
-    if @with_word.get(word) is some(ids) { candidates.add_all(ids) }
+  var hits = Map<Id, Int>(), tried = 0
+  for word in index_words(wanted).sorted_by(each => @with_word.get(each)?.size else 0) {
+    if @with_word.get(word) is some(ids) {
+      if tried > may_lack and (hits.size <= 1 or ids.size > 2 * hits.size) { break }
+      for id in ids { hits.increment(id) }
+    }
+
+    tried += 1
   }
 
-  candidates.keys().sorted().filter_map(id => @match_with(id, wanted))
+  hits.filter_map((id, count) => if tried - count <= may_lack { some(id) } else { none })
 }
 
 fn Grouper.match_with(self, id: Id, wanted: Template) -> Match? {

@@ -92,3 +92,13 @@ test "whatever the lines, each is counted in a pattern that keeps most of it" (
     )
   }
 }
+
+test "the index finds all that a search of every pattern does" (
+  lines: List<List<Word>>,
+  last: List<Word>,
+) {
+  grouper = grouped(lines.map(line => line.first_items(9).map(word => "{word}").join(" ")))
+  wanted = Template.of_shape(last.first_items(9).map(word => "{word}").join(" "))
+  all = grouper.tally.patterns.filter((_, each) => each.template.fold(wanted) is not none)
+  expect grouper.matches(wanted).map(found => found.id) == all.keys().sorted()
+}
