@@ -2,6 +2,10 @@
 // A single line is a template too, so one rule covers adding a line and merging two patterns.
 import ./shape
 
+// Comparing two lines takes time by the square of their words, so a line of thousands would stall
+// the screen. What comes after this many is one blank.
+const compared_words = 200
+
 pub type Level = debug | info | warning | error
 
 // `gaps` holds the punctuation and blanks before, between and after the words. `longest` is the
@@ -22,8 +26,15 @@ pub type Template {
 pub fn Template.of_shape(line_shape: Str) -> Template {
   claim result.longest == result.words.size
 
-  (words, gaps) = shape.split(line_shape)
-  Template { longest: words.size, levels: words.filter_map(level_named), words, gaps }
+  var (words, gaps) = shape.split(line_shape)
+  levels = words.filter_map(level_named)
+  if words.size > compared_words {
+    words.truncate(compared_words)
+    gaps.truncate(compared_words + 1)
+    shape.add_blank(edit gaps[compared_words])
+  }
+
+  Template { longest: words.size, levels, words, gaps }
 }
 
 fn level_named(word: Str) -> Level? {

@@ -51,6 +51,12 @@ test "lines without words fold only with each other" {
   expect folded(["", "word"]) is none
 }
 
+test "words after the 200th are a blank, but a level there still counts" {
+  start = "word ".repeat(200)
+  expect folded([start + "a ".repeat(900), start + "b ".repeat(900)]) == start + "_"
+  expect folded([start + "info", start + "error"]) is none
+}
+
 // With so few words, generated lines often share some.
 type Word = ann | bob | cat | dog
 
