@@ -33,14 +33,34 @@ type Name { path: Path, source: Source, file: FileId? = none }
 
 type OpenLog { file: io.File, name: Text, last_active: MonotonicTime, place: Place = Place {} }
 
-// How far a file has been read. `overlap` is the bytes just before `offset`.
-type Place { offset: Size = 0, overlap: List<u8> = [], splitter: Splitter = Splitter.new() }
+// How far a file has been read. `overlap` is the bytes just before `offset`. `has_missed_start`
+// says that the reading began inside the line that's under way.
+type Place {
+  offset: Size = 0,
+  overlap: List<u8> = [],
+  splitter: Splitter = Splitter.new(),
+  has_missed_start: Bool = false,
+}
 
 // `logs` has the oldest first, so a rotated file is read before the one that replaced it.
 pub type Follower { names: List<Name>, logs: Map<FileId, OpenLog> = Map() }
 
 pub fn Follower.new(paths: [Path]) -> Follower {
   Follower { names: paths.map(path => Name { path, source: Source { name: path.display() } }) }
+}
+
+// Skips all but the last `bytes` of each file that's there now. Call it before the first `poll`.
+pub fn Follower.skip_to_tail(edit self, bytes: Size, now: MonotonicTime) {
+  for edit name in @names { name.look_up(edit @logs, now) }
+  for _, edit log in @logs {
+    // If the file is failing, `poll` will say so, and it's safe to read all of it.
+    size = log.file.size() catch _ { continue }
+
+    // Beginning a byte early keeps a line that starts right at the tail.
+    if size > bytes {
+      log.place = Place { offset: size - bytes - 1, has_missed_start: true }
+    }
+  }
 }
 
 // Reads the next chunk of each file. One that can't be read is tried again in the next round.
@@ -122,5 +142,11 @@ fn OpenLog.read_chunk(edit self, now: MonotonicTime) -> (List<Text>, Bool) {
   if not chunk.is_empty() { @last_active = now }
   @place.offset += chunk.size
   @place.overlap = copy bytes.last_items(overlap_bytes)
-  (@place.splitter.push(chunk), chunk.size < chunk_bytes)
+  var lines = @place.splitter.push(chunk)
+  if @place.has_missed_start and not lines.is_empty() {
+    lines.remove(0)
+    @place.has_missed_start = false
+  }
+
+  (lines, chunk.size < chunk_bytes)
 }

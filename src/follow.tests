@@ -113,6 +113,19 @@ test "a read that fails is reported, and tried again from the same place" {
   expect follower.drain() == ["two"]
 }
 
+test "a tail has only whole lines, and a later file is read from its start" {
+  append("a.log", "one\ntwo\nthree\n")
+  var follower = Follower.new(["a.log"])
+  (bytes, count) = each((0, 0), (5, 0), (6, 1), (9, 1), (10, 2), (14, 3), (99, 3))
+  follower.skip_to_tail(bytes, Clock.monotonic())
+  expect follower.drain().size == count
+
+  append("a.log", "four\n")
+  expect follower.drain() == ["four"]
+  io.save("a.log", "five\nsix\n")
+  expect follower.drain() == ["five", "six"]
+}
+
 type Step = write | write_half | rotate | empty | replace_whole | remove | poll
 
 test "every complete line is read exactly once, whatever happens to the file" (steps: List<Step>) {

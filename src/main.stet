@@ -1,4 +1,4 @@
-// logrates FILE...
+// logrates [--tail MB] FILE...
 //
 // Follows log files, and shows their lines as patterns until the user quits.
 import cli
@@ -12,11 +12,14 @@ import ./view
 import ./watch { Watch, Watcher }
 
 // Follows log files, folds similar lines into patterns and lifts new or busy ones to the top.
-data Options { files: Files }
+data Options {
+  files: Files,
+  tail: u32?,  // start this many megabytes from each file's end, and not at its beginning
+}
 
 type Files = List<cli.File> where it.size > 0
 
-Options is cli.Cli { files as "FILE" }
+Options is cli.Cli { files as "FILE", tail as "--tail MB" }
 
 // How long the program has to finish after a signal such as SIGTERM.
 const time_to_stop = 5s
@@ -34,9 +37,10 @@ fn run_view() -> ui.Ending {
 // Takes over the terminal, reads the files while the view runs, and then puts the terminal back.
 fn run(options: Options) -> ui.Ending {
   paths = options.files.map(file => file.path())
+  tail_bytes = options.tail.map(megabytes => Size(Int(megabytes) * 1_000_000))
   (ending, received) = terminal.full_screen(time_to_stop, screen => {
     with ScreenIo = screen.io(), Watch = Watcher.new(Clock.monotonic()) {
-      tasks.cancel_when(run_view, () => watch.keep_reading(paths))
+      tasks.cancel_when(run_view, () => watch.keep_reading(paths, tail_bytes))
     }
   })
 

@@ -63,6 +63,16 @@ test "lines are counted through a rotation while the view is frozen" {
   })
 }
 
+test "--tail 0 counts only what's written from now on" {
+  Env.arguments = ["--tail", "0", "a.log"]
+  append("a.log", "old\n")
+  while_running(() => {
+    append("a.log", "fresh\n")
+    wait(1s)
+    expect screen().contains("1 line in 1 pattern  1 new")
+  })
+}
+
 test "q quits, and the terminal is put back" {
   run_as_written()  // If the q were lost, the program would rightly keep running.
   Stdin.after(2s, "q")

@@ -67,9 +67,11 @@ pub fn Watcher.set_familiar(edit self, id: Id, is_familiar: Bool) {
   @grouper.set_familiar(id, is_familiar)
 }
 
-// Counts the files' lines until the task is canceled.
-pub fn keep_reading(paths: [Path]) {
+// Counts the files' lines until the task is canceled. With `tail_bytes`, it starts that far from
+// their ends.
+pub fn keep_reading(paths: [Path], tail_bytes: Size?) {
   var follower = Follower.new(paths)
+  if tail_bytes is some(bytes) { follower.skip_to_tail(bytes, Clock.monotonic()) }
   loop {
     round = follower.poll(Clock.monotonic())
     arrival = Watch.after_read(Clock.monotonic(), round.is_caught_up, round.sources)
