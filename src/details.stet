@@ -55,16 +55,19 @@ fn graph(row: Row, now: Second) {
     seconds: graph_column_seconds,
   }
 
-  ui.column(width: :at_most(graph_columns), () => {
-    ui.sparkline(
-      counts.map(count => Size(count)),
-      style: cells.style(row.standing),
-      height: :fixed(4),
-    )
-    ui.row(style: muted, () => {
-      ui.label("5 min ago")
-      ui.label("peak {cells.rate(peak)}/s", align: :center, width: :fill)
-      ui.label("now")
-    })
-  })
+  ui.with_size(
+    height: :fixed(5),
+    (room, _) => ui.column(width: :fixed(min(room, graph_columns)), () => {
+      ui.sparkline(
+        counts.map(count => Size(count)),
+        style: cells.style(row.standing),
+        height: :fixed(4),
+      )
+      ui.row(style: muted, () => {
+        ui.label("{min(room, graph_columns) * graph_column_seconds} s ago")
+        ui.label("peak {cells.rate(peak)}/s", align: :center, width: :fill)
+        ui.label("now")
+      })
+    }),
+  )
 }

@@ -131,6 +131,7 @@ test "the details give both of the rates that are compared" {
   screen.pass(10, ["tick", "tick", "tick", "tick"])
   screen.press("\r")
   expect screen.shows("4.0/s in the last 10 s, against 1.0/s in the 30 s before (×4.0)")
+  expect screen.shows("300 s ago peak 4.0/s now")
 }
 
 test "a frozen view's samples hold still too" {
