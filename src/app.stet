@@ -2,10 +2,12 @@
 import ./ranking { Row }
 import ./watch { Board, Watch }
 
-// `selected` is a row of the board, or 0 if it has none.
+// `selected` is a row of the board, or 0 if it has none. `first_column` is how far the patterns are
+// scrolled sideways.
 pub data App {
   board: Frozen<Board>,
   selected: Size = 0,
+  first_column: Size = 0,
   is_frozen: Bool = false,
   shows_details: Bool = false,
 }

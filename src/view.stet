@@ -4,11 +4,15 @@ import extra/tui { Run, Style }
 import ./app { App }
 import ./cells
 import ./details
-import ./history { Second }
 import ./ranking { Row }
 import ./watch { Watch }
 
 const refresh_interval = 500ms
+
+// A narrower screen leaves out the rates, to make room for the patterns.
+const wide_screen = 70
+
+const sideways_step = 16
 
 // A row's graph covers the last minute.
 const graph_columns = 12
@@ -32,7 +36,7 @@ pub fn show(edit state: App) {
     details.show(row, state.board.now)
     if ui.is_pressed(:escape, help: "back") or ui.is_pressed(:enter) { state.shows_details = false }
   } else {
-    pattern_list(edit state)
+    ui.with_size((room, _) => pattern_list(edit state, room))
   }
 
   if state.selected_row()?.pattern.is_familiar is some(is_familiar)
@@ -87,26 +91,34 @@ fn file_problems() {
   ui.label("Waiting for {first}{more}", style: Style { color: :red })
 }
 
-fn pattern_list(edit state: App) {
+fn pattern_list(edit state: App, room: Size) {
   board = state.board
   if board.rows.is_empty() {
     ui.label("No complete lines yet.", style: Style { dim: true })
     return ui.spacer()
   }
 
-  columns = Column.all.map(each => ui.TableColumn {
-    title: each.title,
-    width: each.width,
-    align: each.align,
-  })
+  shown = Column.all.filter(column => room >= wide_screen or column is not (:rate | :ratio))
+  columns =
+    shown.map(each => ui.TableColumn { title: each.title, width: each.width, align: each.align })
 
   state.selected = ui.table_list(
     "patterns",
     columns,
     board.rows.size,
     state.selected,
-    (at, column) => { cell(board.rows[at], Column.all[column], board.now) },
+    (at, column) => { cell(board.rows[at], shown[column], state) },
   )
+
+  // The list often has room for only the start of a pattern.
+  ui.separator()
+  runs = cells.pattern_runs(board.rows[state.selected])
+  ui.column(height: :fixed(2), () => ui.styled_text(runs))
+
+  if ui.is_pressed(:right) { state.first_column += sideways_step }
+  if ui.is_pressed(:left) {
+    state.first_column = max(state.first_column - sideways_step, 0)
+  }
 
   if ui.is_pressed(:enter, help: "samples") { state.shows_details = true }
   if ui.is_pressed(:char('j')) {
@@ -116,7 +128,7 @@ fn pattern_list(edit state: App) {
   if ui.is_pressed(:char('k')) { state.selected = max(state.selected - 1, 0) }
 }
 
-fn cell(row: Row, column: Column, now: Second) {
+fn cell(row: Row, column: Column, state: App) {
   style = cells.style(row.standing)
   match column {
     :standing => ui.label(cells.tag(row.standing), style: style)
@@ -124,9 +136,10 @@ fn cell(row: Row, column: Column, now: Second) {
     :rate => ui.label(cells.rate(row.trend.recent), align: :right)
     :ratio => ui.label(cells.ratio(row.trend), style: style, align: :right)
     :graph => {
-      counts = row.pattern.history.periods(now, graph_columns, graph_column_seconds)
+      counts = row.pattern.history.periods(state.board.now, graph_columns, graph_column_seconds)
       ui.label(cells.graph(counts), style: style)
     }
-    :pattern => ui.styled_text(cells.pattern_runs(row), wraps: false)
+    :pattern =>
+      ui.styled_text(cells.pattern_runs(row), wraps: false, first_column: state.first_column)
   }
 }

@@ -76,6 +76,20 @@ test "each pattern has its rate, a comparison with its own past and a graph" {
   ]
 }
 
+test "a long pattern is shown below the list, and Right and Left scroll it in its row" {
+  line = "a pattern that is much too long to fit beside all of the numbers"
+  var screen = open([line])
+  expect screen.shows(line) and screen.is_on("a pattern") and not screen.is_on("numbers")
+  screen.press("\x1b[C\x1b[C")
+  expect screen.is_on("numbers")
+  screen.press("\x1b[D\x1b[D\x1b[D")
+  expect screen.is_on("a pattern")
+}
+
+test "a narrow screen leaves out the rates" {
+  expect open(["tick"], (50, 10)).rows()[1] == "COUNT LAST MINUTE PATTERN"
+}
+
 test "files that can't be read are named" {
   var screen = open([])
   screen.pass(1, sources: [
