@@ -1,6 +1,7 @@
 // Types into the built program, PROGRAM, on a terminal of its own, and checks what it draws.
 //
-// Keep this to starting, a key or two and quitting. Test whole screens with a ui.Session.
+// This covers what the fakes can't show: real files, real rotation and size. Whole screens are
+// tested with a ui.Session.
 import exec
 import io
 import net
@@ -11,9 +12,16 @@ import extra/tui
 // Plays the program's output on `screen`, which is a terminal emulator, until that shows `text`.
 fn wait_for(terminal: net.Conn, edit screen: tui.Pane, text: Str) {
   while not screen.frame(0).text().contains(text) {
-    output = tasks.limit_waits(10s, () => terminal.next()) catch _ { none }
+    output = tasks.limit_waits(60s, () => terminal.next()) catch _ { none }
     _ = screen.push(output else panic("it didn't show {text}, but {screen.frame(0).text()}"))
   }
+}
+
+// Spells the number in letters, since digits would be blanked.
+fn unique_word(number: Int) -> Text {
+  var word = "id"
+  for digit in "{number}".bytes { word.push(digit - '0' + 'a') }
+  word
 }
 
 fn main() {
@@ -33,9 +41,26 @@ fn main() {
   wait_for(terminal, edit screen, "1 line")
   io.append_lines("app.log", "user bob logged in\n")
   wait_for(terminal, edit screen, "user __ logged in")
+
+  // While it's frozen: a flood, a 20 MB line, and a rotation that cuts a line short.
+  terminal.add(" ".bytes)
+  wait_for(terminal, edit screen, "FROZEN")
+  log = io.open_to_write("app.log")
+  log.add("12:00:01 INFO GET /users/17 took 3ms\n12:00:02 WARN cache is cold\n".repeat(150_000))
+  log.add("x".repeat(20_000_000) + "\nhalf a li")
+  io.rename("app.log", "app.log.1")
+  io.append_lines("app.log", "user cat logged in\n")
+  wait_for(terminal, edit screen, "2 lines in 1 pattern  +300,002 lines since")
+
+  // The file is emptied, and then filled with lines that have nothing in common.
+  replacement = io.open_to_write("app.log")
+  replacement.resize(0)
+  replacement.add(List.filled_by(20_000, number => "{unique_word(number)}\n").join(""))
+  terminal.add(" ".bytes)
+  wait_for(terminal, edit screen, "320,004 lines in 20,004 patterns")
   terminal.add("q".bytes)
 
   // Read to the end, since it can't end while the terminal's buffer is full.
-  while tasks.limit_waits(10s, () => terminal.next()) is not none {}
+  while tasks.limit_waits(60s, () => terminal.next()) is not none {}
   if not exec.wait_for_end(child) is :exited(0) { panic("it didn't end cleanly") }
 }
