@@ -1,9 +1,10 @@
 # Notes
 
 ## Open questions
-- **How much is "most of their words"?** Taken as two thirds for two lines that meet for the first time, and more than half once a pattern has learned which of its words change.
-- **What about the lines that are in a file at the start?** They're counted, and their patterns aren't new. They're in no rate, since nothing says when they were written.
-- **Does "familiar" hide a burst?** Taken as no. The burst is still lifted, but below the patterns that aren't familiar.
+- **How much is "most of their words"?** A pattern always keeps more than half of each line's words. A line joins one at once if they share two thirds of the words of whichever has fewer. Between a half and two thirds, it joins only when it's that much like four patterns. So short messages behind a long common prefix, as in JSON logs with many keys, fold together unless their levels differ.
+- **What about the lines that are in a file at the start?** They're counted, and their patterns aren't new. They're in no rate, since the times that are written in lines aren't read.
+- **Does "familiar" hide a burst?** Taken as no. The burst is still lifted, but below other bursts and new patterns.
+- **Should familiar marks outlast the program?** Taken as no.
 
 ## Rules that must always hold
 1. The patterns' counts add up to the number of complete lines read, even when patterns merge.
@@ -12,3 +13,29 @@
 4. A burst is judged against that pattern's own past. A steady pattern is never a burst, however busy it is.
 5. A new or bursting pattern is never listed below a quiet one, unless it's only new and I've marked it as familiar.
 6. Freezing holds the screen still, and never stops the counting.
+
+## Other rules
+Patterns
+- A word with a digit in it is a blank from the start, and doesn't count as a word. So a status of 200 and one of 500 don't separate two lines.
+- Lines fold only if they name the same levels (debug, info, warning, error and their usual synonyms, in any case). Errors are red and warnings yellow.
+- Color codes and extra spaces are ignored. Lines from different files share patterns.
+- A line of any length is counted. Only its first 4,096 bytes are kept, and only its first 200 words are compared.
+- Patterns are never forgotten, and never split.
+- A merged pattern is as old as the older of the two, and is familiar only if both were. A mark that's made in a frozen view goes to the pattern that now has those lines.
+
+Rates
+- The header says CATCHING UP until every file has been read to its end, and the clock starts then.
+- After the reading has stopped for over 3 seconds, as at Ctrl-Z, the lines that piled up are counted and can be new, but are in no rate. The clock leaves that time out.
+- A file that appears, is replaced or becomes readable later is read as if its lines had just been written, which can show as a burst.
+- The second that's under way is in the count, but not yet in a rate or a graph. Each graph is scaled to its own peak.
+
+The list
+- The sharpest burst comes first, then the newest pattern, and the rest go by their lines in the last five minutes. It's refreshed twice a second.
+- The cursor follows its pattern, except on the top row, and after f has sent its pattern down.
+- In a frozen view, f changes a row's mark but not its place. The count of lines since and the line about unreadable files stay live.
+
+Files
+- Only regular files are followed. A name that can't be read is shown in red, and tried again ten times a second.
+- A file that several names lead to is read once. A copy of it is another file, and is read again.
+- A file that has lost its name is still read, until it has been quiet for a minute. If it gets a followed name after that, it's read from its start.
+- A file counts as rewritten when the last 1,024 bytes that were read from it are no longer there. It's then read from its start. Lines that are written and destroyed between two looks are never read.
