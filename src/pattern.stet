@@ -23,6 +23,8 @@ pub type Pattern {
   pub readonly samples: List<Sample> = [],
 }
 
+spec fn Pattern.lines_in(self, second: Second) -> Int { @history.lines_between(second, second + 1) }
+
 pub fn Pattern.new(take template: Template, first: Line, number: Size) -> Pattern {
   claim result.count == 1
 
@@ -39,6 +41,16 @@ pub fn Pattern.new(take template: Template, first: Line, number: Size) -> Patter
 pub fn Pattern.add(edit self, line: Line, number: Size) {
   claim @count == old @count + 1
 
+  // A line is in the rate of the second that it arrived in, unless it had piled up.
+  claim match line.arrival {
+    :live(now) => every second: Second {
+      if second >= now - history.kept_seconds {
+        @lines_in(second) == (old self).lines_in(second) + (if second == now { 1 } else { 0 })
+      }
+    }
+    else => identical(@history, old @history)
+  }
+
   @count += 1
   if line.arrival is :live(second) { @history.add_line(second) }
   if @samples.size == max_samples { @samples.remove(0) }
@@ -47,6 +59,9 @@ pub fn Pattern.add(edit self, line: Line, number: Size) {
 
 pub fn Pattern.absorb(edit self, other: Pattern) {
   claim @count == old @count + other.count
+  claim every second: Second {
+    @lines_in(second) == (old self).lines_in(second) + other.lines_in(second)
+  }
 
   // A merge never makes lines familiar that the user hasn't marked.
   claim @is_familiar == (old @is_familiar and other.is_familiar)
