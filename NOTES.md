@@ -25,6 +25,7 @@ Patterns
 
 Rates
 - The header says CATCHING UP until every file has been read to its end, and the clock starts then.
+- It says BEHIND if the files have grown faster than they could be read for 3 seconds. No line is skipped, but the rates are those of the reading.
 - After the reading has stopped for over 3 seconds, as at Ctrl-Z, the lines that piled up are counted and can be new, but are in no rate. The clock leaves that time out.
 - A file that appears, is replaced or becomes readable later is read as if its lines had just been written, which can show as a burst.
 - The second that's under way is in the count, but not yet in a rate or a graph. Each graph is scaled to its own peak.

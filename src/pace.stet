@@ -16,11 +16,15 @@ pub type Pace {
   pub readonly phase: Phase = :starting,
   watched: Duration = 0s,
   last_read: MonotonicTime,
+  last_caught_up: MonotonicTime,
 }
 
-pub fn Pace.new(now: MonotonicTime) -> Pace { Pace { last_read: now } }
+pub fn Pace.new(now: MonotonicTime) -> Pace { Pace { last_read: now, last_caught_up: now } }
 
 pub fn Pace.second(self) -> Second { @watched.seconds() }
+
+// Whether the files have been growing faster than they can be read, which makes the rates too low.
+pub fn Pace.is_behind(self) -> Bool { @last_read - @last_caught_up > longest_pause }
 
 // Call this after each round of reads. Returns the arrival of the lines that the round found.
 pub fn Pace.after_read(edit self, now: MonotonicTime, is_caught_up: Bool) -> Arrival {
@@ -36,6 +40,10 @@ pub fn Pace.after_read(edit self, now: MonotonicTime, is_caught_up: Bool) -> Arr
   }
 
   // If there was a pause, it may have come after the reads, and more has piled up since.
-  if is_caught_up and pause <= longest_pause { @phase = :live }
+  if is_caught_up and pause <= longest_pause {
+    @phase = :live
+    @last_caught_up = now
+  }
+
   arrival
 }

@@ -57,6 +57,7 @@ fn header(state: App) {
   status = match board.phase {
     _ if state.is_frozen => cells.badge("FROZEN", :yellow)
     :starting | :resuming => cells.badge("CATCHING UP", :blue)
+    :live if board.is_behind => cells.badge("BEHIND", :red)
     :live => cells.badge("LIVE", :green)
   }
 

@@ -90,6 +90,20 @@ test "a narrow screen leaves out the rates" {
   expect open(["tick"], (50, 10)).rows()[1] == "COUNT LAST MINUTE PATTERN"
 }
 
+test "the header doesn't say LIVE while a flood outruns the reading" {
+  var screen = open(["tick"])
+  for _ in 0..4 {
+    _ = tasks.sleep(1s)
+    _ = Watch.after_read(Clock.monotonic(), false, [])
+  }
+
+  screen.session.advance(1s)
+  screen.press("")
+  expect screen.shows("BEHIND")
+  screen.pass(1)
+  expect screen.shows("LIVE")
+}
+
 test "files that can't be read are named" {
   var screen = open([])
   screen.pass(1, sources: [

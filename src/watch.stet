@@ -12,7 +12,7 @@ import ./tally { Id }
 const poll_interval = 100ms
 
 // The patterns as they were at one moment.
-pub data Board { rows: List<Row>, lines_read: Size, now: Second, phase: Phase }
+pub data Board { rows: List<Row>, lines_read: Size, now: Second, phase: Phase, is_behind: Bool }
 
 pub shared port Watch = Watcher {
   after_read,
@@ -54,6 +54,7 @@ pub fn Watcher.board(self) -> Board {
     lines_read: @grouper.tally.lines_read,
     now,
     phase: @pace.phase,
+    is_behind: @pace.is_behind(),
   }
 }
 
