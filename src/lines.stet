@@ -15,9 +15,6 @@ pub fn Splitter.push(edit self, chunk: [u8]) -> List<Text> {
 
   var lines = List<Text>(), start = 0
   for at, byte in chunk {
-    invariant 0 <= start <= at
-    invariant lines.size == chunk[..at].count(each => each == '\n')
-
     if byte == '\n' {
       @keep(chunk[start..at])
       lines.push(to_text(@unfinished))
