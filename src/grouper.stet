@@ -1,6 +1,5 @@
 // Chooses a pattern for each line, and merges patterns that have become alike.
 import ./pattern { Line }
-import ./shape
 import ./tally { Id, Tally }
 import ./template { Template }
 
@@ -19,7 +18,7 @@ pub fn Grouper.new() -> Grouper { Grouper {} }
 pub fn Grouper.add_line(edit self, line: Line) {
   claim @tally.lines_read == old @tally.lines_read + 1
 
-  _ = @place(Template.of_shape(shape.of(shape.without_colors(line.text))), line)
+  _ = @place(Template.of_line(line.text), line)
 }
 
 pub fn Grouper.set_familiar(edit self, id: Id, is_familiar: Bool) {

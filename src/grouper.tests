@@ -73,7 +73,7 @@ test "whatever the lines, each is counted in a pattern that keeps most of it" (
   for line in lines {
     words = line.first_items(9).map(word => "{word}")
     text = words.join(" ")
-    placed.push((grouper.place(Template.of_shape(text), Line { text, arrival: :existing }), words))
+    placed.push((grouper.place(Template.of_line(text), Line { text, arrival: :existing }), words))
   }
 
   patterns = grouper.tally.patterns
@@ -98,7 +98,7 @@ test "the index finds all that a search of every pattern does" (
   last: List<Word>,
 ) {
   grouper = grouped(lines.map(line => line.first_items(9).map(word => "{word}").join(" ")))
-  wanted = Template.of_shape(last.first_items(9).map(word => "{word}").join(" "))
+  wanted = Template.of_line(last.first_items(9).map(word => "{word}").join(" "))
   all = grouper.tally.patterns.filter((_, each) => each.template.fold(wanted) is not none)
   expect grouper.matches(wanted).map(found => found.id) == all.keys().sorted()
 }

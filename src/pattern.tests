@@ -1,6 +1,6 @@
 fn pattern_with(arrivals: [Arrival]) -> Pattern {
   var pattern =
-    Pattern.new(Template.of_shape("tick"), Line { text: "tick", arrival: arrivals[0] }, 0)
+    Pattern.new(Template.of_line("tick"), Line { text: "tick", arrival: arrivals[0] }, 0)
   for arrival in arrivals[1..] { pattern.add(Line { text: "tick", arrival }, 0) }
   pattern
 }

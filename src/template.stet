@@ -1,12 +1,11 @@
 // What a group of lines has in common, and the rule for when two groups are alike enough to fold.
 // A single line is a template too, so one rule covers adding a line and merging two patterns.
+import ./level { Level }
 import ./shape
 
 // Comparing two lines takes time by the square of their words, so a line of thousands would stall
 // the screen. What comes after this many is one blank.
 const compared_words = 200
-
-pub type Level = debug | info | warning | error
 
 // `gaps` holds the punctuation and blanks before, between and after the words. `longest` is the
 // number of words in the longest line that has been folded in, and `levels` are the log levels that
@@ -23,28 +22,18 @@ pub type Template {
   // could wear away a word at a time until it swallowed everything.
   claim @words.size <= @longest and (@longest == 0 or 2 * @words.size > @longest)
 
-pub fn Template.of_shape(line_shape: Str) -> Template {
+pub fn Template.of_line(line: Str) -> Template {
   claim result.longest == result.words.size
 
-  var (words, gaps) = shape.split(line_shape)
-  levels = words.filter_map(level_named)
+  plain = shape.without_colors(line)
+  var (words, gaps) = shape.split(shape.of(plain))
   if words.size > compared_words {
     words.truncate(compared_words)
     gaps.truncate(compared_words + 1)
     shape.add_blank(edit gaps[compared_words])
   }
 
-  Template { longest: words.size, levels, words, gaps }
-}
-
-fn level_named(word: Str) -> Level? {
-  match word.lower_ascii() {
-    "trace" | "debug" => :debug
-    "info" | "notice" => :info
-    "warn" | "warning" => :warning
-    "err" | "error" | "crit" | "critical" | "fatal" | "panic" | "severe" => :error
-    else => none
-  }
+  Template { longest: words.size, levels: level.named_in(plain), words, gaps }
 }
 
 // The template as a shape, with `shape.blank` for each part that changes.

@@ -1,9 +1,7 @@
-fn template_of(line: Str) -> Template { Template.of_shape(shape.of(line)) }
-
 // Folds the lines in order, and returns the result with _ for each blank.
 fn folded(lines: [Str]) -> Text? {
-  var all = template_of(lines[0])
-  for line in lines[1..] { all = try all.fold(template_of(line)) }
+  var all = Template.of_line(lines[0])
+  for line in lines[1..] { all = try all.fold(Template.of_line(line)) }
   all.text().replace("0", "_")
 }
 
@@ -27,9 +25,9 @@ test "lines that don't share most of their words, in order, stay apart" {
 }
 
 test "three words of five aren't close, until one side has a blank" {
-  figs = template_of("user ann bought figs today")
-  rice = template_of("user bob bought rice today")
-  wider = figs.fold(template_of("user ann bought nuts today")) else panic("they share four")
+  figs = Template.of_line("user ann bought figs today")
+  rice = Template.of_line("user bob bought rice today")
+  wider = figs.fold(Template.of_line("user ann bought nuts today")) else panic("they share four")
   expect figs.fold(rice) is some(both) and not figs.is_close(rice, both)
   expect wider.fold(rice) is some(all) and wider.is_close(rice, all)
 }
@@ -44,6 +42,13 @@ test "an error doesn't hide among other levels" {
   expect folded(["payment for the order", "payment for the order: fatal"]) is none
   expect folded([`error=null level=info at=pay`, `error=null level=error at=pay`]) is none
   expect folded(["WARN disk is slow", "warning disk is slow"]) == "_ disk is slow"
+}
+
+test "an error is kept apart however its level is written" {
+  mark = each("EMERG", "alert:", "[FTL]", "app.ERROR:", "\x1b[31mERRO\x1b[0m", "E0106 12:00:01")
+  other = each("", "INFO", "app.INFO:", "I0106 12:00:01")
+  expect folded(["{mark} the disk on this host is gone", "{other} the disk on this host is fine"])
+    is none
 }
 
 test "lines without words fold only with each other" {
@@ -90,7 +95,7 @@ test "two lines fold just when they share enough words" (first: List<Word>, seco
   count = slow_shared_count(a, b)
   is_alike = (a + b).is_empty() or 2 * count > max(a.size, b.size)
 
-  (left, right) = (template_of(a.join(" ")), template_of(b.join(" ")))
+  (left, right) = (Template.of_line(a.join(" ")), Template.of_line(b.join(" ")))
   both = left.fold(right)
   expect (both is not none) == is_alike
   if both is some(found) {
@@ -100,6 +105,6 @@ test "two lines fold just when they share enough words" (first: List<Word>, seco
 }
 
 test "any line folds with itself, and stays as it is" (line: Text) {
-  alone = template_of(line)
+  alone = Template.of_line(line)
   expect alone.fold(alone) == some(alone)
 }

@@ -1,0 +1,31 @@
+test "the usual names of each level are known, in any case" {
+  (level, names) = each(
+    (Level.debug, "trace trac trce trc vrb debug debu dbug dbg"),
+    (Level.info, "info inf notice"),
+    (Level.warning, "warning warn wrn"),
+    (Level.error, "emerg emergency alert crit critical err error erro eror fail severe"),
+    (Level.error, "fatal fata ftl panic dpanic pani pnc"),
+  )
+  for name in names.words() {
+    expect named_in(name) == [level] and named_in(name.upper_ascii()) == [level]
+  }
+}
+
+test named_in {
+  "[2027-01-06 12:00:01] production.ERROR: disk is gone" => [:error]
+  "Jan 6 12:00:01 host local0.err disk is gone" => [:error]
+  "2027-01-06 12:00:01,123-ERROR-disk is gone" => [:error]
+  "❌Error：磁盘已满"             => [:error]
+  `{"level":"warn","error":null}` => [:warning, :error]
+  "E0106 12:00:01.123456 1 disk.go:17] disk is gone" => [:error]
+  "F0106 23:00:01.123456 1 disk.go:17] disk is gone" => [:error]
+  "W0106 12:00:01.123456 1 disk.go:17] disk is slow" => [:warning]
+  "I0106 09:00:01.123456 1 disk.go:17] disk is fine" => [:info]
+  "user-info wrote error.log for info@example.com" => []
+  "terror error_count=0 errors=0 part E1234 is in stock" => []
+  ""                              => []
+}
+
+test "a level is found whatever text is around it" (before: Text, after: Text) {
+  expect named_in("{before} Error {after}").has(:error)
+}
