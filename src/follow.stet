@@ -54,13 +54,17 @@ pub fn Follower.skip_to_tail(edit self, bytes: Size, now: MonotonicTime) {
   for edit name in @names { name.look_up(edit @logs, now) }
   for _, edit log in @logs {
     // If the file is failing, `poll` will say so, and it's safe to read all of it.
-    size = log.file.size() catch _ { continue }
-
-    // Beginning a byte early keeps a line that starts right at the tail.
-    if size > bytes {
-      log.place = Place { offset: size - bytes - 1, has_missed_start: true }
-    }
+    log.place = Place.at_tail(log.file, bytes) catch _ { continue }
   }
+}
+
+// The place that's `bytes` from the end. It has an overlap like any other, or a file that's emptied
+// before its first read would go unread until it had grown back.
+fn Place.at_tail(file: io.File, bytes: Size) -> Place {
+  offset = max(file.size() - bytes, 0)
+  start = max(offset - overlap_bytes, 0)
+  overlap = file.read_exact(start, offset - start) else return Place {}  // It has just shrunk.
+  Place { offset, has_missed_start: overlap.last() is some(byte) and byte != '\n', overlap }
 }
 
 // Reads the next chunk of each file. One that can't be read is tried again in the next round.

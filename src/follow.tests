@@ -126,6 +126,16 @@ test "a tail has only whole lines, and a later file is read from its start" {
   expect follower.drain() == ["five", "six"]
 }
 
+test "a file that's rewritten just after the skip to its tail is read from its start" {
+  append("a.log", "one\ntwo\nthree\n")
+  var follower = Follower.new(["a.log"])
+  follower.skip_to_tail(each(0, 6), Clock.monotonic())
+  io.open_to_write("a.log").resize(0)
+  line = each("x", "much longer than all that was there")
+  append("a.log", "{line}\n")
+  expect follower.drain() == [line]
+}
+
 type Step = write | write_half | rotate | empty | replace_whole | remove | poll
 
 test "every complete line is read exactly once, whatever happens to the file" (steps: List<Step>) {
