@@ -69,6 +69,11 @@ fn Place.at_tail(file: io.File, bytes: Size) -> Place {
 
 // Reads the next chunk of each file. One that can't be read is tried again in the next round.
 pub fn Follower.poll(edit self, now: MonotonicTime) -> Round {
+  // No read's lines are dropped, and it isn't caught up while a read stopped short of the end.
+  claim every OpenLog.read_chunk returned chunk {
+    result.batches.any(batch => batch.lines == chunk.0) and (chunk.1 or not result.is_caught_up)
+  }
+
   for edit name in @names { name.look_up(edit @logs, now) }
 
   var batches = List<Batch>(), is_caught_up = true
@@ -132,25 +137,53 @@ fn Name.identify(self, stat: io.Stat) -> FileId {
 
 // Returns the lines that the next chunk completes, and whether it reached the file's end.
 fn OpenLog.read_chunk(edit self, now: MonotonicTime) -> (List<Text>, Bool) {
+  claim before io.File.read_at(_, at, _) { at == (old @place).offset - (old @place).overlap.size }
+  claim if fails { identical(@place, old @place) }
+
+  // A file that's still being written is never taken for a quiet one.
+  claim if @place.offset != (old @place).offset { @last_active == now }
+
   known = @place.overlap.size
   var buffer = List.filled(known + chunk_bytes, u8(0))
   size = @file.read_at(@place.offset - known, edit buffer)
   bytes = buffer[..size]
-  chunk = bytes.strip_prefix(@place.overlap) else {
-    // The file was emptied or rewritten. The rest of its unfinished line will never come.
-    @place = Place {}
-    @last_active = now
-    return ([], false)
+  if bytes != @place.overlap { @last_active = now }
+  lines = @place.advance(bytes) else return ([], false)
+  (lines, size < buffer.size)
+}
+
+// Takes what the file now has from the overlap's start on, and returns the lines that it completes.
+// If the file was emptied or rewritten, it goes back to the start and returns none.
+fn Place.advance(edit self, bytes: [u8]) -> List<Text>? {
+  claim (result is not none) == bytes.starts_with(old @overlap)
+
+  // Each new line break gives one line, apart from the end of a line that --tail cut into.
+  claim if result is some(lines) {
+    fresh = bytes[(old @overlap).size..]
+    breaks = fresh.count(byte => byte == '\n')
+    @offset == old @offset + fresh.size
+      and @overlap == bytes.last_items(1024)
+      and lines.size == (if old @has_missed_start and breaks > 0 { breaks - 1 } else { breaks })
+      and @has_missed_start == (old @has_missed_start and breaks == 0)
   }
 
-  if not chunk.is_empty() { @last_active = now }
-  @place.offset += chunk.size
-  @place.overlap = copy bytes.last_items(overlap_bytes)
-  var lines = @place.splitter.push(chunk)
-  if @place.has_missed_start and not lines.is_empty() {
+  // The rest of its unfinished line will never come, so that's never joined to the new text.
+  claim if result is none {
+    @offset == 0 and @overlap.is_empty() and @splitter == Splitter.new() and not @has_missed_start
+  }
+
+  chunk = bytes.strip_prefix(@overlap) else {
+    self = Place {}
+    return none
+  }
+
+  @offset += chunk.size
+  @overlap = copy bytes.last_items(overlap_bytes)
+  var lines = @splitter.push(chunk)
+  if @has_missed_start and not lines.is_empty() {
     lines.remove(0)
-    @place.has_missed_start = false
+    @has_missed_start = false
   }
 
-  (lines, chunk.size < chunk_bytes)
+  lines
 }

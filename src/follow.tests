@@ -53,6 +53,11 @@ test "a folder is reported, and the other files are still read" {
   expect follower.drain() == ["one"] and follower.problems() == ["it's a folder", none]
 }
 
+test "a device is reported, and isn't read" {
+  var follower = Follower.new(["/dev/null"])
+  expect follower.problems()[0] is not none and Fs.open_count() == 0
+}
+
 test "a rotated file is read to its end, and its half line isn't joined to the new file" {
   append("a.log", "one\n")
   var follower = Follower.new(["a.log"])
@@ -91,6 +96,37 @@ test "a file that's rewritten in place is read from its start, whatever its new 
   line = each("x", "as long", "much longer than before")
   append("a.log", "{line}\n")
   expect follower.drain() == [line]
+}
+
+test "a rotated file stays open for as long as it's written to" {
+  append("a.log", "one\n")
+  var follower = Follower.new(["a.log"])
+  expect follower.drain() == ["one"]
+  io.rename("a.log", "a.log.1")
+
+  // Each write is within a minute of the one before, and some are only part of a line.
+  var found = List<Text>()
+  for text in ["two\n", "th", "r", "ee\n", "four\n"] {
+    _ = tasks.sleep(59s)
+    found.append(follower.drain())
+    append("a.log.1", text)
+    found.append(follower.drain())
+  }
+
+  expect found == ["two", "three", "four"]
+}
+
+test "a rewritten file is noticed although its last 1,023 bytes are as they were" {
+  ending = "x".repeat(1022)
+  append("a.log", "a{ending}\n"[..1000])
+  var follower = Follower.new(["a.log"])
+  expect follower.drain() == []
+  append("a.log", "a{ending}\n"[1000..])  // The last read is shorter than what's compared.
+  expect follower.drain() == ["a{ending}"]
+
+  io.open_to_write("a.log").resize(0)
+  append("a.log", "b{ending}\nnext\n")
+  expect follower.drain() == ["b{ending}", "next"]
 }
 
 test "a file that has several names is read once" {
