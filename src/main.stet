@@ -21,6 +21,10 @@ type Files = List<cli.File> where it.size > 0
 
 Options is cli.Cli { files as "FILE", tail as "--tail MB" }
 
+// Only the task that reads can add a line or move the clock, and it does so in one place.
+claim never uses Watch.add_line except [watch.count_round]
+claim never uses Watch.after_read except [watch.count_round]
+
 // How long the program has to finish after a signal such as SIGTERM.
 const time_to_stop = 5s
 

@@ -1,7 +1,7 @@
 // What has been read so far, and the task that keeps reading. The screen only looks at it, so
 // nothing that happens there can stop the counting.
 import tasks
-import ./follow { Follower, Source }
+import ./follow { Batch, Follower, Round, Source }
 import ./grouper { Grouper }
 import ./history { Second }
 import ./pace { Arrival, Pace, Phase }
@@ -71,18 +71,58 @@ pub fn Watcher.set_familiar(edit self, id: Id, is_familiar: Bool) {
 // Counts the files' lines until the task is canceled. With `tail_bytes`, it starts that far from
 // their ends.
 pub fn keep_reading(paths: [Path], tail_bytes: Size?) {
+  // Each round that's read is counted once, as it is, before the next is read.
+  claim before count_round(round) {
+    last Follower.poll returned polled and identical(polled, round)
+  }
+
+  claim before count_round(_) { count_round.calls.size + 1 == Follower.poll.calls.size }
+  claim before Follower.poll(_, _) { count_round.calls.size == Follower.poll.calls.size }
+
   var follower = Follower.new(paths)
   if tail_bytes is some(bytes) { follower.skip_to_tail(bytes, Clock.monotonic()) }
   loop {
     round = follower.poll(Clock.monotonic())
-    arrival = Watch.after_read(Clock.monotonic(), round.is_caught_up, round.sources)
-    for batch in round.batches {
-      for text in batch.lines {
-        Watch.add_line(Line { text, source: batch.source, arrival })
-        if not tasks.yield_now() { return }
-      }
-    }
-
+    if not count_round(round) { return }
     if tasks.sleep(if round.is_caught_up { poll_interval } else { 0s }) is not :woke { return }
   }
 }
+
+// Hands a round's lines to the watch. Returns false if the task was canceled first.
+fn count_round(round: Round) -> Bool {
+  // Every line is added once, in order and as it is.
+  claim if result { Watch.add_line.calls.size == lines_of(round.batches).size }
+  claim before Watch.add_line(line) {
+    Watch.add_line.calls.size < lines_of(round.batches).size
+      and line.text == lines_of(round.batches)[Watch.add_line.calls.size]
+  }
+
+  // The lines get the arrival that the watch gave for this round, at the time on the clock.
+  claim before Watch.after_read(now, is_caught_up, _) {
+    is_caught_up == round.is_caught_up and last Clock.monotonic returned time and time == now
+  }
+
+  claim before Watch.add_line(line) {
+    last Watch.after_read returned arrival and arrival == line.arrival
+  }
+
+  claim Watch.after_read.calls.size == 1
+
+  arrival = Watch.after_read(Clock.monotonic(), round.is_caught_up, round.sources)
+  for done, batch in round.batches {
+    invariant Watch.add_line.calls.size == lines_of(round.batches[..done]).size
+
+    prove lines_of(round.batches)
+      == lines_of(round.batches[..done]) + batch.lines + lines_of(round.batches[done + 1..])
+    for at, text in batch.lines {
+      invariant Watch.add_line.calls.size == lines_of(round.batches[..done]).size + at
+
+      Watch.add_line(Line { text, source: batch.source, arrival })
+      if not tasks.yield_now() { return false }
+    }
+  }
+
+  true
+}
+
+spec fn lines_of(batches: [Batch]) -> [Text] { batches.flat_map(batch => batch.lines) }

@@ -1,0 +1,66 @@
+// These tests run the task that reads on a fake disk, and look at the board with no screen.
+import io
+import system { FakeDisk }
+
+with Fs, Disk, FileInfo, FileControl = FakeDisk.new(), Watch = Watcher.new(Clock.monotonic())
+
+fn append(path: Path, text: Str) { io.open_to_write(path).add(text) }
+
+fn wait(time: Duration) { _ = tasks.sleep(time) }
+
+// Follows a.log and b.log, and lets `scene` act once it has had a second to catch up.
+fn while_reading(scene: fn()) {
+  run_as_written()
+  tasks.cancel_when(
+    () => {
+      wait(1s)
+      scene()
+    },
+    () => keep_reading(["a.log", "b.log"], none),
+  )
+}
+
+test "every kind of line is counted, and a sample names its own file" {
+  append("a.log", "\n\r\n  \n\0\nsame\nsame\n17\n")
+  append("b.log", "other\nhalf a li")
+  while_reading(() => {
+    rows = Watch.board().rows
+    expect rows.map(row => (Int(row.pattern.count), row.pattern.samples[0].source))
+      == [(5, "a.log"), (2, "a.log"), (1, "b.log")]
+  })
+}
+
+test "a large file's old lines are in no rate and aren't new, but the next line is both" {
+  // This takes three reads, and each has a pattern of its own.
+  for word in ["first", "second", "third"] {
+    append("a.log", "{word} {"-".repeat(1000)}\n".repeat(60))
+  }
+
+  while_reading(() => {
+    append("b.log", "fresh\n")
+    wait(2s)
+    expect Watch.board().rows.map(row => (Int(row.pattern.count), row.trend.recent.lines))
+      == [(1, 1), (60, 0), (60, 0), (60, 0)]
+    expect Watch.board().rows.map(row => row.standing) == [:new, :usual, :usual, :usual]
+  })
+}
+
+type Step { is_in_a: Bool, piece: Piece, pause_ms: u8 }
+type Piece = word | space | line_break
+
+test "the count is the number of line breaks, however the writes fall" (steps: List<Step>) {
+  while_reading(() => {
+    for step in steps {
+      append(if step.is_in_a { "a.log" } else { "b.log" }, match step.piece {
+        :word => "word"
+        :space => " "
+        :line_break => "\n"
+      })
+
+      wait(Duration.from_ms(step.pause_ms))
+    }
+
+    wait(1s)
+    expect Watch.board().lines_read == steps.count(step => step.piece is :line_break)
+  })
+}
