@@ -19,7 +19,11 @@ pub type Pace {
   last_caught_up: MonotonicTime,
 }
 
-pub fn Pace.new(now: MonotonicTime) -> Pace { Pace { last_read: now, last_caught_up: now } }
+pub fn Pace.new(now: MonotonicTime) -> Pace {
+  claim result.phase is :starting and result.second() == 0
+
+  Pace { last_read: now, last_caught_up: now }
+}
 
 pub fn Pace.second(self) -> Second { @watched.seconds() }
 
@@ -28,6 +32,23 @@ pub fn Pace.is_behind(self) -> Bool { @last_read - @last_caught_up > longest_pau
 
 // Call this after each round of reads. Returns the arrival of the lines that the round found.
 pub fn Pace.after_read(edit self, now: MonotonicTime, is_caught_up: Bool) -> Arrival {
+  // Lines that may have piled up get no time, and all others get the clock's.
+  claim match result {
+    :existing => old @phase is :starting
+    :late(second) => second == @second()
+      and (old @phase is :resuming or (old @phase is :live and now - old @last_read > 3s))
+    :live(second) => second == @second() and old @phase is :live and now - old @last_read <= 3s
+  }
+
+  // The clock runs for just the time in which lines get one, so a pause can't look like a lull.
+  claim @watched == old @watched + (if result is :live(_) { now - old @last_read } else { 0s })
+  claim @last_read == now
+
+  // A backlog lasts until every file has been read to its end, and no longer.
+  claim (@phase is :live) == (result is :live(_) or (is_caught_up and now - old @last_read <= 3s))
+  claim if @phase is :starting { old @phase is :starting }
+  claim if @phase is :resuming { result is :late(_) }
+
   pause = now - replace(edit @last_read, now)
   if @phase is :live {
     if pause > longest_pause { @phase = :resuming } else { @watched += pause }

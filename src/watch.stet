@@ -34,6 +34,11 @@ pub fn Watcher.after_read(
   is_caught_up: Bool,
   take sources: List<Source>,
 ) -> Arrival {
+  claim Pace.after_read.calls.size == 1
+  claim every Pace.after_read(_, time, was_caught_up) returned arrival {
+    time == now and was_caught_up == is_caught_up and arrival == result
+  }
+
   @latest_sources = sources
   @pace.after_read(now, is_caught_up)
 }
