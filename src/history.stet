@@ -13,21 +13,28 @@ type Bucket { second: Second, count: Size }
 pub type History { buckets: List<Bucket> = [] }
 
 pub fn History.new() -> History {
-  claim every from: Int, to: Int { result.lines_between(from, to) == 0 }
+  claim every from: Int, to: Int { result.total_between(from, to) == 0 }
 
   History {}
 }
 
 // The number of lines from the start of `from` until the start of `to`.
 pub fn History.lines_between(self, from: Int, to: Int) -> Int {
+  claim result == @total_between(from, to)
+
+  @buckets.sum(bucket => if from <= bucket.second < to { bucket.count } else { 0 })
+}
+
+// The same for claims, where a sum can't overflow.
+pub spec fn History.total_between(self, from: Int, to: Int) -> Int {
   @buckets.sum(bucket => if from <= bucket.second < to { bucket.count } else { 0 })
 }
 
 pub fn History.add_line(edit self, now: Second) {
   claim every from: Int, to: Int {
     if from >= now - kept_seconds {
-      @lines_between(from, to)
-        == (old self).lines_between(from, to) + (if from <= now < to { 1 } else { 0 })
+      @total_between(from, to)
+        == (old self).total_between(from, to) + (if from <= now < to { 1 } else { 0 })
     }
   }
 
@@ -41,7 +48,7 @@ pub fn History.add_line(edit self, now: Second) {
 
 pub fn History.merge(edit self, other: History) {
   claim every from: Int, to: Int {
-    @lines_between(from, to) == (old self).lines_between(from, to) + other.lines_between(from, to)
+    @total_between(from, to) == (old self).total_between(from, to) + other.total_between(from, to)
   }
 
   @buckets.extend(other.buckets)

@@ -10,6 +10,13 @@ pub type Arrival =
   | late(Second)  // It piled up during a pause, which ended at this second.
   | live(Second)
 
+pub fn Arrival.second(self) -> Second? {
+  match self {
+    :existing => none
+    :late(second) | :live(second) => some(second)
+  }
+}
+
 pub type Phase = starting | live | resuming
 
 pub type Pace {

@@ -12,34 +12,66 @@ pub data Line { text: Str, source: Str = "", arrival: Arrival }
 // `number` is how many lines were read before this one.
 pub data Sample { number: Size, source: Text, text: Text }
 
-// `first_seen` is none if one of its lines was in a file at the start. `samples` are its latest
-// lines, the oldest first.
+fn Line.sample(self, number: Size) -> Sample { Sample { number, source: @source, text: @text } }
+
+// `samples` are its latest lines, the oldest first. `arrivals` has one for each line that it has
+// counted, and is only there for the claims.
 pub type Pattern {
   pub template: Template,
   pub is_familiar: Bool = false,
   pub readonly count: Size,
   pub readonly first_seen: Second?,
-  pub readonly history: History = History.new(),
-  pub readonly samples: List<Sample> = [],
+  pub readonly history: History,
+  pub readonly samples: List<Sample>,
+  pub readonly arrivals: ProofOnly<List<Arrival>>,
 }
+  claim @count == @arrivals.size
 
-spec fn Pattern.lines_in(self, second: Second) -> Int { @history.lines_between(second, second + 1) }
-
-pub fn Pattern.new(take template: Template, first: Line, number: Size) -> Pattern {
-  claim result.count == 1
-
-  first_seen = match first.arrival {
-    :existing => none
-    :late(second) | :live(second) => some(second)
+  // It's as old as its oldest line, and has no age if one of them was in a file at the start.
+  claim (@first_seen is none) == @arrivals.has(:existing)
+  claim if @first_seen is some(first) {
+    (@arrivals.has(:late(first)) or @arrivals.has(:live(first))) and every arrival in @arrivals {
+      arrival is :late(second) | :live(second) and first <= second
+    }
   }
 
-  var pattern = Pattern { template, count: 0, first_seen }
-  pattern.add(first, number)
-  pattern
+  // Its history has its own lines and no others, as far back as 310 seconds before the latest.
+  claim every from: Int, to: Int {
+    if has_none_after(@arrivals, from + 310) {
+      @history.total_between(from, to) == count_between(@arrivals, from, to)
+    }
+  }
+
+// Lines that had piled up are in no period.
+spec fn count_between(arrivals: [Arrival], from: Int, to: Int) -> Int {
+  arrivals.count(arrival => arrival is :live(second) and from <= second < to)
+}
+
+spec fn has_none_after(arrivals: [Arrival], now: Int) -> Bool {
+  every arrival in arrivals {
+    if arrival is :live(second) { second <= now }
+  }
+}
+
+spec fn Pattern.lines_in(self, second: Second) -> Int { @history.total_between(second, second + 1) }
+
+pub fn Pattern.new(take template: Template, first: Line, number: Size) -> Pattern {
+  claim result.count == 1 and result.arrivals == [first.arrival] and not result.is_familiar
+
+  var lines = History.new()
+  if first.arrival is :live(second) { lines.add_line(second) }
+  Pattern {
+    template,
+    count: 1,
+    first_seen: first.arrival.second(),
+    history: lines,
+    samples: [first.sample(number)],
+    arrivals: proof_only([first.arrival]),
+  }
 }
 
 pub fn Pattern.add(edit self, line: Line, number: Size) {
-  claim @count == old @count + 1
+  claim @count == old @count + 1 and @arrivals == old @arrivals + [line.arrival]
 
   // A line is in the rate of the second that it arrived in, unless it had piled up.
   claim match line.arrival {
@@ -52,13 +84,15 @@ pub fn Pattern.add(edit self, line: Line, number: Size) {
   }
 
   @count += 1
+  @arrivals = proof_only(@arrivals + [line.arrival])
+  @first_seen = earlier(@first_seen, line.arrival.second())
   if line.arrival is :live(second) { @history.add_line(second) }
   if @samples.size == max_samples { @samples.remove(0) }
-  @samples.push(Sample { number, source: line.source, text: line.text })
+  @samples.push(line.sample(number))
 }
 
 pub fn Pattern.absorb(edit self, other: Pattern) {
-  claim @count == old @count + other.count
+  claim @count == old @count + other.count and @arrivals == old @arrivals + other.arrivals
   claim every second: Second {
     @lines_in(second) == (old self).lines_in(second) + other.lines_in(second)
   }
@@ -67,11 +101,25 @@ pub fn Pattern.absorb(edit self, other: Pattern) {
   claim @is_familiar == (old @is_familiar and other.is_familiar)
 
   @count += other.count
+  @arrivals = proof_only(@arrivals + other.arrivals)
   @is_familiar = @is_familiar and other.is_familiar
-  @first_seen = if (@first_seen, other.first_seen) is (some(a), some(b)) { min(a, b) } else { none }
+  @first_seen = earlier(@first_seen, other.first_seen)
   @history.merge(other.history)
   all = (@samples + other.samples).sorted_by(sample => sample.number)
   @samples = copy all.last_items(max_samples)
 }
 
-pub fn Pattern.trend(self, now: Second) -> Trend { trend.of(@history, @first_seen else 0, now) }
+// None stands for a time before the start.
+fn earlier(a: Second?, b: Second?) -> Second? { min(try a, try b) }
+
+pub fn Pattern.trend(self, now: Second) -> Trend {
+  // It compares this pattern's last ten seconds with as much of five minutes as it had before them.
+  claim result.recent.seconds == min(now, 10)
+  claim result.past.seconds == max(min(now - 10 - (@first_seen else 0), 300), 0)
+  claim if has_none_after(@arrivals, now) {
+    result.recent.lines == count_between(@arrivals, now - 10, now)
+      and result.past.lines == count_between(@arrivals, now - 10 - result.past.seconds, now - 10)
+  }
+
+  trend.of(@history, @first_seen else 0, now)
+}

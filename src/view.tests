@@ -104,6 +104,21 @@ test "the header doesn't say LIVE while a flood outruns the reading" {
   expect screen.shows("LIVE")
 }
 
+test "after a pause, a pattern that began in it is new, and a steady one is no burst" {
+  var screen = open(["steady"])
+  screen.pass(100, ["steady"])
+  _ = tasks.sleep(10m)
+  arrival = Watch.after_read(Clock.monotonic(), true, [])
+  for text in List.filled(600, "steady") + ["began"] { Watch.add_line(Line { text, arrival }) }
+  screen.session.advance(1s)
+  screen.press("")
+  expect screen.rows()[0] == "CATCHING UP 702 lines in 2 patterns 1 new"
+
+  _ = Watch.after_read(Clock.monotonic(), true, [])
+  screen.pass(5, ["steady"])
+  expect screen.rows()[2..4] == ["NEW 1 0 - began", "706 1.0 ×1.0 ▇▇▇▇▇▇▇▇▇▇▇▇ steady"]
+}
+
 test "files that can't be read are named" {
   var screen = open([])
   screen.pass(1, sources: [
