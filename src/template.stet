@@ -1,5 +1,7 @@
 // What a group of lines has in common, and the rule for when two groups are alike enough to fold.
 // A single line is a template too, so one rule covers adding a line and merging two patterns.
+part proofs/template
+
 import ./level { Level }
 import ./shape
 
@@ -43,8 +45,23 @@ pub fn Template.text(self) -> Text {
   text
 }
 
+// Whether this can stand for all the lines that `other` does. It has only words that they have, in
+// their order, and names their levels. By the type's claim, those are most of each line's words.
+pub spec fn Template.covers(self, other: Template) -> Bool {
+  is_subsequence(@words, other.words) and @levels == other.levels and @longest >= other.longest
+}
+
+// Whether `words` is what's left of `all` when some are taken out.
+spec fn is_subsequence(words: [Text], all: [Text]) -> Bool {
+  word = words.last() else return true
+  last = all.last() else return false
+  rest = all[..all.size - 1]
+  (word == last and is_subsequence(words[..words.size - 1], rest)) or is_subsequence(words, rest)
+}
+
 // Returns the template that covers both, or none if that wouldn't keep most of their words.
 pub fn Template.fold(self, other: Template) -> Template? {
+  claim if result is some(both) { both.covers(self) and both.covers(other) }
   claim if result is some(both) {
     both.levels == @levels
       and both.levels == other.levels
@@ -90,10 +107,16 @@ fn shared_words(a: [Text], b: [Text]) -> List<(Size, Size)> {
     pair.0 < a.size and pair.1 < b.size and a[pair.0] == b[pair.1]
   }
 
+  claim is_subsequence(words_at(a, result), a) and is_subsequence(words_at(a, result), b)
+
   most = most_shared_from(a, b)
   width = b.size + 1
   var pairs = List<(Size, Size)>(), i = 0, j = 0
   while i < a.size and j < b.size {
+    invariant i <= a.size and j <= b.size
+    invariant is_subsequence(words_at(a, pairs), a[..i])
+    invariant is_subsequence(words_at(a, pairs), b[..j])
+
     if a[i] == b[j] {
       pairs.push((i, j))
       (i, j) = (i + 1, j + 1)
@@ -104,7 +127,13 @@ fn shared_words(a: [Text], b: [Text]) -> List<(Size, Size)> {
     }
   }
 
+  proof subsequence_of_more(words_at(a, pairs), a, i)
+  proof subsequence_of_more(words_at(a, pairs), b, j)
   pairs
+}
+
+spec fn words_at(a: [Text], pairs: [(Size, Size)]) -> [Text] {
+  pairs.map(pair => if pair.0 < a.size { a[pair.0] } else { "" })
 }
 
 // A table whose row i and column j say how many words `a[i..]` and `b[j..]` share in order.
