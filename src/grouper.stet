@@ -27,6 +27,8 @@ pub fn Grouper.set_familiar(edit self, id: Id, is_familiar: Bool) {
 
 // Counts a line in the pattern that suits it best, or else in a new one, and returns that pattern.
 fn Grouper.place(edit self, take alone: Template, line: Line) -> Id {
+  proved require alone == Template.of_line(line.text)
+
   claim @tally.lines_read == old @tally.lines_read + 1
 
   var matches = @matches(alone)
@@ -41,9 +43,9 @@ fn Grouper.place(edit self, take alone: Template, line: Line) -> Id {
     return id
   }
 
-  @tally.count_in(best.id, line)
   has_lost_words = @loses_words(best)
   @widen(best.id, best.both)
+  @tally.count_in(best.id, alone, line)
   if has_lost_words { @merge_alike(best.id) } else { best.id }
 }
 
@@ -67,16 +69,29 @@ fn Grouper.merge_alike(edit self, changed: Id) -> Id {
       if not found.is_close { continue }
 
       (older, newer) = (min(id, other), max(id, other))
+      prove found.both.covers(@template(older)) and found.both.covers(@template(newer)) by {
+        cases id < other
+      }
+
+      spec gone = @template(newer)
       @remove_from_index(newer)
-      @tally.merge(older, newer)
       @widen(older, found.both)
+      prove if older < newer and @tally.patterns.has(newer) { @template(newer) == gone }
+      proof template.covers_itself(found.both)
+      @tally.merge(older, newer)
       id = older
     }
   }
 }
 
 fn Grouper.widen(edit self, id: Id, both: Template) {
+  proved require @tally.patterns.has(id) and both.covers(@template(id))
+
   claim @tally.lines_read == old @tally.lines_read
+  claim @tally.patterns.has(id) and @template(id) == both
+  claim every other: Id {
+    other == id or identical(@tally.patterns.get(other), (old @tally.patterns).get(other))
+  }
 
   if both == @template(id) { return }
   @remove_from_index(id)
@@ -88,6 +103,12 @@ fn Grouper.template(self, id: Id) -> read Template { @tally.patterns[id].templat
 
 // Returns every pattern that folds with `wanted`, the oldest first.
 fn Grouper.matches(self, wanted: Template) -> List<Match> {
+  claim every found in result {
+    @tally.patterns.has(found.id)
+      and found.both.covers(@template(found.id))
+      and found.both.covers(wanted)
+  }
+
   @candidates(wanted).sorted().filter_map(id => @match_with(id, wanted))
 }
 
@@ -112,6 +133,13 @@ fn Grouper.candidates(self, wanted: Template) -> List<Id> {
 }
 
 fn Grouper.match_with(self, id: Id, wanted: Template) -> Match? {
+  claim if result is some(found) {
+    found.id == id
+      and @tally.patterns.has(id)
+      and found.both.covers(@template(id))
+      and found.both.covers(wanted)
+  }
+
   both = try @template(id).fold(wanted)
   Match { id, is_close: @template(id).is_close(wanted, both), both }
 }

@@ -14,18 +14,22 @@ pub data Sample { number: Size, source: Text, text: Text }
 
 fn Line.sample(self, number: Size) -> Sample { Sample { number, source: @source, text: @text } }
 
-// `samples` are its latest lines, the oldest first. `arrivals` has one for each line that it has
-// counted, and is only there for the claims.
+// `samples` are its latest lines, the oldest first. The last two fields are only there for the
+// claims. For each line that it has counted, they have when it came and its template by itself.
 pub type Pattern {
-  pub template: Template,
+  pub readonly template: Template,
   pub is_familiar: Bool = false,
   pub readonly count: Size,
   pub readonly first_seen: Second?,
   pub readonly history: History,
   pub readonly samples: List<Sample>,
   pub readonly arrivals: ProofOnly<List<Arrival>>,
+  pub readonly originals: ProofOnly<List<Template>>,
 }
-  claim @count == @arrivals.size
+  claim @count == @arrivals.size and @count == @originals.size
+
+  // However it's widened or merged, it keeps most of each line's words and names the same levels.
+  claim every alone in @originals { @template.covers(alone) }
 
   // It's as old as its oldest line, and has no age if one of them was in a file at the start.
   claim (@first_seen is none) == @arrivals.has(:existing)
@@ -55,22 +59,30 @@ spec fn has_none_after(arrivals: [Arrival], now: Int) -> Bool {
 
 spec fn Pattern.lines_in(self, second: Second) -> Int { @history.total_between(second, second + 1) }
 
-pub fn Pattern.new(take template: Template, first: Line, number: Size) -> Pattern {
+pub fn Pattern.new(take alone: Template, first: Line, number: Size) -> Pattern {
+  proved require alone == Template.of_line(first.text)
+
+  claim result.template == alone and result.originals == [alone]
   claim result.count == 1 and result.arrivals == [first.arrival] and not result.is_familiar
 
   var lines = History.new()
   if first.arrival is :live(second) { lines.add_line(second) }
+  proof template.covers_itself(alone)
   Pattern {
-    template,
+    template: alone,
     count: 1,
     first_seen: first.arrival.second(),
     history: lines,
     samples: [first.sample(number)],
     arrivals: proof_only([first.arrival]),
+    originals: proof_only([alone]),
   }
 }
 
-pub fn Pattern.add(edit self, line: Line, number: Size) {
+pub fn Pattern.add(edit self, alone: Template, line: Line, number: Size) {
+  proved require alone == Template.of_line(line.text) and @template.covers(alone)
+
+  claim @template == old @template and @originals == old @originals + [alone]
   claim @count == old @count + 1 and @arrivals == old @arrivals + [line.arrival]
 
   // A line is in the rate of the second that it arrived in, unless it had piled up.
@@ -85,13 +97,29 @@ pub fn Pattern.add(edit self, line: Line, number: Size) {
 
   @count += 1
   @arrivals = proof_only(@arrivals + [line.arrival])
+  @originals = proof_only(@originals + [alone])
   @first_seen = earlier(@first_seen, line.arrival.second())
   if line.arrival is :live(second) { @history.add_line(second) }
   if @samples.size == max_samples { @samples.remove(0) }
   @samples.push(line.sample(number))
 }
 
+pub fn Pattern.widen(edit self, take wider: Template) {
+  proved require wider.covers(@template)
+
+  claim identical(self, Pattern { ..old self, template: wider })
+
+  prove every alone in @originals { wider.covers(alone) } by {
+    template.covering_carries_over(wider, @template, alone)
+  }
+
+  @template = wider
+}
+
 pub fn Pattern.absorb(edit self, other: Pattern) {
+  proved require @template.covers(other.template)
+
+  claim @template == old @template and @originals == old @originals + other.originals
   claim @count == old @count + other.count and @arrivals == old @arrivals + other.arrivals
   claim every second: Second {
     @lines_in(second) == (old self).lines_in(second) + other.lines_in(second)
@@ -100,7 +128,12 @@ pub fn Pattern.absorb(edit self, other: Pattern) {
   // A merge never makes lines familiar that the user hasn't marked.
   claim @is_familiar == (old @is_familiar and other.is_familiar)
 
+  prove every alone in other.originals { @template.covers(alone) } by {
+    template.covering_carries_over(@template, other.template, alone)
+  }
+
   @count += other.count
+  @originals = proof_only(@originals + other.originals)
   @arrivals = proof_only(@arrivals + other.arrivals)
   @is_familiar = @is_familiar and other.is_familiar
   @first_seen = earlier(@first_seen, other.first_seen)

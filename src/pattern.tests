@@ -1,7 +1,7 @@
 fn pattern_with(arrivals: [Arrival]) -> Pattern {
-  var pattern =
-    Pattern.new(Template.of_line("tick"), Line { text: "tick", arrival: arrivals[0] }, 0)
-  for arrival in arrivals[1..] { pattern.add(Line { text: "tick", arrival }, 0) }
+  tick = Template.of_line("tick")
+  var pattern = Pattern.new(tick, Line { text: "tick", arrival: arrivals[0] }, 0)
+  for arrival in arrivals[1..] { pattern.add(tick, Line { text: "tick", arrival }, 0) }
   pattern
 }
 

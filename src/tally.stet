@@ -24,38 +24,47 @@ pub fn Tally.new() -> Tally {
 }
 
 // Counts a line as the first of a new pattern.
-pub fn Tally.start(edit self, take template: Template, line: Line) -> Id {
+pub fn Tally.start(edit self, take alone: Template, line: Line) -> Id {
+  proved require alone == Template.of_line(line.text)
+
   claim @lines_read == old @lines_read + 1
   claim not (old @patterns).has(result) and @patterns[result].count == 1
 
   id = @lines_read
-  @patterns[id] = Frozen.of(Pattern.new(template, line, @lines_read))
+  @patterns[id] = Frozen.of(Pattern.new(alone, line, @lines_read))
   @lines_read += 1
   id
 }
 
 // Counts a line in a pattern that's already there.
-pub fn Tally.count_in(edit self, id: Id, line: Line) {
+pub fn Tally.count_in(edit self, id: Id, alone: Template, line: Line) {
   require @patterns.has(id)
+  proved require alone == Template.of_line(line.text) and @patterns[id].template.covers(alone)
 
   claim @lines_read == old @lines_read + 1
   claim @patterns[id].count == (old @patterns)[id].count + 1
 
-  @patterns[id].edit_value(each => each.add(line, @lines_read))
+  @patterns[id].edit_value(each => each.add(alone, line, @lines_read))
   @lines_read += 1
 }
 
 pub fn Tally.widen(edit self, id: Id, template: Template) {
   require @patterns.has(id)
+  proved require template.covers(@patterns[id].template)
 
   claim @lines_read == old @lines_read
+  claim @patterns.has(id) and @patterns[id].template == template
+  claim every other: Id {
+    other == id or identical(@patterns.get(other), (old @patterns).get(other))
+  }
 
-  @patterns[id].edit_value(each => each.template = template)
+  @patterns[id].edit_value(each => each.widen(template))
 }
 
 // Moves the newer pattern's lines into the older one.
 pub fn Tally.merge(edit self, older: Id, newer: Id) {
   require older < newer and @patterns.has(older) and @patterns.has(newer)
+  proved require @patterns[older].template.covers(@patterns[newer].template)
 
   claim @lines_read == old @lines_read and not @patterns.has(newer)
   claim @patterns[older].count == (old @patterns)[older].count + (old @patterns)[newer].count

@@ -46,6 +46,11 @@ pub fn Watcher.after_read(
 pub fn Watcher.add_line(edit self, line: Line) {
   claim @grouper.tally.lines_read == old @grouper.tally.lines_read + 1
 
+  // What a pattern counts is this very line, with its own text and arrival.
+  claim before pattern.Pattern.new(_, counted, _) { counted == line }
+  claim before pattern.Pattern.add(_, _, counted, _) { counted == line }
+  claim pattern.Pattern.new called or pattern.Pattern.add called
+
   @grouper.add_line(line)
 }
 
