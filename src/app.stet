@@ -20,6 +20,10 @@ pub fn App.selected_row(self) -> read Row? { @board.rows.get(@selected) }
 // stays, so that an unattended screen always shows what has been lifted.
 pub fn App.refresh(edit self) {
   claim if old @is_frozen { identical(self, old self) }
+  claim @is_frozen == old @is_frozen
+  claim if not @is_frozen {
+    last Watch.board returned latest and identical(@board.value, latest)
+  }
 
   if @is_frozen { return }
   followed = if @selected > 0 or @shows_details { @selected_row()?.id } else { none }
@@ -29,18 +33,23 @@ pub fn App.refresh(edit self) {
 }
 
 pub fn App.toggle_freeze(edit self) {
+  claim @is_frozen == not old @is_frozen
+  claim if @is_frozen { identical(@board, old @board) }
+
   @is_frozen = not @is_frozen
   @refresh()
 }
 
 // Marks the selected pattern as familiar, or takes its mark off.
 pub fn App.toggle_familiar(edit self) {
+  claim @is_frozen == old @is_frozen
+  claim if @is_frozen { @board.differs_only_in_marks(old @board) }
+
   row = @selected_row() else return
   is_familiar = not row.pattern.is_familiar
   Watch.set_familiar(row.id, is_familiar)
   if @is_frozen {
-    marked = row.with_familiar(is_familiar, @board.now)
-    @board.edit_value(board => board.rows[@selected] = marked)
+    @board.edit_value(board => board.set_familiar(@selected, is_familiar))
     return
   }
 

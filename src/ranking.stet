@@ -15,6 +15,13 @@ pub fn rows(tally: Tally, now: Second) -> List<Row> {
   claim result.size == tally.patterns.size
   claim result.sum(row => row.pattern.count) == tally.lines_read
   claim every row in result { row.trend == row.pattern.trend(now) }
+  claim every row in result { identical(tally.patterns.get(row.id), some(row.pattern)) }
+
+  // A row is tagged as a burst or as new just when it is one.
+  claim every row in result {
+    (row.standing is :burst | :familiar_burst) == row.trend.is_burst()
+      and (row.standing is :new) == (needs_attention(row, now) and not row.trend.is_burst())
+  }
 
   // Nothing that needs attention is below a pattern that doesn't.
   claim every upper in 0..result.size {
@@ -37,8 +44,12 @@ spec fn needs_attention(row: Row, now: Second) -> Bool {
 
 fn row_for(id: Id, pattern: Frozen<Pattern>, now: Second) -> Row {
   trend = pattern.trend(now)
+  Row { id, pattern, trend, standing: standing_for(pattern, trend, now) }
+}
+
+fn standing_for(pattern: Frozen<Pattern>, trend: Trend, now: Second) -> Standing {
   is_new = pattern.first_seen is some(second) and now - second < new_seconds
-  Row { id, pattern, trend, standing: standing_of(pattern.is_familiar, trend.is_burst(), is_new) }
+  standing_of(pattern.is_familiar, trend.is_burst(), is_new)
 }
 
 table standing_of(is_familiar: Bool, is_burst: Bool, is_new: Bool) -> Standing {
@@ -53,7 +64,7 @@ table standing_of(is_familiar: Bool, is_burst: Bool, is_new: Bool) -> Standing {
 pub fn Row.with_familiar(self, is_familiar: Bool, now: Second) -> Row {
   var marked = @pattern
   marked.edit_value(each => each.is_familiar = is_familiar)
-  row_for(@id, marked, now)
+  Row { ..self, pattern: marked, standing: standing_for(marked, @trend, now) }
 }
 
 // Orders the rows of one standing, the heaviest first: the sharpest burst, the newest pattern and

@@ -29,6 +29,11 @@ table Column | title: Str    | width: ui.Length      | align: ui.Align {
 
 // This runs again after every key or timer, so it only changes the state inside a handler.
 pub fn show(edit state: App) {
+  // Until it's resumed, no key or timer changes a frozen board, apart from a familiar mark.
+  claim if old state.is_frozen and state.is_frozen {
+    state.board.differs_only_in_marks(old state.board)
+  }
+
   if ui.every("refresh", refresh_interval) { state.refresh() }
   header(state)
   file_problems()

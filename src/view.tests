@@ -236,7 +236,9 @@ test "whatever is typed or written, the counts on the board add up" (steps: List
         if screen.session.has_quit() { return }
       }
       :write(words) => {
+        before = screen.rows()
         screen.pass(1, [words.first_items(6).map(word => "{word}").join(" ")])
+        if screen.state.is_frozen { expect screen.rows()[1..] == before[1..] }
         written += 1
       }
     }

@@ -12,7 +12,37 @@ import ./tally { Id }
 const poll_interval = 100ms
 
 // The patterns as they were at one moment.
-pub data Board { rows: List<Row>, lines_read: Size, now: Second, phase: Phase, is_behind: Bool }
+pub type Board {
+  pub readonly rows: List<Row>,
+  pub readonly lines_read: Size,
+  pub readonly now: Second,
+  pub readonly phase: Phase,
+  pub readonly is_behind: Bool,
+}
+  claim @rows.sum(row => row.pattern.count) == @lines_read
+
+// Whether the two have the same patterns in the same places, with the same numbers and samples.
+pub spec fn Board.differs_only_in_marks(self, other: Board) -> Bool {
+  @lines_read == other.lines_read
+    and @now == other.now
+    and @rows.size == other.rows.size
+    and every at, row in @rows {
+      was = other.rows[at]
+      row.id == was.id
+        and row.trend == was.trend
+        and row.pattern.count == was.pattern.count
+        and row.pattern.template == was.pattern.template
+        and row.pattern.history == was.pattern.history
+        and row.pattern.samples == was.pattern.samples
+    }
+}
+
+// Changes one row's mark, for a board that's frozen.
+pub fn Board.set_familiar(edit self, at: Size, is_familiar: Bool) {
+  claim @differs_only_in_marks(old self)
+
+  @rows[at] = @rows[at].with_familiar(is_familiar, @now)
+}
 
 pub shared port Watch = Watcher {
   after_read,
@@ -56,7 +86,8 @@ pub fn Watcher.add_line(edit self, line: Line) {
 
 pub fn Watcher.board(self) -> Board {
   claim result.lines_read == @grouper.tally.lines_read
-  claim result.rows.sum(row => row.pattern.count) == result.lines_read
+  claim result.now == @pace.second()
+  claim identical(result.rows, ranking.rows(@grouper.tally, result.now))
 
   now = @pace.second()
   Board {
