@@ -69,10 +69,10 @@ fn Place.at_tail(file: io.File, bytes: Size) -> Place {
 
 // Reads the next chunk of each file. One that can't be read is tried again in the next round.
 pub fn Follower.poll(edit self, now: MonotonicTime) -> Round {
-  // No read's lines are dropped, and it isn't caught up while a read stopped short of the end.
-  claim every OpenLog.read_chunk returned chunk {
-    result.batches.any(batch => batch.lines == chunk.0) and (chunk.1 or not result.is_caught_up)
-  }
+  // Each read gives one batch, and it's caught up just when none of them stopped short of the end.
+  claim result.batches.map(batch => batch.lines)
+    == OpenLog.read_chunk.calls.filter_map(call => call.result?.0)
+  claim result.is_caught_up == every OpenLog.read_chunk returned chunk { chunk.1 }
 
   for edit name in @names { name.look_up(edit @logs, now) }
 
@@ -113,6 +113,9 @@ fn Name.look_up(edit self, edit logs: Map<FileId, OpenLog>, now: MonotonicTime) 
 
 // Returns the file that this name leads to, and adds it to `logs` if it isn't there.
 fn Name.open_once(self, edit logs: Map<FileId, OpenLog>, now: MonotonicTime) -> FileId {
+  // A file that's already open never starts again, whichever name leads to it.
+  claim every id, log in old logs { logs.has(id) and identical(logs[id].place, log.place) }
+
   seen = @identify(io.stat(@path) else fail io.error(@path, :missing))
   if logs.has(seen) { return seen }
 
@@ -139,6 +142,20 @@ fn Name.identify(self, stat: io.Stat) -> FileId {
 fn OpenLog.read_chunk(edit self, now: MonotonicTime) -> (List<Text>, Bool) {
   claim before io.File.read_at(_, at, _) { at == (old @place).offset - (old @place).overlap.size }
   claim if fails { identical(@place, old @place) }
+
+  // The bytes that were read go to `advance`, and its lines come back as they are.
+  claim before Place.advance(_, bytes) {
+    last io.File.read_at(_, _, buffer) returned size and bytes == buffer[..size]
+  }
+
+  claim if succeeds {
+    Place.advance.calls.size == 1
+      and every Place.advance returned lines { result.0 == (lines else []) }
+  }
+
+  claim if succeeds and result.1 {
+    last io.File.read_at(_, _, buffer) returned size and size < buffer.size
+  }
 
   // A file that's still being written is never taken for a quiet one.
   claim if @place.offset != (old @place).offset { @last_active == now }

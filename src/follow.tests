@@ -98,6 +98,39 @@ test "a file that's rewritten in place is read from its start, whatever its new 
   expect follower.drain() == [line]
 }
 
+test "a removed file is closed after just a minute" {
+  append("a.log", "one\n")
+  var follower = Follower.new(["a.log"])
+  expect follower.drain() == ["one"]
+  io.remove("a.log")
+  _ = tasks.sleep(59.9s)
+  expect follower.drain() == [] and Fs.open_count() == 1
+  _ = tasks.sleep(200ms)
+  expect follower.drain() == [] and Fs.open_count() == 0
+}
+
+test "a file keeps its place, however long its name can't be looked up" {
+  io.make_folders("logs")
+  append("logs/a.log", "one\n")
+  var follower = Follower.new(["logs/a.log"])
+  expect follower.drain() == ["one"]
+  file_details.chmod("logs", 0)
+  _ = tasks.sleep(10m)
+  expect follower.problems()[0] is not none
+
+  file_details.chmod("logs", 0x1c0)
+  append("logs/a.log", "two\n")
+  expect follower.drain() == ["two"]
+}
+
+test "files on two disks are different, though they have the same inode" {
+  append("a.log", "")
+  follower = Follower.new(["a.log"])
+  name = follower.names[0]
+  stat = io.stat("a.log") else panic("it was just made")
+  expect name.identify(stat) != name.identify(io.Stat { ..stat, device: stat.device + 1 })
+}
+
 test "a rotated file stays open for as long as it's written to" {
   append("a.log", "one\n")
   var follower = Follower.new(["a.log"])

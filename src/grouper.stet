@@ -57,6 +57,11 @@ fn Grouper.loses_words(self, found: Match) -> Bool {
 fn Grouper.merge_alike(edit self, changed: Id) -> Id {
   claim @tally.lines_read == old @tally.lines_read
 
+  // Patterns that are only loosely alike may be different messages, so they never merge.
+  claim before Tally.merge(_, _, _) {
+    last Grouper.match_with returned some(found) and found.is_close
+  }
+
   var id = changed
   loop {
     others = @matches(@template(id))

@@ -17,6 +17,10 @@ test "a very long line is one line, and is cut between characters" {
   expect split(["x", "é".repeat(5000), "\nnext\n"]) == ["x" + "é".repeat(2047), "next"]
 }
 
+test "just the first 4,096 bytes of a line are kept" {
+  expect split(["x".repeat(4000), "x".repeat(97), "\n"]) == ["x".repeat(4096)]
+}
+
 type Piece = letter | accent | line_break
 
 test "it doesn't matter where a read ends" (pieces: List<Piece>, size: u8) {

@@ -73,6 +73,12 @@ test "--tail 0 counts only what's written from now on" {
   })
 }
 
+test "--tail 1 counts the lines in the last million bytes" {
+  Env.arguments = ["--tail", "1", "a.log"]
+  append("a.log", "{"-".repeat(99_999)}\n".repeat(12))
+  while_running(() => { expect screen().contains("10 lines in 1 pattern") })
+}
+
 test "q quits, and the terminal is put back" {
   run_as_written()  // If the q were lost, the program would rightly keep running.
   Stdin.after(2s, "q")

@@ -86,6 +86,17 @@ test "a long pattern is shown below the list, and Right and Left scroll it in it
   expect screen.is_on("a pattern")
 }
 
+test "a pattern has the color of the first level that it names" {
+  (line, color) = each(
+    ("EMERG disk is gone", tui.Color.red),
+    ("WARN disk had an error", tui.Color.yellow),
+    ("INFO disk had no error", tui.Color.usual),
+  )
+  runs = open([line]).frame.runs().flat_map(row => copy row)
+  colors = runs.filter(run => run.text.contains("disk")).map(run => run.style.color)
+  expect colors == [color, color]  // It's in the list, and again below it.
+}
+
 test "a narrow screen leaves out the rates" {
   expect open(["tick"], (50, 10)).rows()[1] == "COUNT LAST MINUTE PATTERN"
 }
@@ -210,6 +221,7 @@ test "a familiar pattern's burst is still lifted, but below what's new" {
   screen.pass(10, ["busy", "busy", "busy", "known", "fresh"])
   rows = screen.rows()
   expect rows[2].ends_with("fresh") and rows[3].starts_with("burst") and rows[4].ends_with("busy")
+  expect rows[0].ends_with("1 burst 1 new")
 }
 
 test "a mark in a frozen view moves nothing, and reaches a pattern that has since merged" {

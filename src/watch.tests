@@ -1,5 +1,6 @@
 // These tests run the task that reads on a fake disk, and look at the board with no screen.
 import io
+import sim
 import system { FakeDisk }
 
 with Fs, Disk, FileInfo, FileControl = FakeDisk.new(), Watch = Watcher.new(Clock.monotonic())
@@ -42,6 +43,18 @@ test "a large file's old lines are in no rate and aren't new, but the next line 
     expect Watch.board().rows.map(row => (Int(row.pattern.count), row.trend.recent.lines))
       == [(1, 1), (60, 0), (60, 0), (60, 0)]
     expect Watch.board().rows.map(row => row.standing) == [:new, :usual, :usual, :usual]
+  })
+}
+
+test "a flood is read with no wait between reads, and a later line within a tenth of a second" {
+  sim.set_max_delay(0ms)  // The fake disk's own time would be counted as waiting.
+  while_reading(() => {
+    append("a.log", "{"-".repeat(10_000)}\n".repeat(30))
+    wait(110ms)
+    expect Watch.lines_read() == 30
+    append("a.log", "later\n")
+    wait(110ms)
+    expect Watch.lines_read() == 31
   })
 }
 
