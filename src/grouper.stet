@@ -74,9 +74,7 @@ fn Grouper.merge_alike(edit self, changed: Id) -> Id {
       if not found.is_close { continue }
 
       (older, newer) = (min(id, other), max(id, other))
-      prove found.both.covers(@template(older)) and found.both.covers(@template(newer)) by {
-        cases id < other
-      }
+      prove found.both.covers(@template(older)) and found.both.covers(@template(newer))
 
       spec gone = @template(newer)
       @remove_from_index(newer)

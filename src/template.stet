@@ -113,7 +113,6 @@ fn shared_words(a: [Text], b: [Text]) -> List<(Size, Size)> {
   width = b.size + 1
   var pairs = List<(Size, Size)>(), i = 0, j = 0
   while i < a.size and j < b.size {
-    invariant i <= a.size and j <= b.size
     invariant is_subsequence(words_at(a, pairs), a[..i])
     invariant is_subsequence(words_at(a, pairs), b[..j])
 
@@ -127,8 +126,6 @@ fn shared_words(a: [Text], b: [Text]) -> List<(Size, Size)> {
     }
   }
 
-  proof subsequence_of_more(words_at(a, pairs), a, i)
-  proof subsequence_of_more(words_at(a, pairs), b, j)
   pairs
 }
 

@@ -153,8 +153,6 @@ fn count_round(round: Round) -> Bool {
   for done, batch in round.batches {
     invariant Watch.add_line.calls.size == lines_of(round.batches[..done]).size
 
-    prove lines_of(round.batches)
-      == lines_of(round.batches[..done]) + batch.lines + lines_of(round.batches[done + 1..])
     for at, text in batch.lines {
       invariant Watch.add_line.calls.size == lines_of(round.batches[..done]).size + at
 

@@ -26,12 +26,3 @@ proof fn subsequence_carries_over(a: [Text], b: [Text], c: [Text]) {
   subsequence_carries_over(a, b[..b.size - 1], c[..c.size - 1])
   subsequence_carries_over(a[..a.size - 1], b[..b.size - 1], c[..c.size - 1])
 }
-
-proof fn subsequence_of_more(words: [Text], all: [Text], end: Int) {
-  require 0 <= end <= all.size and is_subsequence(words, all[..end])
-
-  claim is_subsequence(words, all)
-  decreases all.size
-
-  if end < all.size { subsequence_of_more(words, all[..all.size - 1], end) }
-}
