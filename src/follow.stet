@@ -99,6 +99,9 @@ pub fn Follower.poll(edit self, now: MonotonicTime) -> Round {
 }
 
 fn Name.look_up(edit self, edit logs: Map<FileId, OpenLog>, now: MonotonicTime) {
+  // A file that's already open never starts again, whichever name leads to it.
+  claim every file, log in old logs { logs.has(file) and identical(logs[file].place, log.place) }
+
   id = @open_once(edit logs, now) catch e {
     // After any other failure the file may well be there still, so it keeps its place.
     if e.reason is :missing { @file = none }
@@ -113,9 +116,6 @@ fn Name.look_up(edit self, edit logs: Map<FileId, OpenLog>, now: MonotonicTime) 
 
 // Returns the file that this name leads to, and adds it to `logs` if it isn't there.
 fn Name.open_once(self, edit logs: Map<FileId, OpenLog>, now: MonotonicTime) -> FileId {
-  // A file that's already open never starts again, whichever name leads to it.
-  claim every id, log in old logs { logs.has(id) and identical(logs[id].place, log.place) }
-
   seen = @identify(io.stat(@path) else fail io.error(@path, :missing))
   if logs.has(seen) { return seen }
 

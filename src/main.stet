@@ -8,6 +8,7 @@ import tasks
 import terminal
 import extra/term_ui as ui
 import ./app { App }
+import ./tally
 import ./view
 import ./watch { Watch, Watcher }
 
@@ -23,6 +24,8 @@ Options is cli.Cli { files as "FILE", tail as "--tail MB" }
 
 // Only the task that reads can add a line or move the clock, and it does so in one place.
 claim never uses Watch.add_line except [watch.count_round]
+claim never uses tally.Tally.start except [watch.count_round]
+claim never uses tally.Tally.count_in except [watch.count_round]
 claim never uses Watch.after_read except [watch.count_round]
 
 // How long the program has to finish after a signal such as SIGTERM.
