@@ -77,3 +77,37 @@ test "the count is the number of line breaks, however the writes fall" (steps: L
     expect Watch.board().lines_read == steps.count(step => step.piece is :line_break)
   })
 }
+
+// Writes a line to the file twice a second.
+fn tick(path: Path, seconds: Int) {
+  for _ in 0..2 * seconds {
+    append(path, "tick\n")
+    wait(500ms)
+  }
+}
+
+// The watch reads ten times a second.
+fn fail_reads(seconds: Int) {
+  for _ in 0..10 * seconds { Disk.read_at_yielding.answer_next(:failed(:other)) }
+}
+
+test "lines that piled up while a file's reads were failing are counted, but aren't a burst" {
+  while_reading(() => {
+    tick("a.log", 60)
+    fail_reads(30)
+    tick("a.log", 35)
+    row = Watch.board().rows[0]
+    expect row.pattern.count == 190 and not row.trend.is_burst()
+  })
+}
+
+test "the old lines of a file that appears are counted and can be new, but aren't a burst" {
+  append("elsewhere", "tick\n".repeat(500) + "other\n")
+  while_reading(() => {
+    tick("a.log", 30)
+    io.rename("elsewhere", "b.log")
+    tick("a.log", 2)
+    expect Watch.board().rows.map(row => (Int(row.pattern.count), row.standing))
+      == [(1, :new), (564, :new)]
+  })
+}
