@@ -1,4 +1,5 @@
 // These tests run the task that reads on a fake disk, and look at the board with no screen.
+import file_details
 import io
 import sim
 import system { FakeDisk }
@@ -109,5 +110,42 @@ test "the old lines of a file that appears are counted and can be new, but aren'
     tick("a.log", 2)
     expect Watch.board().rows.map(row => (Int(row.pattern.count), row.standing))
       == [(1, :new), (564, :new)]
+  })
+}
+
+type Trouble = reads_fail | rotated | rotated_unreadable | replaced_by_copy | old_file_appears
+type Troubles = List<(Trouble, Seconds)> where it.size <= 4
+type Seconds = Int where 0 <= it <= 30
+
+// Keeps ticking, and expects each rate to have no more than the lines of its ten seconds, and of
+// the three that a read may be late by.
+fn check_rates(seconds: Int) {
+  for _ in 0..seconds {
+    tick("a.log", 1)
+    expect Watch.board().rows[0].trend.recent.lines <= 2 * (10 + 3)
+  }
+}
+
+test "whatever befalls the files, a rate has only lines that were just written" (all: Troubles) {
+  set_time_limit(120s)
+  while_reading(() => {
+    check_rates(20)
+    for (trouble, seconds) in all {
+      match trouble {
+        :reads_fail => fail_reads(seconds)
+        :rotated | :rotated_unreadable => io.rename("a.log", "a.log.1")
+        :replaced_by_copy => io.save("a.log", io.read("a.log"))
+        :old_file_appears => io.save("b.log", "tick\n".repeat(100))
+      }
+
+      append("a.log", "")
+      if trouble is :rotated_unreadable { file_details.chmod("a.log", 0o200) }
+      check_rates(seconds)
+      file_details.chmod("a.log", 0o600)
+    }
+
+    // Once the trouble is over, every line is in the rate again, give or take one at its edge.
+    check_rates(15)
+    expect 19 <= Watch.board().rows[0].trend.recent.lines <= 21
   })
 }
