@@ -4,6 +4,7 @@
 // keeps its place when a rotation moves it from one name to another.
 import io
 import ./lines { Splitter }
+import ./pace
 
 // Each file gets a read of this size in turn, so that a flood in one doesn't starve the others.
 const chunk_bytes = 65_536
@@ -19,8 +20,9 @@ const linger_time = 60s
 // A name from the command line, and why it can't be read just now.
 pub data Source { name: Text, problem: Text? = none }
 
-// The complete lines that one read found.
-pub data Batch { source: Text, lines: List<Text> }
+// The complete lines that one read found. `is_piled_up` says that they may have been written long
+// before it.
+pub data Batch { source: Text, lines: List<Text>, is_piled_up: Bool }
 
 // `is_caught_up` says that every file was read to its end.
 pub data Round { batches: List<Batch>, sources: List<Source>, is_caught_up: Bool }
@@ -31,7 +33,15 @@ type FileId = (Int, Int)
 // `file` is what the name led to when it could last be looked up.
 type Name { path: Path, source: Source, file: FileId? = none }
 
-type OpenLog { file: io.File, name: Text, last_active: MonotonicTime, place: Place = Place {} }
+// What comes before the offset `piled_up_to` was written while the file wasn't being read.
+type OpenLog {
+  file: io.File,
+  name: Text,
+  last_active: MonotonicTime,
+  last_read: MonotonicTime? = none,
+  piled_up_to: Size = 0,
+  place: Place = Place {},
+}
 
 // How far a file has been read. `overlap` is the bytes just before `offset`. `has_missed_start`
 // says that the reading began inside the line that's under way.
@@ -70,15 +80,14 @@ fn Place.at_tail(file: io.File, bytes: Size) -> Place {
 // Reads the next chunk of each file. One that can't be read is tried again in the next round.
 pub fn Follower.poll(edit self, now: MonotonicTime) -> Round {
   // Each read gives one batch, and it's caught up just when none of them stopped short of the end.
-  claim result.batches.map(batch => batch.lines)
-    == OpenLog.read_chunk.calls.filter_map(call => call.result?.0)
+  claim result.batches == OpenLog.read_chunk.calls.filter_map(call => call.result?.0)
   claim result.is_caught_up == every OpenLog.read_chunk returned chunk { chunk.1 }
 
   for edit name in @names { name.look_up(edit @logs, now) }
 
   var batches = List<Batch>(), is_caught_up = true
   for id, edit log in @logs {
-    (lines, is_at_end) = log.read_chunk(now) catch e {
+    (batch, is_at_end) = log.read_chunk(now) catch e {
       log.last_active = now  // It may have unread lines, so it mustn't be closed as quiet.
       for edit name in @names {
         if name.file == some(id) { name.source.problem = "{e.reason}" }
@@ -87,7 +96,7 @@ pub fn Follower.poll(edit self, now: MonotonicTime) -> Round {
       continue
     }
 
-    batches.push(Batch { source: log.name, lines })
+    batches.push(batch)
     if not is_at_end { is_caught_up = false }
   }
 
@@ -139,7 +148,7 @@ fn Name.identify(self, stat: io.Stat) -> FileId {
 }
 
 // Returns the lines that the next chunk completes, and whether it reached the file's end.
-fn OpenLog.read_chunk(edit self, now: MonotonicTime) -> (List<Text>, Bool) {
+fn OpenLog.read_chunk(edit self, now: MonotonicTime) -> (Batch, Bool) {
   claim before io.File.read_at(_, at, _) { at == (old @place).offset - (old @place).overlap.size }
   claim if fails { identical(@place, old @place) }
 
@@ -150,7 +159,7 @@ fn OpenLog.read_chunk(edit self, now: MonotonicTime) -> (List<Text>, Bool) {
 
   claim if succeeds {
     Place.advance.calls.size == 1
-      and every Place.advance returned lines { result.0 == (lines else []) }
+      and every Place.advance returned lines { result.0.lines == (lines else []) }
   }
 
   claim if succeeds and result.1 {
@@ -160,13 +169,34 @@ fn OpenLog.read_chunk(edit self, now: MonotonicTime) -> (List<Text>, Bool) {
   // A file that's still being written is never taken for a quiet one.
   claim if @place.offset != (old @place).offset { @last_active == now }
 
+  // All that a file holds when it's first read, or after over 3 seconds unread, has piled up.
+  claim if succeeds and not result.0.lines.is_empty() {
+    result.0.is_piled_up == ((old @place).offset < @piled_up_to)
+      and if old @last_read is some(then) and now - then <= 3s {
+        @piled_up_to == old @piled_up_to
+      } else {
+        last io.File.size returned size and @piled_up_to == size
+      }
+  }
+
+  claim @last_read == if Place.advance returned some(_) { some(now) } else { old @last_read }
+
+  is_watched = @last_read is some(then) and now - then <= pace.longest_pause
+  if not is_watched { @piled_up_to = @file.size() }
+  is_piled_up = @place.offset < @piled_up_to
+
   known = @place.overlap.size
   var buffer = List.filled(known + chunk_bytes, u8(0))
   size = @file.read_at(@place.offset - known, edit buffer)
   bytes = buffer[..size]
   if bytes != @place.overlap { @last_active = now }
-  lines = @place.advance(bytes) else return ([], false)
-  (lines, size < buffer.size)
+  lines = @place.advance(bytes) else {
+    @piled_up_to = 0  // That was an offset in the old text.
+    return (Batch { source: @name, lines: [], is_piled_up }, false)
+  }
+
+  @last_read = now
+  (Batch { source: @name, lines, is_piled_up }, size < buffer.size)
 }
 
 // Takes what the file now has from the overlap's start on, and returns the lines that it completes.

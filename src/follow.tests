@@ -205,6 +205,36 @@ test "a file that's rewritten just after the skip to its tail is read from its s
   expect follower.drain() == [line]
 }
 
+// Polls once, and says of each file that gave lines whether they had piled up.
+fn Follower.piled_up(edit self) -> List<Bool> {
+  @poll(Clock.monotonic()).batches
+    .filter(batch => not batch.lines.is_empty())
+    .map(batch => batch.is_piled_up)
+}
+
+test "lines have piled up if they're there at the first read, or after over 3 seconds unread" {
+  append("a.log", "old\n".repeat(20_000))
+  var follower = Follower.new(["a.log"])
+  expect follower.piled_up() == [true] and follower.piled_up() == [true]
+  (pause, is_piled_up) = each((2.9s, false), (3.1s, true))
+  _ = tasks.sleep(pause)
+  append("a.log", "next\n")
+  expect follower.piled_up() == [is_piled_up]
+  append("a.log", "last\n")
+  expect follower.piled_up() == [false]
+}
+
+test "a rewritten file's lines are fresh, unless it had gone unread" {
+  append("a.log", "a long old line\n")
+  var follower = Follower.new(["a.log"])
+  expect follower.piled_up() == [true]
+  (pause, is_piled_up) = each((0s, false), (1m, true))
+  _ = tasks.sleep(pause)
+  io.open_to_write("a.log").resize(0)
+  append("a.log", "new\n")
+  expect follower.piled_up() + follower.piled_up() == [is_piled_up]
+}
+
 type Step = write | write_half | rotate | empty | replace_whole | remove | poll
 
 test "every complete line is read exactly once, whatever happens to the file" (steps: List<Step>) {

@@ -3,11 +3,11 @@
 import ./history { Second }
 
 // A longer pause between reads means that the program was suspended, or that the disk was stuck.
-const longest_pause = 3s
+pub const longest_pause = 3s
 
 pub type Arrival =
   | existing      // It was in a file before the watch had first caught up.
-  | late(Second)  // It piled up during a pause, which ended at this second.
+  | late(Second)  // It had piled up unread, and was found at this second.
   | live(Second)
 
 pub fn Arrival.second(self) -> Second? {
@@ -15,6 +15,13 @@ pub fn Arrival.second(self) -> Second? {
     :existing => none
     :late(second) | :live(second) => some(second)
   }
+}
+
+// The arrival of a line that had piled up in its own file, while the others were being read.
+pub fn Arrival.piled_up(self) -> Arrival {
+  claim result is not :live(_) and result.second() == @second()
+
+  if self is :live(second) { :late(second) } else { self }
 }
 
 pub type Phase = starting | live | resuming

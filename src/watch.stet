@@ -135,24 +135,28 @@ fn count_round(round: Round) -> Bool {
   claim if result { Watch.add_line.calls.size == lines_of(round.batches).size }
   claim before Watch.add_line(line) {
     Watch.add_line.calls.size < lines_of(round.batches).size
-      and line.text == lines_of(round.batches)[Watch.add_line.calls.size]
+      and line.text == lines_of(round.batches)[Watch.add_line.calls.size].0
   }
 
-  // The lines get the arrival that the watch gave for this round, at the time on the clock.
+  // The lines get the arrival that the watch gave for this round, at the time on the clock. Those
+  // that had piled up in their file get no time.
   claim before Watch.after_read(now, is_caught_up, _) {
     is_caught_up == round.is_caught_up and last Clock.monotonic returned time and time == now
   }
 
   claim before Watch.add_line(line) {
-    last Watch.after_read returned arrival and arrival == line.arrival
+    (_, is_piled_up) = lines_of(round.batches)[Watch.add_line.calls.size]
+    last Watch.after_read returned arrival
+      and line.arrival == (if is_piled_up { arrival.piled_up() } else { arrival })
   }
 
   claim Watch.after_read.calls.size == 1
 
-  arrival = Watch.after_read(Clock.monotonic(), round.is_caught_up, round.sources)
+  round_arrival = Watch.after_read(Clock.monotonic(), round.is_caught_up, round.sources)
   for done, batch in round.batches {
     invariant Watch.add_line.calls.size == lines_of(round.batches[..done]).size
 
+    arrival = if batch.is_piled_up { round_arrival.piled_up() } else { round_arrival }
     for at, text in batch.lines {
       invariant Watch.add_line.calls.size == lines_of(round.batches[..done]).size + at
 
@@ -164,4 +168,7 @@ fn count_round(round: Round) -> Bool {
   true
 }
 
-spec fn lines_of(batches: [Batch]) -> [Text] { batches.flat_map(batch => batch.lines) }
+// Each line's text, and whether it had piled up.
+spec fn lines_of(batches: [Batch]) -> [(Text, Bool)] {
+  batches.flat_map(batch => batch.lines.map(text => (text, batch.is_piled_up)))
+}

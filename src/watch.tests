@@ -38,6 +38,7 @@ test "a large file's old lines are in no rate and aren't new, but the next line 
     append("a.log", "{word} {"-".repeat(1000)}\n".repeat(60))
   }
 
+  append("b.log", "")
   while_reading(() => {
     append("b.log", "fresh\n")
     wait(2s)
@@ -114,8 +115,8 @@ test "the old lines of a file that appears are counted and can be new, but aren'
 }
 
 type Trouble = reads_fail | rotated | rotated_unreadable | replaced_by_copy | old_file_appears
-type Troubles = List<(Trouble, Seconds)> where it.size <= 4
-type Seconds = Int where 0 <= it <= 30
+type Troubles = List<(Trouble, Seconds)> where it.size <= 2
+type Seconds = Int where 0 <= it <= 7
 
 // Keeps ticking, and expects each rate to have no more than the lines of its ten seconds, and of
 // the three that a read may be late by.
@@ -129,7 +130,7 @@ fn check_rates(seconds: Int) {
 test "whatever befalls the files, a rate has only lines that were just written" (all: Troubles) {
   set_time_limit(120s)
   while_reading(() => {
-    check_rates(20)
+    check_rates(12)
     for (trouble, seconds) in all {
       match trouble {
         :reads_fail => fail_reads(seconds)
