@@ -109,6 +109,23 @@ test "a removed file is closed after just a minute" {
   expect follower.drain() == [] and Fs.open_count() == 0
 }
 
+test "a file that was closed is read on from its place, when a link leads to it again" {
+  append("blue.log", "one\ntw")
+  append("green.log", "other\n")
+  file_details.make_symlink("blue.log", "current")
+  var follower = Follower.new(["current"])
+  expect follower.drain() == ["one"]
+  io.remove("current")
+  file_details.make_symlink("green.log", "current")
+  _ = tasks.sleep(2m)
+  expect follower.drain() == ["other"] and Fs.open_count() == 1
+
+  append("blue.log", "o\n")
+  io.remove("current")
+  file_details.make_symlink("blue.log", "current")
+  expect follower.drain() == ["two"]
+}
+
 test "a file keeps its place, however long its name can't be looked up" {
   io.make_folders("logs")
   append("logs/a.log", "one\n")
