@@ -293,6 +293,36 @@ test "every complete line is read exactly once, whatever happens to the file" (s
   expect found.sorted() == written.sorted()
 }
 
+// Two of the three names are followed.
+type Move = write(Slot) | swap(Slot, Slot) | wait
+type Slot = first | second | unfollowed
+
+test "a line is read once, however files move to and from the followed names" (moves: List<Move>) {
+  for slot in Slot.all { append("./{slot}", "{slot}\n") }
+  var follower = Follower.new(["first", "second"])
+  var written = Slot.all.map(slot => "{slot}"), found = follower.drain()
+
+  // The last move shows it the file that it hasn't been following.
+  for number, move in moves + [:swap(:first, :unfollowed)] {
+    match move {
+      :write(slot) => {
+        append("./{slot}", "line {number}\n")
+        written.push("line {number}")
+      }
+      :swap(one, other) => if one != other {
+        io.rename("./{one}", "spare")
+        io.rename("./{other}", "./{one}")
+        io.rename("spare", "./{other}")
+      }
+      :wait => _ = tasks.sleep(2m)
+    }
+
+    found.append(follower.drain())
+  }
+
+  expect found.sorted() == written.sorted()
+}
+
 // Rotates a file that has unread lines, lets `trouble` poll, and expects each line just once.
 fn check_rotation(trouble: fn(edit Follower) -> List<Text>) {
   append("a.log", "one\ntw")
