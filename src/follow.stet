@@ -3,6 +3,7 @@
 // Names and open files are kept apart. A file is read once however many names lead to it, and it
 // keeps its place when a rotation moves it from one name to another.
 import io
+import unix { FileInfo }
 import ./lines { Splitter }
 import ./pace
 
@@ -33,15 +34,19 @@ type FileId = (Int, Int)
 // `file` is what the name led to when it could last be looked up.
 type Name { path: Path, source: Source, file: FileId? = none }
 
-// What comes before the offset `piled_up_to` was written while the file wasn't being read.
+// `created` tells a file from a later one that's given its inode, if the system reports it. What
+// comes before the offset `piled_up_to` was written while the file wasn't being read.
 type OpenLog {
   file: io.File,
+  created: Int?,
   name: Text,
   last_active: MonotonicTime,
   last_read: MonotonicTime? = none,
   piled_up_to: Size = 0,
   place: Place = Place {},
 }
+
+type ClosedLog { created: Int?, place: Place }
 
 // How far a file has been read. `overlap` is the bytes just before `offset`. `has_missed_start`
 // says that the reading began inside the line that's under way.
@@ -53,7 +58,12 @@ type Place {
 }
 
 // `logs` has the oldest first, so a rotated file is read before the one that replaced it.
-pub type Follower { names: List<Name>, logs: Map<FileId, OpenLog> = Map() }
+// `closed` has where each file was when it was last closed, since a name may lead to it again.
+pub type Follower {
+  names: List<Name>,
+  logs: Map<FileId, OpenLog> = Map(),
+  closed: Map<FileId, ClosedLog> = Map(),
+}
 
 pub fn Follower.new(paths: [Path]) -> Follower {
   Follower { names: paths.map(path => Name { path, source: Source { name: path.display() } }) }
@@ -61,7 +71,7 @@ pub fn Follower.new(paths: [Path]) -> Follower {
 
 // Skips all but the last `bytes` of each file that's there now. Call it before the first `poll`.
 pub fn Follower.skip_to_tail(edit self, bytes: Size, now: MonotonicTime) {
-  for edit name in @names { name.look_up(edit @logs, now) }
+  for edit name in @names { name.look_up(edit @logs, @closed, now) }
   for _, edit log in @logs {
     // If the file is failing, `poll` will say so, and it's safe to read all of it.
     log.place = Place.at_tail(log.file, bytes) catch _ { continue }
@@ -83,7 +93,7 @@ pub fn Follower.poll(edit self, now: MonotonicTime) -> Round {
   claim result.batches == OpenLog.read_chunk.calls.filter_map(call => call.result?.0)
   claim result.is_caught_up == every OpenLog.read_chunk returned chunk { chunk.1 }
 
-  for edit name in @names { name.look_up(edit @logs, now) }
+  for edit name in @names { name.look_up(edit @logs, @closed, now) }
 
   var batches = List<Batch>(), is_caught_up = true
   for id, edit log in @logs {
@@ -100,18 +110,51 @@ pub fn Follower.poll(edit self, now: MonotonicTime) -> Round {
     if not is_at_end { is_caught_up = false }
   }
 
-  @logs.retain((id, log) => {
-    now - log.last_active < linger_time or @names.any(name => name.file == some(id))
-  })
-
+  @close_quiet(now)
   Round { batches, sources: @names.map(name => name.source), is_caught_up }
 }
 
-fn Name.look_up(edit self, edit logs: Map<FileId, OpenLog>, now: MonotonicTime) {
+fn Follower.close_quiet(edit self, now: MonotonicTime) {
+  // No file's place is forgotten.
+  claim every id, log in old @logs {
+    if @logs.has(id) {
+      identical(@logs[id].place, log.place)
+    } else {
+      @closed.has(id)
+        and identical(@closed[id], ClosedLog { created: log.created, place: log.place })
+    }
+  }
+
+  for id, log in @logs {
+    if not log.is_wanted(id, @names, now) {
+      @closed[id] = ClosedLog { created: log.created, place: log.place }
+    }
+  }
+
+  @logs.retain((id, log) => log.is_wanted(id, @names, now))
+}
+
+fn OpenLog.is_wanted(self, id: FileId, names: [Name], now: MonotonicTime) -> Bool {
+  now - @last_active < linger_time or names.any(name => name.file == some(id))
+}
+
+fn Name.look_up(
+  edit self,
+  edit logs: Map<FileId, OpenLog>,
+  closed: Map<FileId, ClosedLog>,
+  now: MonotonicTime,
+) {
   // A file that's already open never starts again, whichever name leads to it.
   claim every file, log in old logs { logs.has(file) and identical(logs[file].place, log.place) }
 
-  id = @open_once(edit logs, now) catch e {
+  // Nor does one that was closed.
+  claim every file, log in logs {
+    if not (old logs).has(file) and closed.get(file) is some(was) and was.created == log.created {
+      identical(log.place, was.place)
+    }
+  }
+
+  id = @open_once(edit logs, closed, now) catch e {
     // After any other failure the file may well be there still, so it keeps its place.
     if e.reason is :missing { @file = none }
     @source.problem = "{e.reason}"
@@ -124,7 +167,12 @@ fn Name.look_up(edit self, edit logs: Map<FileId, OpenLog>, now: MonotonicTime) 
 }
 
 // Returns the file that this name leads to, and adds it to `logs` if it isn't there.
-fn Name.open_once(self, edit logs: Map<FileId, OpenLog>, now: MonotonicTime) -> FileId {
+fn Name.open_once(
+  self,
+  edit logs: Map<FileId, OpenLog>,
+  closed: Map<FileId, ClosedLog>,
+  now: MonotonicTime,
+) -> FileId {
   seen = @identify(io.stat(@path) else fail io.error(@path, :missing))
   if logs.has(seen) { return seen }
 
@@ -132,10 +180,25 @@ fn Name.open_once(self, edit logs: Map<FileId, OpenLog>, now: MonotonicTime) -> 
   file = io.open(@path)
   opened = @identify(file.stat())
   if not logs.has(opened) {
-    logs[opened] = OpenLog { file, name: @source.name, last_active: now }
+    created = creation_time(file)
+    place = if closed.get(opened) is some(was) and was.created == created {
+      was.place
+    } else {
+      Place {}
+    }
+
+    logs[opened] = OpenLog { file, created, name: @source.name, last_active: now, place }
   }
 
   opened
+}
+
+fn creation_time(file: io.File) -> Int? {
+  match FileInfo.id_of(file.handle) {
+    :ok(identity) => identity.created
+    :unsupported => none
+    :failed(reason) => fail file.error(reason)
+  }
 }
 
 // A read from a pipe or a device could wait for ever, so only regular files are followed.

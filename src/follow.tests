@@ -126,6 +126,24 @@ test "a file that was closed is read on from its place, when a link leads to it 
   expect follower.drain() == ["two"]
 }
 
+test "a new file that's given a closed one's inode is read from its start" {
+  born = each(some(1), none)
+  FileInfo.id_of.answer_next(:ok(unix.FileIdentity { mount: 0, created: born }))
+  append("a.log", "one\n")
+  var follower = Follower.new(["a.log"])
+  expect follower.drain() == ["one"]
+  io.rename("a.log", "inode")
+  _ = tasks.sleep(2m)
+  expect follower.drain() == [] and Fs.open_count() == 0
+
+  // If the system doesn't say when a file was made, only its text can show that it's another.
+  first = if born is none { "uno" } else { "one" }
+  FileInfo.id_of.answer_next(:ok(unix.FileIdentity { mount: 0, created: born.map(at => at + 1) }))
+  io.open_to_write("inode").write_at(0, "{first}\ntwo\n")
+  io.rename("inode", "a.log")
+  expect follower.drain() == [first, "two"]
+}
+
 test "a file keeps its place, however long its name can't be looked up" {
   io.make_folders("logs")
   append("logs/a.log", "one\n")
