@@ -5,6 +5,7 @@
 import exec
 import io
 import net
+import random
 import settings
 import tasks
 import extra/tui
@@ -22,6 +23,21 @@ fn unique_word(number: Int) -> Text {
   var word = "id"
   for digit in "{number}".bytes { word.push(digit - '0' + 'a') }
   word
+}
+
+// Lines of 5 to 24 words, drawn from 20,000 about as unevenly as a language's are.
+fn free_text(line_count: Size) -> Text {
+  var rng = random.new(1), text = ""
+  for _ in 0..line_count {
+    text.add("INFO message:")
+    for _ in 0..5 + rng.below(20) {
+      text.add(" {unique_word(F64(20_000).pow(rng.float()).to_int_clamped(1, 20_000))}")
+    }
+
+    text.add("\n")
+  }
+
+  text
 }
 
 fn main() {
@@ -58,6 +74,12 @@ fn main() {
   replacement.add(List.filled_by(20_000, number => "{unique_word(number)}\n").join(""))
   terminal.add(" ".bytes)
   wait_for(terminal, edit screen, "320,004 lines in 20,004 patterns")
+
+  // Nearly each of these is a pattern of its own, and shares some words with most of the others.
+  started = Clock.monotonic()
+  replacement.add(free_text(50_000))
+  wait_for(terminal, edit screen, "370,004 lines")
+  if Clock.monotonic() - started > 40s { panic("free text took {Clock.monotonic() - started}") }
   terminal.add("q".bytes)
 
   // Read to the end, since it can't end while the terminal's buffer is full.
