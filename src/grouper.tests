@@ -1,3 +1,5 @@
+import random
+
 fn grouped(lines: [Text]) -> Grouper {
   var grouper = Grouper.new()
   for text in lines { grouper.add_line(Line { text, arrival: :existing }) }
@@ -101,4 +103,26 @@ test "the index finds all that a search of every pattern does" (
   wanted = Template.of_line(last.first_items(9).map(word => "{word}").join(" "))
   all = grouper.tally.patterns.filter((_, each) => each.template.fold(wanted) is not none)
   expect grouper.matches(wanted).map(found => found.id) == all.keys().sorted()
+}
+
+// Some of the words are in most lines and most are in few, as in a language.
+fn free_text(edit rng: random.Rng, vocabulary: Int) -> Text {
+  var text = "INFO message:"
+  for _ in 0..5 + rng.below(20) {
+    text.add(" w")
+    rank = F64(vocabulary).pow(rng.float()).to_int_clamped(1, vocabulary)
+    for digit in "{rank}".bytes { text.push(digit - '0' + 'a') }
+  }
+
+  text
+}
+
+test "a line of free text is compared word by word with few patterns" (seed: u8) {
+  set_time_limit(120s)
+  var rng = random.new(seed), lines = List<Text>()
+  vocabulary = each(2000, 20_000)
+  for _ in 0..500 { lines.push(free_text(edit rng, vocabulary)) }
+  grouper = grouped(lines[..400])
+  compared = lines[400..].sum(line => grouper.candidates(Template.of_line(line)).size)
+  expect compared < 100 * 400 / 100  // one pair in a hundred
 }
