@@ -1,5 +1,6 @@
 // Chooses a pattern for each line, and merges patterns that have become alike.
 import ./pattern { Line }
+import ./sketch { Sketch }
 import ./tally { Id, Tally }
 import ./template { Template }
 
@@ -7,8 +8,12 @@ import ./template { Template }
 // many, they're one message with several parts that change.
 const crowd = 4
 
-// `with_word` has the patterns that contain each word. Those that have no words are under "".
-pub type Grouper { pub readonly tally: Tally = Tally.new(), with_word: Map<Text, Set<Id>> = Map() }
+// `with_word` has the patterns that contain each word. Those that have no words are under "". Each
+// is listed with its sketch, so that a long list can be searched without looking anything up.
+pub type Grouper {
+  pub readonly tally: Tally = Tally.new(),
+  with_word: Map<Text, Map<Id, Sketch>> = Map(),
+}
 
 // A pattern that a template folds with, and the template that would cover both.
 type Match { id: Id, both: Template, is_close: Bool }
@@ -122,11 +127,14 @@ fn Grouper.matches(self, wanted: Template) -> List<Match> {
 // cheap.
 fn Grouper.candidates(self, wanted: Template) -> List<Id> {
   may_lack = wanted.words.size - template.words_to_keep(wanted.longest)
+  sketch = Sketch.of(wanted)
   var hits = Map<Id, Int>(), tried = 0
   for word in index_words(wanted).sorted_by(each => @with_word.get(each)?.size else 0) {
     if @with_word.get(word) is some(ids) {
       if tried > may_lack and (hits.size <= 1 or ids.size > 2 * hits.size) { break }
-      for id in ids { hits.increment(id) }
+      for id, other in ids {
+        if sketch.may_fold(other) { hits.increment(id) }
+      }
     }
 
     tried += 1
@@ -154,8 +162,9 @@ fn index_words(of: Template) -> [Text] {
 }
 
 fn Grouper.add_to_index(edit self, id: Id) {
+  sketch = Sketch.of(@template(id))
   for word in index_words(@tally.patterns[id].template) {
-    @with_word.get_or_insert(word, Set()).add(id)
+    @with_word.get_or_insert(word, Map()).put(id, sketch)
   }
 }
 
