@@ -51,6 +51,14 @@ test "an error is kept apart however its level is written" {
     is none
 }
 
+test "an error is kept apart behind tput's colors, or colors that are written out in JSON" {
+  color = each("\x1b(B\x1b[m", `\u001b[31m`)
+  expect folded([
+    "12:00 {color}ERROR the disk on this host",
+    "12:00 {color}INFO the disk on this host",
+  ]) is none
+}
+
 test "lines without words fold only with each other" {
   expect folded(["", "12:00 17"]) == "_"
   expect folded(["", "word"]) is none
