@@ -26,6 +26,30 @@ test "colors are removed, and a broken sequence loses no text" {
   expect without_colors("a\x1b[12é\x1b") == "a[12é"
 }
 
+type Code = color(u8) | full_color(u8) | reset | erase | character_set
+
+fn Code.after_escape(self) -> Text {
+  match self {
+    :color(number) => "[1;{number}m"
+    :full_color(number) => "[38:2::{number}:0:0m"
+    :reset => "[m"
+    :erase => "[K"
+    :character_set => "(B"
+  }
+}
+
+test "a line with color codes anywhere reads as it does without them" (parts: List<(Text, Code)>) {
+  start = each("\x1b", `\u001b`, `\u001B`)
+  var plain = "", colored = ""
+  for (text, code) in parts {
+    part = text.replace("\x1b", "").replace(`\u`, "")
+    plain.add(part)
+    colored.add(part + start + code.after_escape())
+  }
+
+  expect without_colors(colored) == plain
+}
+
 test "any line has a shape, whose parts join up again" (line: Text) {
   shape = of(without_colors(line))
   (words, gaps) = split(shape)
