@@ -84,8 +84,14 @@ fn word_end(text: Str, start: Size) -> Size {
   at
 }
 
-// Removes the escape sequences that color a line, whose numbers would blank the word after them.
+// Removes the escape sequences that color a line, which would blank or spoil the word after them.
+// A line that's wrapped in JSON, as Docker's are, has their first byte written out.
 pub fn without_colors(line: Str) -> Text {
+  if not line.has('\\') { return without_sequences(line) }
+  without_sequences(line.replace(`\u001b`, "\x1b").replace(`\u001B`, "\x1b"))
+}
+
+fn without_sequences(line: Str) -> Text {
   var plain = "", rest = line
   while rest.find(escape) is some(at) {
     plain.add(rest[..at])
@@ -93,6 +99,8 @@ pub fn without_colors(line: Str) -> Text {
     if rest.starts_with("[") {
       end = rest.bytes.skip(1, ascii_set("0123456789;:?"))
       if end < rest.size and rest[end].is_letter() { rest = rest[end + 1..] }
+    } else {
+      rest = rest.trim_prefix("(B")  // tput resets the character set along with the colors.
     }
   }
 
