@@ -59,6 +59,18 @@ test "an error is kept apart behind tput's colors, or colors that are written ou
   ]) is none
 }
 
+test "an error is kept apart when its level is a number, a letter or part of a name" {
+  (error, other) = each(
+    (`{"level":50,`, `{"level":30,`),
+    ("<3>", "<6>"),
+    ("E/Disk( 12):", "I/Disk( 12):"),
+    ("LOG_ERR", "LOG_INFO"),
+    (`{"log":"12:00\tERROR\t`, `{"log":"12:00\tINFO\t`),
+  )
+  expect folded(["{error} the disk on this host is gone", "{other} the disk on this host is fine"])
+    is none
+}
+
 test "lines without words fold only with each other" {
   expect folded(["", "12:00 17"]) == "_"
   expect folded(["", "word"]) is none
