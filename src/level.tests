@@ -26,6 +26,31 @@ test named_in {
   ""                              => []
 }
 
+table Severity | level: Level | word: Str | letter: Str | pino: Int | syslog: Int {
+  debug        | :debug       | "DEBUG"   | "D"         | 20        | 7
+  info         | :info        | "INFO"    | "I"         | 30        | 6
+  warning      | :warning     | "WARNING" | "W"         | 40        | 4
+  error        | :error       | "ERROR"   | "E"         | 50        | 3
+  fatal        | :error       | "EMERG"   | "F"         | 60        | 0
+}
+
+test "a line has the level that it was logged at, in each format" (facility: u8, message: Text) {
+  at = each(Severity.all)
+  start = each(
+    "12:00:01 {at.word} ",
+    "12:00:01 LOG_{at.word} ",
+    `{"log":"12:00:01\t` + at.word + `\t`,
+    `{"log":"begun\n` + at.word + " ",
+    `{"level":` + "{at.pino}" + `,"msg":"`,
+    `{"version":"1.1", "level": ` + "{at.syslog}" + `, "short_message": "`,
+    "<{facility % 24 * 8 + at.syslog}>Jan  6 12:00:01 host app: ",
+    "{at.letter}/Disk    (  123): ",
+    "01-06 12:00:01.123 {at.letter}/Disk.Queue(  123): ",
+    "01-06 12:00:01.123   123   456 {at.letter} Disk    : ",
+  )
+  expect named_in(start + message).first() == some(at.level)
+}
+
 test "a level is found whatever text is around it" (before: Text, after: Text) {
   expect named_in("{before} Error {after}").has(:error)
 }
