@@ -2,7 +2,7 @@
 
 ## Open questions
 - **How much is "most of their words"?** A pattern always keeps more than half of each line's words. A line joins one at once if they share two thirds of the words of whichever has fewer. Between a half and two thirds, it joins only when it's that much like four patterns. So short messages behind a long common prefix, as in JSON logs with many keys, fold together unless their levels differ.
-- **What counts as a level?** The names in src/level.stet, and klog's `E0106 12:00:01`. A level that's only a number or one letter, as in `"level":50`, `<3>` or `E/Tag`, isn't known, and nor is one after a line's first 4,096 bytes. Such an error can still fold with other lines.
+- **What counts as a level?** The names in src/level.stet, klog's `E0106 12:00:01`, Android's `E/Tag:`, syslog's `<3>`, and a number under the JSON key `"level"`, read as syslog's (0 to 7) or pino's (10 to 60). Any other form isn't known, such as MongoDB's `"s":"E"` or Redis's `#`, and nor is a level after a line's first 4,096 bytes. Such an error can still fold with other lines, against rule 3. The alternative is an option that says where a log has its level.
 - **What about the lines that are in a file at the start?** They're counted, and their patterns aren't new. They're in no rate, since the times that are written in lines aren't read.
 - **Does "familiar" hide a burst?** Taken as no. The burst is still lifted, but below other bursts and new patterns.
 - **Should familiar marks outlast the program?** Taken as no.
@@ -19,8 +19,8 @@
 Patterns
 - A word with a digit in it is a blank from the start, and doesn't count as a word. So a status of 200 and one of 500 don't separate two lines.
 - Lines fold only if they name the same levels (debug, info, warning, error and their usual synonyms, in any case). Errors are red and warnings yellow.
-- A level also counts inside a longer word if it's in capitals or ends a dotted name, as in `01-ERROR-disk` and `daemon.err`, but not in `error.log` or `user-info`.
-- Color codes and extra spaces are ignored. Lines from different files share patterns.
+- A level also counts inside a longer word if it's in capitals or ends a dotted name, as in `01-ERROR-disk` and `daemon.err`, but not in `error.log` or `user-info`. Beside an underscore it has to be in capitals and come last, as in `LOG_ERR`.
+- Color codes, also when JSON has written them out, and extra spaces are ignored. Lines from different files share patterns.
 - A line of any length is counted. Only its first 4,096 bytes are kept, and only its first 200 words are compared.
 - Patterns are never forgotten, and never split.
 - A merged pattern is as old as the older of the two, and is familiar only if both were. A mark that's made in a frozen view goes to the pattern that now has those lines.

@@ -15,12 +15,7 @@ pub fn named_in(line: Str) -> List<Level> {
     end = line.bytes.skip(start, name_bytes)
     if end > start {
       (before, word, after) = (line.bytes[..start], line.bytes[start..end], line.bytes[end..])
-      if of_name(word) is some(level) {
-        is_in_capitals = word.all(byte => byte is 'A'..='Z')
-        if is_in_capitals or not is_part_of_name(before, after) { levels.push(level) }
-      } else if of_klog_header(word, after) is some(level) {
-        levels.push(level)
-      }
+      if of_word(before, word, after) is some(level) { levels.push(level) }
     }
 
     start = end + 1
@@ -29,11 +24,31 @@ pub fn named_in(line: Str) -> List<Level> {
   levels
 }
 
+fn of_word(before: [u8], word: [u8], after: [u8]) -> Level? {
+  if word[0].is_digit() { return of_number(before, word, after) }
+  if word.size == 1 { return of_logcat_header(before, word[0], after) }
+  if of_name(word) is some(level) {
+    return if is_in_capitals(word) or not is_part_of_name(before, after) { level } else { none }
+  }
+
+  // JSON writes a tab or a line break as \t or \n, whose letter isn't part of the word after it.
+  if before is [.., '\\'] and word[0] is 't' | 'n' { return of_name(word[1..]) }
+
+  // LOG_ERR is a level, but TRACE_ID isn't.
+  if word.cut_last('_') is (_, some(ending)) {
+    return if is_in_capitals(ending) { of_name(ending) } else { none }
+  }
+
+  of_klog_header(word, after)
+}
+
+fn is_in_capitals(word: [u8]) -> Bool { word.all(byte => byte is 'A'..='Z') }
+
 // These are the names of syslog and of the common logging libraries, some of which shorten them.
 fn of_name(word: [u8]) -> Level? {
   // This runs for every word of every line, so it doesn't allocate.
   var lower = [u8(0); longest_name]
-  if word.size > longest_name or not word[0].is_letter() { return none }
+  if word.size > longest_name { return none }
   for at, byte in word { lower[at] = byte.lower_ascii() }
   match lower[..word.size] {
     "trace" | "trac" | "trce" | "trc" | "vrb" | "debug" | "debu" | "dbug" | "dbg" => :debug
@@ -57,10 +72,51 @@ fn is_part_of_name(before: [u8], after: [u8]) -> Bool {
 fn of_klog_header(word: [u8], after: [u8]) -> Level? {
   if word.size != 5 or not word[1..].all(byte => byte.is_digit()) { return none }
   if after is not [' ', '0'..='2', '0'..='9', ':', ..] { return none }
-  match word[0] {
+  of_letter(word[0])
+}
+
+// Android begins a line with `E/Tag:`, or with the date, the time, some numbers and `E Tag:`.
+fn of_logcat_header(before: [u8], letter: u8, after: [u8]) -> Level? {
+  is_dated = before is [_, _, '-', _, _, ' ', _, _, ':', ..]
+    and before.skip(0, ascii_set("0123456789-:. ")) == before.size
+  if not ((before.is_empty() or is_dated) and after is ['/', ..])
+      and not (is_dated and after is [' ', ..]) {
+    return none
+  }
+
+  // A tag has more than one letter, or `I/O:` would be a level.
+  tag = after[1..try after.find_in(ascii_set(":("))].trim_end()
+  if tag.size < 2 or tag.has(' ') { return none }
+  if letter is 'V' | 'D' { :debug } else { of_letter(letter) }
+}
+
+fn of_letter(letter: u8) -> Level? {
+  match letter {
     'I' => :info
     'W' => :warning
     'E' | 'F' => :error
     else => none
   }
+}
+
+// Syslog begins a line with a number such as `<27>`, whose last three bits are the severity. JSON
+// logs have a severity as their "level", or else one of pino's and Bunyan's tens.
+fn of_number(before: [u8], word: [u8], after: [u8]) -> Level? {
+  if before is ['<'] and after is ['>', ..] { return of_severity((try word.parse_digits(10)) % 8) }
+  if not before.trim_end().ends_with(`"level":`) { return none }
+  match try word.parse_digits(10) {
+    10 | 20 => :debug
+    30 => :info
+    40 => :warning
+    50 | 60 => :error
+    number => of_severity(number)
+  }
+}
+
+table of_severity(severity: Int) -> Level? {
+  0..=3  => :error
+  4      => :warning
+  5 or 6 => :info
+  7      => :debug
+  else   => none
 }

@@ -15,15 +15,20 @@ test named_in {
   "[2027-01-06 12:00:01] production.ERROR: disk is gone" => [:error]
   "Jan 6 12:00:01 host local0.err disk is gone" => [:error]
   "2027-01-06 12:00:01,123-ERROR-disk is gone" => [:error]
-  "❌Error：磁盘已满"             => [:error]
-  `{"level":"warn","error":null}` => [:warning, :error]
+  "❌Error：磁盘已满"                        => [:error]
+  `{"level":"warn","error":null}`            => [:warning, :error]
   "E0106 12:00:01.123456 1 disk.go:17] disk is gone" => [:error]
   "F0106 23:00:01.123456 1 disk.go:17] disk is gone" => [:error]
   "W0106 12:00:01.123456 1 disk.go:17] disk is slow" => [:warning]
   "I0106 09:00:01.123456 1 disk.go:17] disk is fine" => [:info]
   "user-info wrote error.log for info@example.com" => []
   "terror error_count=0 errors=0 part E1234 is in stock" => []
-  ""                              => []
+  "TRACE_ID=7 last_error LOG_ ERROR_COUNT=0" => []
+  `C:\trace C:\temp \n`                      => [:debug]
+  "I/O: 3 reads, I/O error"                  => [:error]
+  "E/mail was sent at 12:00 I said: 72 F today: <3>" => []
+  `{"level":400,"sea_level":50,"level":99999999999999999999}` => []
+  ""                                         => []
 }
 
 table Severity | level: Level | word: Str | letter: Str | pino: Int | syslog: Int {
