@@ -98,6 +98,16 @@ test "a file that's rewritten in place is read from its start, whatever its new 
   expect follower.drain() == [line]
 }
 
+test "an emptied file's next line is read, though its writer goes on from its old offset" {
+  append("a.log", "all is well\n".repeat(1000))
+  var follower = Follower.new(["a.log"])
+  expect follower.drain().size == 1000
+  log = io.open_to_write("a.log")
+  log.resize(0)
+  log.write_at(12_000, "disk is gone\n")
+  expect follower.drain() == ["disk is gone"]
+}
+
 test "a removed file is closed after just a minute" {
   append("a.log", "one\n")
   var follower = Follower.new(["a.log"])
