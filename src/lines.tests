@@ -38,3 +38,15 @@ test "it doesn't matter where a read ends" (pieces: List<Piece>, size: u8) {
   parts = text.split('\n').list()
   expect lines == parts[..parts.size - 1].map(part => "{part}")
 }
+
+test "no hole before a line hides any of it" (lines: List<(u16, Text)>, size: u16) {
+  var text = "", written = List<Text>()
+  for (hole, part) in lines.first_items(4) {
+    written.push("<{part.replace("\n", "").first_bytes(4000)}>")
+    text.add("{"\0".repeat(hole)}{written[written.size - 1]}\n")
+  }
+
+  var splitter = Splitter.new(), found = List<Text>()
+  for chunk in text.bytes.chunks(Int(size) + 100) { found.append(splitter.push(chunk)) }
+  expect found == written
+}
