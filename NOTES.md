@@ -21,7 +21,7 @@ Patterns
 - Lines fold only if they name the same levels (debug, info, warning, error and their usual synonyms, in any case). Errors are red and warnings yellow.
 - A level also counts inside a longer word if it's in capitals or ends a dotted name, as in `01-ERROR-disk` and `daemon.err`, but not in `error.log` or `user-info`. Beside an underscore it has to be in capitals and come last, as in `LOG_ERR`.
 - Color codes, also when JSON has written them out, and extra spaces are ignored. Lines from different files share patterns.
-- A line of any length is counted. Only its first 4,096 bytes are kept, and only its first 200 words are compared.
+- A line of any length is counted. Only its first 4,096 bytes are kept, after any zero bytes that it begins with, and only its first 200 words are compared.
 - Patterns are never forgotten, and never split.
 - A merged pattern is as old as the older of the two, and is familiar only if both were. A mark that's made in a frozen view goes to the pattern that now has those lines.
 

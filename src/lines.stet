@@ -28,7 +28,9 @@ pub fn Splitter.push(edit self, chunk: [u8]) -> List<Text> {
 }
 
 fn Splitter.keep(edit self, bytes: [u8]) {
-  @unfinished.extend(bytes.first_items(kept_bytes - @unfinished.size))
+  // If a file is emptied and its writer goes on from its old offset, zeros come before the line.
+  text = if @unfinished.is_empty() { bytes.trim_start_chars("\0") } else { bytes }
+  @unfinished.extend(text.first_items(kept_bytes - @unfinished.size))
 }
 
 fn to_text(line: [u8]) -> Text {
