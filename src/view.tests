@@ -188,6 +188,14 @@ test "the details give both of the rates that are compared" {
   expect screen.shows("300 s ago peak 4.0/s now")
 }
 
+test "a narrow screen's graph gives the peak of the time that it shows" {
+  var screen = open(["tick"], (44, 24))
+  screen.pass(10, ["tick", "tick", "tick", "tick"])
+  screen.pass(250, ["tick"])
+  screen.press("\r")
+  expect screen.shows("s ago peak 1.0/s now")
+}
+
 test "a frozen view's samples hold still too" {
   var screen = open(["job 1 done"])
   screen.press(" ")
