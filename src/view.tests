@@ -196,6 +196,25 @@ test "a narrow screen's graph gives the peak of the time that it shows" {
   expect screen.shows("s ago peak 1.0/s now")
 }
 
+type Width = Int where 40 <= it <= 80
+type Bars = Int where 0 <= it <= 62
+
+test "at any width, the peak is that of the time that the graph shows" (width: Width, age: Bars) {
+  var screen = open(["tick"], (width, 24))
+  screen.pass(5, ["tick"])
+  for _ in 0..2 * age {
+    _ = tasks.sleep(2.5s)
+    _ = Watch.after_read(Clock.monotonic(), true, [])
+  }
+
+  screen.session.advance(1s)
+  screen.press("")
+  screen.press("\r")
+  axis = screen.rows().first_where(row => row.contains("s ago")) else panic("it has no graph")
+  seconds = axis.words().filter_map(word => word.to_int())[0]
+  expect axis.contains(if 5 * age < seconds { "peak 1.0/s" } else { "peak 0/s" })
+}
+
 test "a frozen view's samples hold still too" {
   var screen = open(["job 1 done"])
   screen.press(" ")
