@@ -7,7 +7,7 @@ import ./ranking { Row }
 import ./shape
 import ./trend { Trend }
 
-// The graph covers five minutes.
+// The graph covers five minutes, or as much of them as there's room for.
 const graph_columns = 60
 const graph_column_seconds = 5
 
@@ -49,25 +49,21 @@ fn comparison(of: Trend) -> Text {
 }
 
 fn graph(row: Row, now: Second) {
-  counts = row.pattern.history.periods(now, graph_columns, graph_column_seconds)
-  peak = trend.Rate {
-    lines: counts.max() else panic("it has columns"),
-    seconds: graph_column_seconds,
-  }
-
-  ui.with_size(
-    height: :fixed(5),
-    (room, _) => ui.column(width: :fixed(min(room, graph_columns)), () => {
+  ui.with_size(height: :fixed(5), (room, _) => {
+    columns = min(room, graph_columns)
+    counts = row.pattern.history.periods(now, columns, graph_column_seconds)
+    peak = trend.Rate { lines: counts.max() else return, seconds: graph_column_seconds }
+    ui.column(width: :fixed(columns), () => {
       ui.sparkline(
         counts.map(count => Size(count)),
         style: cells.style(row.standing),
         height: :fixed(4),
       )
       ui.row(style: muted, () => {
-        ui.label("{min(room, graph_columns) * graph_column_seconds} s ago")
+        ui.label("{columns * graph_column_seconds} s ago")
         ui.label("peak {cells.rate(peak)}/s", align: :center, width: :fill)
         ui.label("now")
       })
-    }),
-  )
+    })
+  })
 }
