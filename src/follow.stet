@@ -93,6 +93,9 @@ pub fn Follower.poll(edit self, now: MonotonicTime) -> Round {
   claim result.batches == OpenLog.read_chunk.calls.filter_map(call => call.result?.0)
   claim result.is_caught_up == every OpenLog.read_chunk returned chunk { chunk.1 }
 
+  // No open file is passed over.
+  claim OpenLog.read_chunk.calls.size >= @logs.size
+
   for edit name in @names { name.look_up(edit @logs, @closed, now) }
 
   var batches = List<Batch>(), is_caught_up = true
@@ -225,8 +228,11 @@ fn OpenLog.read_chunk(edit self, now: MonotonicTime) -> (Batch, Bool) {
       and every Place.advance returned lines { result.0.lines == (lines else []) }
   }
 
-  claim if succeeds and result.1 {
-    last io.File.read_at(_, _, buffer) returned size and size < buffer.size
+  // Each read asks for new bytes, and has reached the end just when it gets fewer than that.
+  claim before io.File.read_at(_, _, buffer) { buffer.size > (old @place).overlap.size }
+  claim if succeeds {
+    last io.File.read_at(_, _, buffer) returned size
+      and result.1 == (size < buffer.size and Place.advance returned some(_))
   }
 
   // A file that's still being written is never taken for a quiet one.
