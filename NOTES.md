@@ -1,6 +1,10 @@
 # Notes
 
 ## Open questions
+- **May a fold be missed, to keep up?** Taken as no. So lines that hardly ever fold get slower as their patterns pile up, and hold up every file: 100,000 lines of free text take 12 s and 200,000 take 45 s, and 10,000 hex dumps or 7 MB of a .gz file take 11 s. Past a million patterns of any kind, ranking them takes most of the time. The alternative is to limit the search or forget one-off patterns, so that an old line could show as new.
+- **Is a copy of a file the same log?** Taken as no, since a new log that begins like the old one would lose lines. So its lines are counted again if rsync or an editor replaces a file, if logrotate's copytruncate writes to a followed name, or if a file is cut back only partway. In that last case, and while a copy is still being written, they can show as a burst. The alternative is to skip whatever matches a file that's been read.
+- **What's a pattern's past, while its file can't be read?** Taken as silence, so that one bad file doesn't stop the others' clock. If that's two thirds of its past, a steady pattern then shows as a burst, against rule 4. The alternatives are to spread the piled-up lines over that time, or to start its past again. Either could hide a real burst.
+- **Should a line stay with the pattern that it has been going to?** Taken as no: it goes to the one that covers the most of its words. So when a rare pattern widens, it can take over another's steady lines and show as a burst. And if the header says BEHIND for long, steady lines that were stuck behind the flood can show as one too.
 - **How much is "most of their words"?** A pattern always keeps more than half of each line's words. A line joins one at once if they share two thirds of the words of whichever has fewer. Between a half and two thirds, it joins only when it's that much like four patterns. So short messages behind a long common prefix, as in JSON logs with many keys, fold together unless their levels differ.
 - **What counts as a level?** The names in src/level.stet, klog's `E0106 12:00:01`, Android's `E/Tag:`, syslog's `<3>`, and a number under the JSON key `"level"`, read as syslog's (0 to 7) or pino's (10 to 60). Any other form isn't known, such as MongoDB's `"s":"E"` or Redis's `#`, and nor is a level after a line's first 4,096 bytes. Such an error can still fold with other lines, against rule 3. The alternative is an option that says where a log has its level.
 - **What about the lines that are in a file at the start?** They're counted, and their patterns aren't new. They're in no rate, since the times that are written in lines aren't read.
@@ -35,10 +39,11 @@ Rates
 The list
 - The sharpest burst comes first, then the newest pattern, and the rest go by their lines in the last five minutes. It's refreshed twice a second.
 - The cursor follows its pattern, except on the top row, and after f has sent its pattern down.
+- Right scrolls on past the end of the longest pattern.
 - In a frozen view, f changes a row's mark but not its place. The count of lines since and the line about unreadable files stay live.
 
 Files
 - Only regular files are followed. A name that can't be read is shown in red, and tried again ten times a second.
 - A file that several names lead to is read once. A copy of it is another file, and is read again.
 - A file that has lost its name is still read, until it has been quiet for a minute. If it gets a followed name after that, it's read on from where it was.
-- A file counts as rewritten when the last 1,024 bytes that were read from it are no longer there. It's then read from its start. Lines that are written and destroyed between two looks are never read.
+- A file counts as rewritten when the last 1,024 bytes that were read from it are no longer there. It's then read from its start. Lines that are written and destroyed between two looks are never read, and nor are those that replace the very same text.
