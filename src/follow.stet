@@ -239,13 +239,17 @@ fn OpenLog.read_chunk(edit self, now: MonotonicTime) -> (Batch, Bool) {
   claim if @place.offset != (old @place).offset { @last_active == now }
 
   // All that a file holds when it's first read, or after over 3 seconds unread, has piled up.
-  claim if succeeds and not result.0.lines.is_empty() {
-    result.0.is_piled_up == ((old @place).offset < @piled_up_to)
-      and if old @last_read is some(then) and now - then <= 3s {
-        @piled_up_to == old @piled_up_to
-      } else {
-        last io.File.size returned size and @piled_up_to == size
-      }
+  claim if succeeds {
+    if Place.advance returned none {
+      @piled_up_to == 0
+    } else {
+      result.0.is_piled_up == ((old @place).offset < @piled_up_to)
+        and if old @last_read is some(then) and now - then <= 3s {
+          @piled_up_to == old @piled_up_to
+        } else {
+          last io.File.size returned size and @piled_up_to == size
+        }
+    }
   }
 
   claim @last_read == if Place.advance returned some(_) { some(now) } else { old @last_read }
