@@ -199,7 +199,7 @@ fn Name.open_once(
 fn creation_time(file: io.File) -> Int? {
   match FileInfo.id_of(file.handle) {
     :ok(identity) => identity.created
-    :unsupported => none
+    :unsupported | :failed(:unsupported | :denied) => none  // A container may forbid the call.
     :failed(reason) => fail file.error(reason)
   }
 }

@@ -154,6 +154,13 @@ test "a new file that's given a closed one's inode is read from its start" {
   expect follower.drain() == [first, "two"]
 }
 
+test "a file is read though the system won't say when it was made" {
+  FileInfo.id_of.answer_next(each(:unsupported, :failed(:unsupported), :failed(:denied)))
+  append("a.log", "one\n")
+  var follower = Follower.new(["a.log"])
+  expect follower.drain() == ["one"]
+}
+
 test "a file keeps its place, however long its name can't be looked up" {
   io.make_folders("logs")
   append("logs/a.log", "one\n")
