@@ -150,3 +150,32 @@ test "whatever befalls the files, a rate has only lines that were just written" 
     expect 19 <= Watch.board().rows[0].trend.recent.lines <= 21
   })
 }
+
+// Lets `write` act so many times a second, and expects no burst after any of those seconds.
+fn steadily(seconds: Int, rate: Int, write: fn()) {
+  for _ in 0..seconds {
+    for _ in 0..rate {
+      write()
+      wait(1s / rate)
+    }
+
+    expect Watch.board().rows.all(row => not row.trend.is_burst())
+  }
+}
+
+test "a steady message stays in its pattern when a rare line widens another" {
+  workers = "worker alpha has finished sending report via slow mail\n"
+    + "worker alpha has finished sending report by fast post\n"
+  cron = "cron job has finished sending report to billing team\n"
+  append("a.log", each(workers + cron, cron + workers))
+  while_reading(() => {
+    steady = "worker alpha has finished sending report to billing team\n"
+    steadily(30, 5, () => append("a.log", steady))
+    append("a.log", "night shift has finished sending report to billing team\n")
+    steadily(15, 5, () => append("a.log", steady))
+    expect Watch.board().rows.map(row => (Int(row.pattern.count), row.pattern.template.text())) == [
+      (227, "worker alpha has finished sending report 0"),
+      (2, "0 has finished sending report to billing team"),
+    ]
+  })
+}
