@@ -126,3 +126,33 @@ test "a line of free text is compared word by word with few patterns" (seed: u8)
   compared = lines[400..].sum(line => grouper.candidates(Template.of_line(line)).size)
   expect compared < 100 * 400 / 100  // one pair in a hundred
 }
+
+fn Grouper.place_text(edit self, text: Str) -> Id {
+  @place(Template.of_line(text), Line { text, arrival: :existing })
+}
+
+// Most of the words are those of one sentence, so that several patterns come to cover a line.
+fn variation(edit rng: random.Rng) -> Text {
+  var words = List<Text>()
+  for usual in "a b c d e f g h i".words() {
+    match rng.below(10) {
+      0 => {}
+      1..=3 => words.push("{usual}{Char(u8('a' + rng.below(3)))}")
+      else => words.push(usual)
+    }
+  }
+
+  words.join(" ")
+}
+
+test "a line goes where it went before, whatever has come in between" (seed: u16) {
+  set_time_limit(120s)
+  var rng = random.new(seed), grouper = Grouper.new(), placed = List<(Text, Id)>()
+  for _ in 0..25 {
+    text = variation(edit rng)
+    placed.push((text, grouper.place_text(text)))
+    for (earlier, id) in placed {
+      expect grouper.place_text("12:00 {earlier}.") == grouper.tally.current_id(id)
+    }
+  }
+}
