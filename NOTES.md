@@ -4,7 +4,6 @@
 - **May a fold be missed, to keep up?** Taken as no. So lines that hardly ever fold get slower as their patterns pile up, and hold up every file: 100,000 lines of free text take 12 s and 200,000 take 45 s, and 10,000 hex dumps or 7 MB of a .gz file take 11 s. Past a million patterns of any kind, ranking them takes most of the time. The alternative is to limit the search or forget one-off patterns, so that an old line could show as new.
 - **Is a copy of a file the same log?** Taken as no, since a new log that begins like the old one would lose lines. So its lines are counted again if rsync or an editor replaces a file, if logrotate's copytruncate writes to a followed name, or if a file is cut back only partway. In that last case, and while a copy is still being written, they can show as a burst. The alternative is to skip whatever matches a file that's been read.
 - **What's a pattern's past, while its file can't be read?** Taken as silence, so that one bad file doesn't stop the others' clock. If that's two thirds of its past, a steady pattern then shows as a burst, against rule 4. The alternatives are to spread the piled-up lines over that time, or to start its past again. Either could hide a real burst.
-- **Should a line stay with the pattern that it has been going to?** Taken as no: it goes to the one that covers the most of its words. So when a rare pattern widens, it can take over another's steady lines and show as a burst. And if the header says BEHIND for long, steady lines that were stuck behind the flood can show as one too.
 - **How much is "most of their words"?** A pattern always keeps more than half of each line's words. A line joins one at once if they share two thirds of the words of whichever has fewer. Between a half and two thirds, it joins only when it's that much like four patterns. So short messages behind a long common prefix, as in JSON logs with many keys, fold together unless their levels differ.
 - **What counts as a level?** The names in src/level.stet, klog's `E0106 12:00:01`, Android's `E/Tag:`, syslog's `<3>`, and a number under the JSON key `"level"`, read as syslog's (0 to 7) or pino's (10 to 60). Any other form isn't known, such as MongoDB's `"s":"E"` or Redis's `#`, and nor is a level after a line's first 4,096 bytes. Such an error can still fold with other lines, against rule 3. The alternative is an option that says where a log has its level.
 - **What about the lines that are in a file at the start?** They're counted, and their patterns aren't new. They're in no rate, since the times that are written in lines aren't read.
@@ -18,6 +17,7 @@
 4. A burst is judged against that pattern's own past. A steady pattern is never a burst, however busy it is.
 5. A new or bursting pattern is never listed below a quiet one, unless it's only new and I've marked it as familiar.
 6. Freezing holds the screen still, and never stops the counting.
+7. Once a line has gone to a pattern, later lines with the same words and levels go there too, or to the pattern that it has merged into. Memory doesn't grow with the number of different lines that one pattern already covers.
 
 ## Other rules
 Patterns
@@ -26,6 +26,7 @@ Patterns
 - A level also counts inside a longer word if it's in capitals or ends a dotted name, as in `01-ERROR-disk` and `daemon.err`, but not in `error.log` or `user-info`. Beside an underscore it has to be in capitals and come last, as in `LOG_ERR`.
 - Color codes, also when JSON has written them out, and extra spaces are ignored. Lines from different files share patterns.
 - A line of any length is counted. Only its first 4,096 bytes are kept, after any zero bytes that it begins with, and only its first 200 words are compared.
+- A line that several patterns cover goes to the one that covered it first, even if another keeps more of its words.
 - Patterns are never forgotten, and never split.
 - A merged pattern is as old as the older of the two, and is familiar only if both were. A mark that's made in a frozen view goes to the pattern that now has those lines.
 

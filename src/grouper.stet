@@ -10,10 +10,17 @@ const crowd = 4
 
 // `with_word` has the patterns that contain each word. Those that have no words are under "". Each
 // is listed with its sketch, so that a long list can be searched without looking anything up.
+//
+// `stages` has the words that a pattern has had, and those of the patterns that were merged into
+// it. A pattern that's still as it began has no entry.
 pub type Grouper {
   pub readonly tally: Tally = Tally.new(),
   with_word: Map<Text, Map<Id, Sketch>> = Map(),
+  stages: Map<Id, List<Stage>> = Map(),
 }
+
+// The words that a pattern was left with by the line whose number is `since`.
+type Stage { since: Size, words: List<Text> }
 
 // A pattern that a template folds with, and the template that would cover both.
 type Match { id: Id, both: Template, is_close: Bool }
@@ -41,17 +48,37 @@ fn Grouper.place(edit self, take alone: Template, line: Line) -> Id {
     matches.retain(found => found.is_close)
   }
 
-  // A pattern that already covers the line is better than one that would have to lose words.
-  best = matches.min_by(found => (@loses_words(found), -found.both.words.size, found.id)) else {
+  best = matches.min_by(found => @rank(found, alone)) else {
     id = @tally.start(alone, line)
     @add_to_index(id)
     return id
   }
 
   has_lost_words = @loses_words(best)
-  @widen(best.id, best.both)
+  number = @tally.lines_read
+  @widen(best.id, best.both, number)
   @tally.count_in(best.id, alone, line)
-  if has_lost_words { @merge_alike(best.id) } else { best.id }
+  if has_lost_words { @merge_alike(best.id, number) } else { best.id }
+}
+
+// The lowest is the best. A pattern that already covers the line is better than one that would have
+// to lose words. Of those that do, the first to have covered it is where it has gone before, if it
+// has come before. So a line stays with its pattern, though no line is remembered.
+fn Grouper.rank(self, found: Match, alone: Template) -> (Bool, Int, Id) {
+  if @loses_words(found) { return (true, -found.both.words.size, found.id) }
+  (false, @covered_since(found.id, alone), found.id)
+}
+
+// The number of the line from which on a pattern has covered this one, as it now must.
+fn Grouper.covered_since(self, id: Id, alone: Template) -> Size {
+  stages = @stages.get(id) else return id
+  first = stages.first_where(stage => alone.has_in_order(stage.words))
+  first?.since else panic("the words that it has now are one of its stages")
+}
+
+// Removes and returns a pattern's stages, the oldest first.
+fn Grouper.take_stages(edit self, id: Id) -> List<Stage> {
+  @stages.swap_remove(id) else [Stage { since: id, words: @template(id).words }]
 }
 
 fn Grouper.loses_words(self, found: Match) -> Bool {
@@ -59,7 +86,8 @@ fn Grouper.loses_words(self, found: Match) -> Bool {
 }
 
 // Merges a pattern that has just lost words with all that are now like it, and returns the result.
-fn Grouper.merge_alike(edit self, changed: Id) -> Id {
+// `number` is that of the line which it lost them to.
+fn Grouper.merge_alike(edit self, changed: Id, number: Size) -> Id {
   claim @tally.lines_read == old @tally.lines_read
 
   // Patterns that are only loosely alike may be different messages, so they never merge.
@@ -83,7 +111,9 @@ fn Grouper.merge_alike(edit self, changed: Id) -> Id {
 
       spec gone = @template(newer)
       @remove_from_index(newer)
-      @widen(older, found.both)
+      stages = @take_stages(older) + @take_stages(newer)
+      @stages[older] = stages.sorted_by(stage => stage.since)
+      @widen(older, found.both, number)
       prove if older < newer and @tally.patterns.has(newer) { @template(newer) == gone }
       proof template.covers_itself(found.both)
       @tally.merge(older, newer)
@@ -92,7 +122,7 @@ fn Grouper.merge_alike(edit self, changed: Id) -> Id {
   }
 }
 
-fn Grouper.widen(edit self, id: Id, both: Template) {
+fn Grouper.widen(edit self, id: Id, both: Template, number: Size) {
   proved require @tally.patterns.has(id) and both.covers(@template(id))
 
   claim @tally.lines_read == old @tally.lines_read
@@ -102,6 +132,11 @@ fn Grouper.widen(edit self, id: Id, both: Template) {
   }
 
   if both == @template(id) { return }
+  if both.words.size < @template(id).words.size {
+    stages = @take_stages(id) + [Stage { since: number, words: both.words }]
+    @stages[id] = stages
+  }
+
   @remove_from_index(id)
   @tally.widen(id, both)
   @add_to_index(id)

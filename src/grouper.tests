@@ -148,11 +148,27 @@ fn variation(edit rng: random.Rng) -> Text {
 test "a line goes where it went before, whatever has come in between" (seed: u16) {
   set_time_limit(120s)
   var rng = random.new(seed), grouper = Grouper.new(), placed = List<(Text, Id)>()
-  for _ in 0..25 {
+  for _ in 0..60 {
     text = variation(edit rng)
     placed.push((text, grouper.place_text(text)))
     for (earlier, id) in placed {
       expect grouper.place_text("12:00 {earlier}.") == grouper.tally.current_id(id)
     }
   }
+}
+
+test "nothing is kept for the different lines that a pattern already covers" {
+  var grouper = grouped(["user ann logged in", "user bob logged in"])
+  before = (copy grouper.stages, copy grouper.with_word)
+  for letter in "cdefghijklm".chars { _ = grouper.place_text("user {letter} logged in") }
+  expect (grouper.stages, grouper.with_word) == before and grouper.tally.patterns.size == 1
+}
+
+test "a line follows its pattern into a merge, though another has come to cover it" {
+  line = "a b c d e f g h i j k l m n o"
+  var grouper = grouped(["a b c d e f g h s t u v w", "a b c d e f g h i j k l m"])
+  expect grouper.place_text(line) == 1
+  for rival in ["h i j k l m n o p", "h i j k l m n o q"] { expect grouper.place_text(rival) == 3 }
+  expect grouper.place_text("a b c d e f g h x") == 0 and grouper.tally.current_id(1) == 0
+  expect grouper.place_text(line) == 0
 }

@@ -59,6 +59,16 @@ spec fn is_subsequence(words: [Text], all: [Text]) -> Bool {
   (word == last and is_subsequence(words[..words.size - 1], rest)) or is_subsequence(words, rest)
 }
 
+// Whether it has all of these words, in their order.
+pub fn Template.has_in_order(self, wanted: [Text]) -> Bool {
+  var found = 0
+  for word in @words {
+    if found < wanted.size and wanted[found] == word { found += 1 }
+  }
+
+  found == wanted.size
+}
+
 // Returns the template that covers both, or none if that wouldn't keep most of their words.
 pub fn Template.fold(self, other: Template) -> Template? {
   claim if result is some(both) { both.covers(self) and both.covers(other) }
