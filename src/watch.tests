@@ -179,3 +179,39 @@ test "a steady message stays in its pattern when a rare line widens another" {
     ]
   })
 }
+
+// Ticks twice a second from the start, in a file that's away from 20 s to 90 s.
+fn tick_through_absence() {
+  steadily(20, 2, () => append("a.log", "INFO tick\n"))
+  if each(true, false) {
+    io.rename("a.log", "a.log.1")
+    steadily(70, 2, () => append("elsewhere", "INFO tick\n"))
+    io.rename("elsewhere", "a.log")
+  } else {
+    fail_reads(70)
+    steadily(70, 2, () => append("a.log", "INFO tick\n"))
+  }
+}
+
+test "a steady pattern is no burst when its file comes back" {
+  append("a.log", "")
+  while_reading(() => {
+    tick_through_absence()
+    steadily(30, 2, () => append("a.log", "INFO tick\n"))
+    row = Watch.board().rows[0]
+    expect row.pattern.count == 240 and row.trend.ratio() is some(ratio) and 0.95 <= ratio < 1.05
+  })
+}
+
+test "a real rise still shows when its file comes back" {
+  append("a.log", "")
+  while_reading(() => {
+    tick_through_absence()
+    for _ in 0..11 {
+      append("a.log", "INFO tick\n".repeat(20))
+      wait(1s)
+    }
+
+    expect Watch.board().rows[0].standing is :burst
+  })
+}
