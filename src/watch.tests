@@ -215,3 +215,43 @@ test "a real rise still shows when its file comes back" {
     expect Watch.board().rows[0].standing is :burst
   })
 }
+
+// The file is there for so many seconds, and then away.
+type Outage { there: Stay, cause: Cause, away: Leave }
+type Cause = reads_fail | missing | replaced_by_unreadable
+type Stay = Int where 1 <= it <= 25
+type Leave = Int where 4 <= it <= 60
+type Outages = List<Outage> where it.size <= 2
+
+fn tick_through(outage: Outage) {
+  steadily(outage.there, 2, () => append("a.log", "tick\n"))
+  match outage.cause {
+    :reads_fail => fail_reads(outage.away * Fs.open_count())
+    :missing => io.remove("a.log")
+    :replaced_by_unreadable => {
+      io.save("a.log", "")
+      file_details.chmod("a.log", 0o200)
+    }
+  }
+
+  written: Path = if outage.cause is :missing { "elsewhere" } else { "a.log" }
+  steadily(outage.away, 2, () => append(written, "tick\n"))
+  if outage.cause is :missing { io.rename(written, "a.log") }
+  file_details.chmod("a.log", 0o600)
+}
+
+test "whatever keeps a file away, its patterns' past is the time that it was read" (all: Outages) {
+  set_time_limit(120s)
+  sim.set_max_delay(0ms)  // The seconds are counted by the ticks.
+  append("a.log", "tick\n")
+  while_reading(() => {
+    for outage in all { tick_through(outage) }
+    steadily(25, 2, () => append("a.log", "tick\n"))
+
+    // The first second had no ticks, and an outage may take a second at either end with it.
+    past = Watch.board().rows[0].trend.past
+    there = 1 + all.sum(outage => outage.there) + 25 - 10
+    expect there - 1 - 2 * all.size <= past.seconds <= there
+    expect 2 * (past.seconds - 1) - 1 <= past.lines <= 2 * (past.seconds - 1) + 1
+  })
+}
