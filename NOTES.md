@@ -3,7 +3,6 @@
 ## Open questions
 - **May a fold be missed, to keep up?** Taken as no. So lines that hardly ever fold get slower as their patterns pile up, and hold up every file: 100,000 lines of free text take 12 s and 200,000 take 45 s, and 10,000 hex dumps or 7 MB of a .gz file take 11 s. Past a million patterns of any kind, ranking them takes most of the time. The alternative is to limit the search or forget one-off patterns, so that an old line could show as new.
 - **Is a copy of a file the same log?** Taken as no, since a new log that begins like the old one would lose lines. So its lines are counted again if rsync or an editor replaces a file, if logrotate's copytruncate writes to a followed name, or if a file is cut back only partway. In that last case, and while a copy is still being written, they can show as a burst. The alternative is to skip whatever matches a file that's been read.
-- **What's a pattern's past, while its file can't be read?** Taken as silence, so that one bad file doesn't stop the others' clock. If that's two thirds of its past, a steady pattern then shows as a burst, against rule 4. The alternatives are to spread the piled-up lines over that time, or to start its past again. Either could hide a real burst.
 - **How much is "most of their words"?** A pattern always keeps more than half of each line's words. A line joins one at once if they share two thirds of the words of whichever has fewer. Between a half and two thirds, it joins only when it's that much like four patterns. So short messages behind a long common prefix, as in JSON logs with many keys, fold together unless their levels differ.
 - **What counts as a level?** The names in src/level.stet, klog's `E0106 12:00:01`, Android's `E/Tag:`, syslog's `<3>`, and a number under the JSON key `"level"`, read as syslog's (0 to 7) or pino's (10 to 60). Any other form isn't known, such as MongoDB's `"s":"E"` or Redis's `#`, and nor is a level after a line's first 4,096 bytes. Such an error can still fold with other lines, against rule 3. The alternative is an option that says where a log has its level.
 - **What about the lines that are in a file at the start?** They're counted, and their patterns aren't new. They're in no rate, since the times that are written in lines aren't read.
@@ -14,7 +13,7 @@
 1. The patterns' counts add up to the number of complete lines read, even when patterns merge.
 2. Each complete line is counted once, even when its file is rotated, emptied or replaced. Half a line is never counted, or joined to another file's text.
 3. A line is only folded into a pattern that keeps most of its words, and an error is never folded in with lines of another level.
-4. A burst is judged against that pattern's own past. A steady pattern is never a burst, however busy it is.
+4. A burst is judged against that pattern's own past. A steady pattern is never a burst, however busy it is. Nor does a message that comes at a steady rate become one because another pattern widened, or because its file was away or rewritten, within README.md's limits.
 5. A new or bursting pattern is never listed below a quiet one, unless it's only new and I've marked it as familiar.
 6. Freezing holds the screen still, and never stops the counting.
 7. Once a line has gone to a pattern, later lines with the same words and levels go there too, or to the pattern that it has merged into. Memory doesn't grow with the number of different lines that one pattern already covers.
@@ -35,6 +34,8 @@ Rates
 - It says BEHIND if the files have grown faster than they could be read for 3 seconds. No line is skipped, but the rates are those of the reading.
 - After the reading has stopped for over 3 seconds, as at Ctrl-Z, the lines that piled up are counted and can be new, but are in no rate. The clock leaves that time out.
 - So are the lines that a file holds when it appears or takes another's name, or when it's read after failing for over 3 seconds, but the clock goes on. A rotation thus leaves up to a tenth of a second's lines out of the rates. A file that's rewritten in place is read as just written.
+- When a name has been missing or unreadable for over 3 seconds of the clock and is read again, those seconds, and any lines timed in them, leave the past of each pattern that has lines among those that piled up. The part seconds at both ends go too. The rest of its past stays, and if under 10 seconds are left, it has no past yet. The lines stay in its graphs, and count toward its place in the list.
+- A merged pattern's past lacks the seconds that either's did.
 - The second that's under way is in the count, but not yet in a rate or a graph. Each graph is scaled to its own peak.
 
 The list

@@ -4,6 +4,7 @@
 // keeps its place when a rotation moves it from one name to another.
 import io
 import unix { FileInfo }
+import ./absence { Absence }
 import ./lines { Splitter }
 import ./pace
 
@@ -22,8 +23,8 @@ const linger_time = 60s
 pub data Source { name: Text, problem: Text? = none }
 
 // The complete lines that one read found. `is_piled_up` says that they may have been written long
-// before it.
-pub data Batch { source: Text, lines: List<Text>, is_piled_up: Bool }
+// before it. If that's because the file was away, `absence` says when.
+pub data Batch { source: Text, lines: List<Text>, is_piled_up: Bool, absence: Absence? = none }
 
 // `is_caught_up` says that every file was read to its end.
 pub data Round { batches: List<Batch>, sources: List<Source>, is_caught_up: Bool }
@@ -31,18 +32,23 @@ pub data Round { batches: List<Batch>, sources: List<Source>, is_caught_up: Bool
 // A device and an inode. No other file can take them over while this one is open.
 type FileId = (Int, Int)
 
-// `file` is what the name led to when it could last be looked up.
-type Name { path: Path, source: Source, file: FileId? = none }
+// `file` is what the name led to when it could last be looked up. `present_at` is the watch's clock
+// when it last had no problem.
+type Name { path: Path, source: Source, file: FileId? = none, present_at: Duration = 0s }
 
 // `created` tells a file from a later one that's given its inode, if the system reports it. What
-// comes before the offset `piled_up_to` was written while the file wasn't being read.
+// comes before the offset `piled_up_to` was written while the file wasn't being read, and `absence`
+// lasts until that has been read. `present_at` is the watch's clock at the last read of this file,
+// or before its first, of the name that led to it.
 type OpenLog {
   file: io.File,
   created: Int?,
   name: Text,
   last_active: MonotonicTime,
   last_read: MonotonicTime? = none,
+  present_at: Duration,
   piled_up_to: Size = 0,
+  absence: Absence? = none,
   place: Place = Place {},
 }
 
@@ -88,7 +94,8 @@ fn Place.at_tail(file: io.File, bytes: Size) -> Place {
 }
 
 // Reads the next chunk of each file. One that can't be read is tried again in the next round.
-pub fn Follower.poll(edit self, now: MonotonicTime) -> Round {
+// `watched` is the watch's clock, which stands still in a pause, so that a pause isn't an absence.
+pub fn Follower.poll(edit self, now: MonotonicTime, watched: Duration) -> Round {
   // Each read gives one batch, and it's caught up just when none of them stopped short of the end.
   claim result.batches == OpenLog.read_chunk.calls.filter_map(call => call.result?.0)
   claim result.is_caught_up == every OpenLog.read_chunk returned chunk { chunk.1 }
@@ -100,7 +107,7 @@ pub fn Follower.poll(edit self, now: MonotonicTime) -> Round {
 
   var batches = List<Batch>(), is_caught_up = true
   for id, edit log in @logs {
-    (batch, is_at_end) = log.read_chunk(now) catch e {
+    (batch, is_at_end) = log.read_chunk(now, watched) catch e {
       log.last_active = now  // It may have unread lines, so it mustn't be closed as quiet.
       for edit name in @names {
         if name.file == some(id) { name.source.problem = "{e.reason}" }
@@ -111,6 +118,10 @@ pub fn Follower.poll(edit self, now: MonotonicTime) -> Round {
 
     batches.push(batch)
     if not is_at_end { is_caught_up = false }
+  }
+
+  for edit name in @names {
+    if name.source.problem is none { name.present_at = watched }
   }
 
   @close_quiet(now)
@@ -190,7 +201,14 @@ fn Name.open_once(
       Place {}
     }
 
-    logs[opened] = OpenLog { file, created, name: @source.name, last_active: now, place }
+    logs[opened] = OpenLog {
+      file,
+      created,
+      name: @source.name,
+      last_active: now,
+      present_at: @present_at,
+      place,
+    }
   }
 
   opened
@@ -214,7 +232,7 @@ fn Name.identify(self, stat: io.Stat) -> FileId {
 }
 
 // Returns the lines that the next chunk completes, and whether it reached the file's end.
-fn OpenLog.read_chunk(edit self, now: MonotonicTime) -> (Batch, Bool) {
+fn OpenLog.read_chunk(edit self, now: MonotonicTime, watched: Duration) -> (Batch, Bool) {
   claim before io.File.read_at(_, at, _) { at == (old @place).offset - (old @place).overlap.size }
   claim if fails { identical(@place, old @place) }
 
@@ -269,7 +287,24 @@ fn OpenLog.read_chunk(edit self, now: MonotonicTime) -> (Batch, Bool) {
   }
 
   @last_read = now
-  (Batch { source: @name, lines, is_piled_up }, size < buffer.size)
+  away = @note_read(watched, is_piled_up)
+  (Batch { source: @name, lines, is_piled_up, absence: away }, size < buffer.size)
+}
+
+// Call this after a read has moved the place. Returns the absence that its lines piled up in.
+fn OpenLog.note_read(edit self, watched: Duration, is_piled_up: Bool) -> Absence? {
+  // If it went away again before its backlog was read, the two absences are one.
+  if watched - @present_at > pace.longest_pause {
+    @absence = Absence {
+      first: @absence?.first else @present_at.seconds(),
+      last: watched.seconds(),
+    }
+  }
+
+  @present_at = watched
+  away = if is_piled_up { @absence } else { none }
+  if @place.offset >= @piled_up_to { @absence = none }
+  away
 }
 
 // Takes what the file now has from the overlap's start on, and returns the lines that it completes.

@@ -10,14 +10,14 @@ fn append(path: Path, text: Str) { io.open_to_write(path).add(text) }
 fn Follower.drain(edit self) -> List<Text> {
   var lines = List<Text>()
   loop {
-    round = @poll(Clock.monotonic())
+    round = @poll(Clock.monotonic(), 0s)
     for batch in round.batches { lines.extend(batch.lines) }
     if round.is_caught_up { return lines }
   }
 }
 
 fn Follower.problems(edit self) -> List<Text?> {
-  @poll(Clock.monotonic()).sources.map(source => source.problem)
+  @poll(Clock.monotonic(), 0s).sources.map(source => source.problem)
 }
 
 test "each line of each file is read once, when it's complete" {
@@ -41,7 +41,7 @@ test "a flood in one file doesn't hold up another" {
   append("a.log", "flood\n".repeat(30_000))
   append("b.log", "quiet\n")
   var follower = Follower.new(["a.log", "b.log"])
-  round = follower.poll(Clock.monotonic())
+  round = follower.poll(Clock.monotonic(), 0s)
   expect not round.is_caught_up and round.batches[1].lines == ["quiet"]
   expect round.batches[0].lines.size + follower.drain().size == 30_000
 }
@@ -259,7 +259,7 @@ test "a file that's rewritten just after the skip to its tail is read from its s
 
 // Polls once, and says of each file that gave lines whether they had piled up.
 fn Follower.piled_up(edit self) -> List<Bool> {
-  @poll(Clock.monotonic()).batches
+  @poll(Clock.monotonic(), 0s).batches
     .filter(batch => not batch.lines.is_empty())
     .map(batch => batch.is_piled_up)
 }
@@ -380,4 +380,55 @@ test "a rotated file isn't closed as quiet while its reads are failing" {
     Disk.read_at_yielding.answer_next(:failed(:other))
     follower.drain()
   })
+}
+
+// Polls once at this time on the watch's clock, and returns the absence of each batch with lines.
+fn Follower.absences(edit self, watched: Duration) -> List<(Int, Int)?> {
+  @poll(Clock.monotonic(), watched).batches
+    .filter(batch => not batch.lines.is_empty())
+    .map(batch => batch.absence.map(away => (Int(away.first), Int(away.last))))
+}
+
+// Follows a.log, which was last read at 20.5 s on the watch's clock.
+fn follower_at_20() -> Follower {
+  append("a.log", "first\n")
+  var follower = Follower.new(["a.log"])
+  expect follower.absences(0s) == [none] and follower.absences(20.5s) == []
+  follower
+}
+
+test "an absence is over 3 seconds on the watch's clock, however long a pause was" {
+  var follower = follower_at_20()
+  io.remove("a.log")
+  expect follower.absences(21s) == []
+  _ = tasks.sleep(10m)
+  append("a.log", "next\n")
+  (watched, away) = each<(Duration, (Int, Int)?)>((23.5s, none), (23.6s, (20, 23)))
+  expect follower.absences(watched) == [away]
+}
+
+test "all of a backlog has its absence, and a later rotation's lines have none" {
+  var follower = follower_at_20()
+  io.rename("a.log", "a.log.1")
+  expect follower.absences(21s) == []
+  append("a.log", "old\n".repeat(40_000))
+  expect follower.absences(50s) == [(20, 50)] and follower.absences(51s) == [(20, 50)]
+
+  // It goes away again before the rest has been read.
+  _ = tasks.sleep(9s)
+  expect follower.absences(60s) == [(20, 60)]
+  append("a.log", "fresh\n")
+  expect follower.absences(61s) == [none]
+  io.save("a.log", "rotated\n")
+  expect follower.absences(62s) == [none]
+}
+
+test "a file that was rewritten or renamed while its reads failed has its absence too" {
+  var follower = follower_at_20()
+  if each(true, false) { io.open_to_write("a.log").resize(0) } else { io.rename("a.log", "b") }
+  append(if io.exists("b") { "b" } else { "a.log" }, "next\n")
+  Disk.read_at_yielding.answer_next(:failed(:other))
+  expect follower.absences(21s) == []
+  _ = tasks.sleep(29s)
+  expect follower.absences(50s) + follower.absences(50s) == [(20, 50)]
 }

@@ -1,4 +1,5 @@
 // How many lines a pattern had in each of the last few minutes' seconds.
+import ./absence { Absence }
 
 // Whole seconds since the watch began.
 pub type Second = Size
@@ -13,28 +14,33 @@ type Bucket { second: Second, count: Size }
 pub type History { buckets: List<Bucket> = [] }
 
 pub fn History.new() -> History {
-  claim every from: Int, to: Int { result.total_between(from, to) == 0 }
+  claim every from: Int, to: Int, away: List<Absence> { result.total_between(from, to, away) == 0 }
 
   History {}
 }
 
-// The number of lines from the start of `from` until the start of `to`.
-pub fn History.lines_between(self, from: Int, to: Int) -> Int {
-  claim result == @total_between(from, to)
+// The number of lines from the start of `from` until the start of `to`, leaving out those in the
+// seconds of `away`.
+pub fn History.lines_between(self, from: Int, to: Int, away: [Absence] = []) -> Int {
+  claim result == @total_between(from, to, away)
 
-  @buckets.sum(bucket => if from <= bucket.second < to { bucket.count } else { 0 })
+  @buckets.sum(bucket => if is_between(bucket.second, from, to, away) { bucket.count } else { 0 })
 }
 
 // The same for claims, where a sum can't overflow.
-pub spec fn History.total_between(self, from: Int, to: Int) -> Int {
-  @buckets.sum(bucket => if from <= bucket.second < to { bucket.count } else { 0 })
+pub spec fn History.total_between(self, from: Int, to: Int, away: [Absence]) -> Int {
+  @buckets.sum(bucket => if is_between(bucket.second, from, to, away) { bucket.count } else { 0 })
+}
+
+fn is_between(second: Second, from: Int, to: Int, away: [Absence]) -> Bool {
+  from <= second < to and not absence.includes(away, second)
 }
 
 pub fn History.add_line(edit self, now: Second) {
-  claim every from: Int, to: Int {
+  claim every from: Int, to: Int, away: List<Absence> {
     if from >= now - kept_seconds {
-      @total_between(from, to)
-        == (old self).total_between(from, to) + (if from <= now < to { 1 } else { 0 })
+      added = if is_between(now, from, to, away) { 1 } else { 0 }
+      @total_between(from, to, away) == (old self).total_between(from, to, away) + added
     }
   }
 
@@ -47,8 +53,9 @@ pub fn History.add_line(edit self, now: Second) {
 }
 
 pub fn History.merge(edit self, other: History) {
-  claim every from: Int, to: Int {
-    @total_between(from, to) == (old self).total_between(from, to) + other.total_between(from, to)
+  claim every from: Int, to: Int, away: List<Absence> {
+    @total_between(from, to, away)
+      == (old self).total_between(from, to, away) + other.total_between(from, to, away)
   }
 
   @buckets.extend(other.buckets)

@@ -41,6 +41,12 @@ pub fn Pace.new(now: MonotonicTime) -> Pace {
 
 pub fn Pace.second(self) -> Second { @watched.seconds() }
 
+// What the clock will say if the next round of reads ends at `now`.
+pub fn Pace.watched_by(self, now: MonotonicTime) -> Duration {
+  pause = now - @last_read
+  if @phase is :live and pause <= longest_pause { @watched + pause } else { @watched }
+}
+
 // Whether the files have been growing faster than they can be read, which makes the rates too low.
 pub fn Pace.is_behind(self) -> Bool { @last_read - @last_caught_up > longest_pause }
 
@@ -56,7 +62,7 @@ pub fn Pace.after_read(edit self, now: MonotonicTime, is_caught_up: Bool) -> Arr
 
   // The clock runs for just the time in which lines get one, so a pause can't look like a lull.
   claim @watched == old @watched + (if result is :live(_) { now - old @last_read } else { 0s })
-  claim @last_read == now
+  claim @watched == (old self).watched_by(now) and @last_read == now
 
   // A backlog lasts until every file has been read to its end, and no longer.
   claim (@phase is :live) == (result is :live(_) or (is_caught_up and now - old @last_read <= 3s))

@@ -1,4 +1,5 @@
 // All that's known about one group of similar lines.
+import ./absence { Absence }
 import ./history { History, Second }
 import ./pace { Arrival }
 import ./template { Template }
@@ -6,22 +7,25 @@ import ./trend { Trend }
 
 const max_samples = 5
 
-// A complete line, the file that it's from, and when it came.
-pub data Line { text: Str, source: Str = "", arrival: Arrival }
+// A complete line, the file that it's from, and when it came. It has an `absence` if it piled up
+// while that file was away.
+pub data Line { text: Str, source: Str = "", arrival: Arrival, absence: Absence? = none }
 
 // `number` is how many lines were read before this one.
 pub data Sample { number: Size, source: Text, text: Text }
 
 fn Line.sample(self, number: Size) -> Sample { Sample { number, source: @source, text: @text } }
 
-// `samples` are its latest lines, the oldest first. The last two fields are only there for the
-// claims. For each line that it has counted, they have when it came and its template by itself.
+// `samples` are its latest lines, the oldest first. `away` has its lines' absences. The last two
+// fields are only there for the claims. For each line that it has counted, they have when it came
+// and its template by itself.
 pub type Pattern {
   pub readonly template: Template,
   pub is_familiar: Bool = false,
   pub readonly count: Size,
   pub readonly first_seen: Second?,
   pub readonly history: History,
+  pub readonly away: List<Absence>,
   pub readonly samples: List<Sample>,
   pub readonly arrivals: ProofOnly<List<Arrival>>,
   pub readonly originals: ProofOnly<List<Template>>,
@@ -40,15 +44,17 @@ pub type Pattern {
   }
 
   // Its history has its own lines and no others, as far back as 310 seconds before the latest.
-  claim every from: Int, to: Int {
+  claim every from: Int, to: Int, away: List<Absence> {
     if has_none_after(@arrivals, from + 310) {
-      @history.total_between(from, to) == count_between(@arrivals, from, to)
+      @history.total_between(from, to, away) == count_between(@arrivals, from, to, away)
     }
   }
 
 // Lines that had piled up are in no period.
-spec fn count_between(arrivals: [Arrival], from: Int, to: Int) -> Int {
-  arrivals.count(arrival => arrival is :live(second) and from <= second < to)
+spec fn count_between(arrivals: [Arrival], from: Int, to: Int, away: [Absence]) -> Int {
+  arrivals.count(arrival => {
+    arrival is :live(second) and from <= second < to and not absence.includes(away, second)
+  })
 }
 
 spec fn has_none_after(arrivals: [Arrival], now: Int) -> Bool {
@@ -57,13 +63,18 @@ spec fn has_none_after(arrivals: [Arrival], now: Int) -> Bool {
   }
 }
 
-spec fn Pattern.lines_in(self, second: Second) -> Int { @history.total_between(second, second + 1) }
+spec fn Pattern.lines_in(self, second: Second) -> Int {
+  @history.total_between(second, second + 1, [])
+}
+
+spec fn Pattern.was_away(self, second: Int) -> Bool { absence.includes(@away, second) }
 
 pub fn Pattern.new(take alone: Template, first: Line, number: Size) -> Pattern {
   proved require alone == Template.of_line(first.text)
 
   claim result.template == alone and result.originals == [alone]
   claim result.count == 1 and result.arrivals == [first.arrival] and not result.is_familiar
+  claim result.away == if first.absence is some(away) { [away] } else { [] }
 
   var lines = History.new()
   if first.arrival is :live(second) { lines.add_line(second) }
@@ -73,6 +84,7 @@ pub fn Pattern.new(take alone: Template, first: Line, number: Size) -> Pattern {
     count: 1,
     first_seen: first.arrival.second(),
     history: lines,
+    away: if first.absence is some(away) { [away] } else { [] },
     samples: [first.sample(number)],
     arrivals: proof_only([first.arrival]),
     originals: proof_only([alone]),
@@ -95,11 +107,22 @@ pub fn Pattern.add(edit self, alone: Template, line: Line, number: Size) {
     else => identical(@history, old @history)
   }
 
+  // Its past loses the seconds in which this line's file was away, and no others.
+  claim match line.absence {
+    some(away) => every second: Int {
+      if second >= away.last - 310 {
+        @was_away(second) == ((old self).was_away(second) or away.first <= second <= away.last)
+      }
+    }
+    none => @away == old @away
+  }
+
   @count += 1
   @arrivals = proof_only(@arrivals + [line.arrival])
   @originals = proof_only(@originals + [alone])
   @first_seen = earlier(@first_seen, line.arrival.second())
   if line.arrival is :live(second) { @history.add_line(second) }
+  if line.absence is some(away) { absence.add(edit @away, away) }
   if @samples.size == max_samples { @samples.remove(0) }
   @samples.push(line.sample(number))
 }
@@ -125,6 +148,8 @@ pub fn Pattern.absorb(edit self, other: Pattern) {
     @lines_in(second) == (old self).lines_in(second) + other.lines_in(second)
   }
 
+  claim @away == old @away + other.away
+
   // A merge never makes lines familiar that the user hasn't marked.
   claim @is_familiar == (old @is_familiar and other.is_familiar)
 
@@ -138,6 +163,7 @@ pub fn Pattern.absorb(edit self, other: Pattern) {
   @is_familiar = @is_familiar and other.is_familiar
   @first_seen = earlier(@first_seen, other.first_seen)
   @history.merge(other.history)
+  @away.extend(other.away)
   all = (@samples + other.samples).sorted_by(sample => sample.number)
   @samples = copy all.last_items(max_samples)
 }
@@ -146,13 +172,16 @@ pub fn Pattern.absorb(edit self, other: Pattern) {
 fn earlier(a: Second?, b: Second?) -> Second? { min(try a, try b) }
 
 pub fn Pattern.trend(self, now: Second) -> Trend {
-  // It compares this pattern's last ten seconds with as much of five minutes as it had before them.
+  // It compares this pattern's last ten seconds with as much of five minutes as it had before them,
+  // less the seconds in which its file was away and the lines in those.
+  spec age = max(min(now - 10 - (@first_seen else 0), 300), 0)
   claim result.recent.seconds == min(now, 10)
-  claim result.past.seconds == max(min(now - 10 - (@first_seen else 0), 300), 0)
+  claim result.past.seconds
+    == range_list(now - 10 - age, now - 10).count(second => not @was_away(second))
   claim if has_none_after(@arrivals, now) {
-    result.recent.lines == count_between(@arrivals, now - 10, now)
-      and result.past.lines == count_between(@arrivals, now - 10 - result.past.seconds, now - 10)
+    result.recent.lines == count_between(@arrivals, now - 10, now, [])
+      and result.past.lines == count_between(@arrivals, now - 10 - age, now - 10, @away)
   }
 
-  trend.of(@history, @first_seen else 0, now)
+  trend.of(@history, @first_seen else 0, now, @away)
 }

@@ -1,4 +1,5 @@
 // Compares a pattern's last few seconds with its own past. No other pattern comes into it.
+import ./absence { Absence }
 import ./history { History, Second }
 
 pub const recent_seconds = 10
@@ -21,19 +22,23 @@ pub fn Rate.per_second(self) -> F64? {
   if @seconds == 0 { none } else { F64(@lines) / F64(@seconds) }
 }
 
-pub data Trend { recent: Rate, past: Rate }
+// `lines_left_out` came between the past's first and last seconds, but aren't in it.
+pub data Trend { recent: Rate, past: Rate, lines_left_out: Int = 0 }
 
 // `since` is when the pattern was first seen. The seconds before that aren't in its past, or a new
-// pattern with a steady rate would look like a burst. The second that's under way is left out.
-pub fn of(lines: History, since: Second, now: Second) -> Trend {
+// pattern with a steady rate would look like a burst. Nor are those in which its file was `away`.
+// The second that's under way is left out.
+pub fn of(lines: History, since: Second, now: Second, away: [Absence] = []) -> Trend {
   recent_start = max(now - recent_seconds, 0)
   past_start = min(max(recent_start - max_past_seconds, since), recent_start)
+  past_lines = lines.lines_between(past_start, recent_start, away)
   Trend {
     recent: Rate { lines: lines.lines_between(recent_start, now), seconds: now - recent_start },
     past: Rate {
-      lines: lines.lines_between(past_start, recent_start),
-      seconds: recent_start - past_start,
+      lines: past_lines,
+      seconds: absence.seconds_outside(away, past_start, recent_start),
     },
+    lines_left_out: lines.lines_between(past_start, recent_start) - past_lines,
   }
 }
 
@@ -57,7 +62,7 @@ pub fn Trend.ratio(self) -> F64? {
 }
 
 // Ten lines or more in ten seconds, at three times the rate of the five minutes before, are a
-// burst.
+// burst. This is for a pattern whose file hasn't been away.
 pub proof fn a_burst_is_judged_against_its_own_past(lines: History, since: Second, now: Second) {
   claim if now >= since + 310 {
     of(lines, since, now).is_burst()

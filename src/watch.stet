@@ -1,6 +1,7 @@
 // What has been read so far, and the task that keeps reading. The screen only looks at it, so
 // nothing that happens there can stop the counting.
 import tasks
+import ./absence { Absence }
 import ./follow { Batch, Follower, Round, Source }
 import ./grouper { Grouper }
 import ./history { Second }
@@ -47,6 +48,7 @@ pub fn Board.set_familiar(edit self, at: Size, is_familiar: Bool) {
 pub shared port Watch = Watcher {
   after_read,
   add_line,
+  watched_by,
   board,
   lines_read,
   sources,
@@ -99,6 +101,8 @@ pub fn Watcher.board(self) -> Board {
   }
 }
 
+pub fn Watcher.watched_by(self, now: MonotonicTime) -> Duration { @pace.watched_by(now) }
+
 pub fn Watcher.lines_read(self) -> Size { @grouper.tally.lines_read }
 
 pub fn Watcher.sources(self) -> List<Source> { @latest_sources }
@@ -111,21 +115,22 @@ pub fn Watcher.set_familiar(edit self, id: Id, is_familiar: Bool) {
 
 // Counts the files' lines until the task is canceled. With `tail_bytes`, it starts that far from
 // their ends.
-pub fn keep_reading(paths: [Path], tail_bytes: Size?) {
+pub fn keep_reading(paths: [Path], tail_bytes: Size?, interval: Duration = poll_interval) {
   // Each round that's read is counted once, as it is, before the next is read.
   claim before count_round(round) {
     last Follower.poll returned polled and identical(polled, round)
   }
 
   claim before count_round(_) { count_round.calls.size + 1 == Follower.poll.calls.size }
-  claim before Follower.poll(_, _) { count_round.calls.size == Follower.poll.calls.size }
+  claim before Follower.poll(_, _, _) { count_round.calls.size == Follower.poll.calls.size }
 
   var follower = Follower.new(paths)
   if tail_bytes is some(bytes) { follower.skip_to_tail(bytes, Clock.monotonic()) }
   loop {
-    round = follower.poll(Clock.monotonic())
+    now = Clock.monotonic()
+    round = follower.poll(now, Watch.watched_by(now))
     if not count_round(round) { return }
-    if tasks.sleep(if round.is_caught_up { poll_interval } else { 0s }) is not :woke { return }
+    if tasks.sleep(if round.is_caught_up { interval } else { 0s }) is not :woke { return }
   }
 }
 
@@ -139,15 +144,16 @@ fn count_round(round: Round) -> Bool {
   }
 
   // The lines get the arrival that the watch gave for this round, at the time on the clock. Those
-  // that had piled up in their file get no time.
+  // that had piled up in their file get no time, and bring its absence with them.
   claim before Watch.after_read(now, is_caught_up, _) {
     is_caught_up == round.is_caught_up and last Clock.monotonic returned time and time == now
   }
 
   claim before Watch.add_line(line) {
-    (_, is_piled_up) = lines_of(round.batches)[Watch.add_line.calls.size]
+    (_, is_piled_up, away) = lines_of(round.batches)[Watch.add_line.calls.size]
     last Watch.after_read returned arrival
       and line.arrival == (if is_piled_up { arrival.piled_up() } else { arrival })
+      and line.absence == away
   }
 
   claim Watch.after_read.calls.size == 1
@@ -160,7 +166,7 @@ fn count_round(round: Round) -> Bool {
     for at, text in batch.lines {
       invariant Watch.add_line.calls.size == lines_of(round.batches[..done]).size + at
 
-      Watch.add_line(Line { text, source: batch.source, arrival })
+      Watch.add_line(Line { text, source: batch.source, arrival, absence: batch.absence })
       if not tasks.yield_now() { return false }
     }
   }
@@ -168,7 +174,7 @@ fn count_round(round: Round) -> Bool {
   true
 }
 
-// Each line's text, and whether it had piled up.
-spec fn lines_of(batches: [Batch]) -> [(Text, Bool)] {
-  batches.flat_map(batch => batch.lines.map(text => (text, batch.is_piled_up)))
+// Each line's text, whether it had piled up, and in which absence.
+spec fn lines_of(batches: [Batch]) -> [(Text, Bool, Absence?)] {
+  batches.flat_map(batch => batch.lines.map(text => (text, batch.is_piled_up, batch.absence)))
 }

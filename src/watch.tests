@@ -3,6 +3,7 @@ import file_details
 import io
 import sim
 import system { FakeDisk }
+import ./trend
 
 with Fs, Disk, FileInfo, FileControl = FakeDisk.new(), Watch = Watcher.new(Clock.monotonic())
 
@@ -11,14 +12,20 @@ fn append(path: Path, text: Str) { io.open_to_write(path).add(text) }
 fn wait(time: Duration) { _ = tasks.sleep(time) }
 
 // Follows a.log and b.log, and lets `scene` act once it has had a second to catch up.
-fn while_reading(scene: fn()) {
+fn while_reading(scene: fn()) { while_reading_every(poll_interval, scene) }
+
+// The test runner keeps each read's buffer, so a scene that lasts for minutes has to read less
+// often.
+const seldom = 500ms
+
+fn while_reading_every(interval: Duration, scene: fn()) {
   run_as_written()
   tasks.cancel_when(
     () => {
       wait(1s)
       scene()
     },
-    () => keep_reading(["a.log", "b.log"], none),
+    () => keep_reading(["a.log", "b.log"], none, interval),
   )
 }
 
@@ -88,9 +95,8 @@ fn tick(path: Path, seconds: Int) {
   }
 }
 
-// The watch reads ten times a second.
-fn fail_reads(seconds: Int) {
-  for _ in 0..10 * seconds { Disk.read_at_yielding.answer_next(:failed(:other)) }
+fn fail_reads(seconds: Int, interval: Duration = poll_interval) {
+  for _ in 0..1000 * seconds / interval.ms() { Disk.read_at_yielding.answer_next(:failed(:other)) }
 }
 
 test "lines that piled up while a file's reads were failing are counted, but aren't a burst" {
@@ -188,14 +194,14 @@ fn tick_through_absence() {
     steadily(70, 2, () => append("elsewhere", "INFO tick\n"))
     io.rename("elsewhere", "a.log")
   } else {
-    fail_reads(70)
+    fail_reads(70, seldom)
     steadily(70, 2, () => append("a.log", "INFO tick\n"))
   }
 }
 
 test "a steady pattern is no burst when its file comes back" {
   append("a.log", "")
-  while_reading(() => {
+  while_reading_every(seldom, () => {
     tick_through_absence()
     steadily(30, 2, () => append("a.log", "INFO tick\n"))
     row = Watch.board().rows[0]
@@ -205,7 +211,7 @@ test "a steady pattern is no burst when its file comes back" {
 
 test "a real rise still shows when its file comes back" {
   append("a.log", "")
-  while_reading(() => {
+  while_reading_every(seldom, () => {
     tick_through_absence()
     for _ in 0..11 {
       append("a.log", "INFO tick\n".repeat(20))
@@ -223,10 +229,14 @@ type Stay = Int where 1 <= it <= 25
 type Leave = Int where 4 <= it <= 60
 type Outages = List<Outage> where it.size <= 2
 
+// The fake disk reuses inodes and has no times of creation, so only its text tells a new file
+// apart.
+fn dated_tick(path: Path) { append(path, "{Clock.now().ms()} tick\n") }
+
 fn tick_through(outage: Outage) {
-  steadily(outage.there, 2, () => append("a.log", "tick\n"))
+  steadily(outage.there, 2, () => dated_tick("a.log"))
   match outage.cause {
-    :reads_fail => fail_reads(outage.away * Fs.open_count())
+    :reads_fail => fail_reads(outage.away * Fs.open_count(), seldom)
     :missing => io.remove("a.log")
     :replaced_by_unreadable => {
       io.save("a.log", "")
@@ -235,7 +245,7 @@ fn tick_through(outage: Outage) {
   }
 
   written: Path = if outage.cause is :missing { "elsewhere" } else { "a.log" }
-  steadily(outage.away, 2, () => append(written, "tick\n"))
+  steadily(outage.away, 2, () => dated_tick(written))
   if outage.cause is :missing { io.rename(written, "a.log") }
   file_details.chmod("a.log", 0o600)
 }
@@ -243,15 +253,52 @@ fn tick_through(outage: Outage) {
 test "whatever keeps a file away, its patterns' past is the time that it was read" (all: Outages) {
   set_time_limit(120s)
   sim.set_max_delay(0ms)  // The seconds are counted by the ticks.
-  append("a.log", "tick\n")
-  while_reading(() => {
+  dated_tick("a.log")
+  while_reading_every(seldom, () => {
     for outage in all { tick_through(outage) }
-    steadily(25, 2, () => append("a.log", "tick\n"))
+    steadily(25, 2, () => dated_tick("a.log"))
 
     // The first second had no ticks, and an outage may take a second at either end with it.
     past = Watch.board().rows[0].trend.past
     there = 1 + all.sum(outage => outage.there) + 25 - 10
     expect there - 1 - 2 * all.size <= past.seconds <= there
     expect 2 * (past.seconds - 1) - 1 <= past.lines <= 2 * (past.seconds - 1) + 1
+  })
+}
+
+fn trend_of(text: Str) -> trend.Trend {
+  Watch.board().rows.first_where(row => row.pattern.template.text() == text)?.trend
+    else panic("it has no row")
+}
+
+test "an absence and its lines leave the past of just the patterns that piled up" {
+  sim.set_max_delay(0ms)
+  append("a.log", "")
+  append("b.log", "shared\nother\n")
+  append("elsewhere", "shared\n")
+  while_reading_every(seldom, () => {
+    wait(250ms)
+    steadily(20, 1, () => append("b.log", "shared\nother\n"))
+    io.remove("a.log")
+    steadily(20, 1, () => append("b.log", "shared\nother\n"))
+    io.rename("elsewhere", "a.log")
+    steadily(20, 1, () => append("b.log", "shared\nother\n"))
+    expect trend_of("other").past == trend.Rate { lines: 50, seconds: 51 }
+    expect trend_of("shared").past == trend.Rate { lines: 29, seconds: 30 }
+
+    // The lines that were left out still count toward its place in the list.
+    expect Watch.board().rows[0].pattern.template.text() == "shared"
+  })
+}
+
+test "a file that's missing from the start leaves its patterns with no past yet" {
+  append("b.log", "tick\n")
+  while_reading_every(seldom, () => {
+    steadily(40, 2, () => append("elsewhere", "tick\n"))
+    io.rename("elsewhere", "a.log")
+    steadily(19, 2, () => append("a.log", "tick\n"))
+    expect not trend_of("tick").has_past()
+    steadily(3, 2, () => append("a.log", "tick\n"))
+    expect trend_of("tick").has_past()
   })
 }
