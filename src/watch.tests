@@ -302,3 +302,37 @@ test "a file that's missing from the start leaves its patterns with no past yet"
     expect trend_of("tick").has_past()
   })
 }
+
+fn requests(from: Int, to: Int) -> Text {
+  List.filled_by(to - from, at => "INFO request {from + at} served\n").join("")
+}
+
+// a.log starts with 1,000 requests and gets one a second for 45 seconds. `rewrite` acts at 30 s.
+fn count_with_rewrite(rewrite: fn()) -> Int {
+  append("a.log", requests(0, 1000))
+  var count = 0
+  while_reading_every(seldom, () => {
+    for number in 1000..1045 {
+      if number == 1030 { rewrite() }
+      steadily(1, 1, () => append("a.log", requests(number, number + 1)))
+    }
+
+    count = Watch.board().lines_read
+  })
+
+  count
+}
+
+test "a file that's cut back gives no burst" {
+  expect count_with_rewrite(() => io.open_to_write("a.log").resize(requests(0, 500).size)) == 1545
+}
+
+test "a file that's overwritten in place gives no burst" {
+  append("b.log", "INFO request 99999 served\n")
+  count = count_with_rewrite(() => {
+    io.open_to_write("b.log").write_at(0, io.read("a.log"))
+    io.open_to_write("a.log").resize(0)
+  })
+
+  expect count == 2076
+}
