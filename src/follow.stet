@@ -270,7 +270,9 @@ fn OpenLog.read_chunk(edit self, now: MonotonicTime, watched: Duration) -> (Batc
     }
   }
 
-  claim @last_read == if Place.advance returned some(_) { some(now) } else { old @last_read }
+  // A file that has been rewritten is like one that has never been read.
+  claim if succeeds { @last_read == if Place.advance returned none { none } else { some(now) } }
+  claim if fails { @last_read == old @last_read }
 
   is_watched = @last_read is some(then) and now - then <= pace.longest_pause
   if not is_watched { @piled_up_to = @file.size() }

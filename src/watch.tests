@@ -120,7 +120,15 @@ test "the old lines of a file that appears are counted and can be new, but aren'
   })
 }
 
-type Trouble = reads_fail | rotated | rotated_unreadable | replaced_by_copy | old_file_appears
+type Trouble =
+  | reads_fail
+  | rotated
+  | rotated_unreadable
+  | replaced_by_copy
+  | old_file_appears
+  | cut_back
+  | overwritten
+
 type Troubles = List<(Trouble, Seconds)> where it.size <= 2
 type Seconds = Int where 0 <= it <= 7
 
@@ -143,6 +151,8 @@ test "whatever befalls the files, a rate has only lines that were just written" 
         :rotated | :rotated_unreadable => io.rename("a.log", "a.log.1")
         :replaced_by_copy => io.save("a.log", io.read("a.log"))
         :old_file_appears => io.save("b.log", "tick\n".repeat(100))
+        :cut_back => io.open_to_write("a.log").resize(max(io.read("a.log").size - 5 * seconds, 0))
+        :overwritten => io.open_to_write("a.log").write_at(0, "{seconds} tick\n".repeat(100))
       }
 
       append("a.log", "")
