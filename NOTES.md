@@ -33,7 +33,7 @@ Rates
 - The header says CATCHING UP until every file has been read to its end, and the clock starts then.
 - It says BEHIND if the files have grown faster than they could be read for 3 seconds. No line is skipped, but the rates are those of the reading.
 - After the reading has stopped for over 3 seconds, as at Ctrl-Z, the lines that piled up are counted and can be new, but are in no rate. The clock leaves that time out.
-- So are the lines that a file holds when it appears or takes another's name, or when it's read after failing for over 3 seconds, but the clock goes on. A rotation thus leaves up to a tenth of a second's lines out of the rates. A file that's rewritten in place is read as just written.
+- So are the lines that a file holds when it appears, takes another's name or is found to be rewritten, or when it's read after failing for over 3 seconds, but the clock goes on. A rotation thus leaves up to a tenth of a second's lines out of the rates.
 - When a name has been missing or unreadable for over 3 seconds of the clock and is read again, those seconds, and any lines timed in them, leave the past of each pattern that has lines among those that piled up. The part seconds at both ends go too. The rest of its past stays, and if under 10 seconds are left, it has no past yet. The lines stay in its graphs, and count toward its place in the list.
 - A merged pattern's past lacks the seconds that either's did.
 - The second that's under way is in the count, but not yet in a rate or a graph. Each graph is scaled to its own peak.

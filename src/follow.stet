@@ -271,7 +271,10 @@ fn OpenLog.read_chunk(edit self, now: MonotonicTime, watched: Duration) -> (Batc
   }
 
   // A file that has been rewritten is like one that has never been read.
-  claim if succeeds { @last_read == if Place.advance returned none { none } else { some(now) } }
+  claim if succeeds {
+    @last_read == if Place.advance returned none { none } else { some(now) }
+  }
+
   claim if fails { @last_read == old @last_read }
 
   is_watched = @last_read is some(then) and now - then <= pace.longest_pause
@@ -284,7 +287,8 @@ fn OpenLog.read_chunk(edit self, now: MonotonicTime, watched: Duration) -> (Batc
   bytes = buffer[..size]
   if bytes != @place.overlap { @last_active = now }
   lines = @place.advance(bytes) else {
-    @piled_up_to = 0  // That was an offset in the old text.
+    @piled_up_to = 0   // That was an offset in the old text.
+    @last_read = none  // So all of the new text has piled up.
     return (Batch { source: @name, lines: [], is_piled_up }, false)
   }
 

@@ -276,15 +276,16 @@ test "lines have piled up if they're there at the first read, or after over 3 se
   expect follower.piled_up() == [false]
 }
 
-test "a rewritten file's lines are fresh, unless it had gone unread" {
+test "a rewritten file's lines have piled up, and later ones are fresh" {
   append("a.log", "a long old line\n")
   var follower = Follower.new(["a.log"])
   expect follower.piled_up() == [true]
-  (pause, is_piled_up) = each((0s, false), (1m, true))
-  _ = tasks.sleep(pause)
+  _ = tasks.sleep(each(0s, 1m))
   io.open_to_write("a.log").resize(0)
   append("a.log", "new\n")
-  expect follower.piled_up() + follower.piled_up() == [is_piled_up]
+  expect follower.piled_up() + follower.piled_up() == [true]
+  append("a.log", "later\n")
+  expect follower.piled_up() == [false]
 }
 
 type Step = write | write_half | rotate | empty | replace_whole | remove | poll
