@@ -433,3 +433,21 @@ test "a file that was rewritten or renamed while its reads failed has its absenc
   _ = tasks.sleep(29s)
   expect follower.absences(50s) + follower.absences(50s) == [(20, 50)]
 }
+
+test "a file that's overwritten during a read is read once, from its start" {
+  run_as_written()
+  append("a.log", "one\nhal")
+  var follower = Follower.new(["a.log"])
+  expect follower.drain() == ["one"]
+  log = io.open_to_write("a.log")
+  delay = Duration.from_ms(each(0..10))
+  (found, _) = tasks.all(
+    () => follower.drain(),
+    () => {
+      _ = tasks.sleep(delay)
+      log.write_at(0, "first\nsecond\nthird\n")
+    },
+  )
+
+  expect found + follower.drain() == ["first", "second", "third"]
+}
