@@ -236,9 +236,17 @@ fn OpenLog.read_chunk(edit self, now: MonotonicTime, watched: Duration) -> (Batc
   claim before io.File.read_at(_, at, _) { at == (old @place).offset - (old @place).overlap.size }
   claim if fails { identical(@place, old @place) }
 
-  // The bytes that were read go to `advance`, and its lines come back as they are.
-  claim before Place.advance(_, bytes) {
-    last io.File.read_at(_, _, buffer) returned size and bytes == buffer[..size]
+  // The bytes that were read go to `advance`, and its lines come back as they are. But new ones
+  // only do if the overlap is still there after they were read.
+  claim before Place.advance(place, bytes) {
+    last io.File.read_at(_, at, buffer) returned size
+      and if size <= place.overlap.size {
+        bytes == buffer[..size]
+      } else {
+        last io.File.read_exact(_, from, _) returned again
+          and from == at
+          and bytes == if again == some(place.overlap) { buffer[..size] } else { [] }
+      }
   }
 
   claim if succeeds {
@@ -284,7 +292,10 @@ fn OpenLog.read_chunk(edit self, now: MonotonicTime, watched: Duration) -> (Batc
   known = @place.overlap.size
   var buffer = List.filled(known + chunk_bytes, u8(0))
   size = @file.read_at(@place.offset - known, edit buffer)
-  bytes = buffer[..size]
+
+  // A read can take several calls, so it may have an old text's overlap and a new one's end.
+  is_torn = size > known and @file.read_exact(@place.offset - known, known) != some(@place.overlap)
+  bytes = buffer[..if is_torn { 0 } else { size }]
   if bytes != @place.overlap { @last_active = now }
   lines = @place.advance(bytes) else {
     @piled_up_to = 0   // That was an offset in the old text.

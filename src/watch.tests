@@ -132,12 +132,14 @@ type Trouble =
 type Troubles = List<(Trouble, Seconds)> where it.size <= 2
 type Seconds = Int where 0 <= it <= 7
 
+fn recent_lines() -> Int { Watch.board().rows.sum(row => row.trend.recent.lines) }
+
 // Keeps ticking, and expects each rate to have no more than the lines of its ten seconds, and of
 // the three that a read may be late by.
 fn check_rates(seconds: Int) {
   for _ in 0..seconds {
     tick("a.log", 1)
-    expect Watch.board().rows[0].trend.recent.lines <= 2 * (10 + 3)
+    expect recent_lines() <= 2 * (10 + 3)
   }
 }
 
@@ -163,7 +165,7 @@ test "whatever befalls the files, a rate has only lines that were just written" 
 
     // Once the trouble is over, every line is in the rate again, give or take one at its edge.
     check_rates(15)
-    expect 19 <= Watch.board().rows[0].trend.recent.lines <= 21
+    expect 19 <= recent_lines() <= 21
   })
 }
 
