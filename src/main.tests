@@ -107,3 +107,42 @@ test "it needs a file" {
   Env.arguments = []
   expect main() == 2
 }
+
+const compressed_starts: List<List<u8>> = [
+  [0x1f, 0x8b, 8, 0],
+  [0x28, 0xb5, 0x2f, 0xfd],
+  [0xfd, 0x37, 0x7a, 0x58, 0x5a, 0],
+  copy "BZh91AY&SY".bytes,
+]
+
+test "compressed files are reported, and none of them is counted" {
+  Env.arguments = ["a.log", "old0", "old1", "old2", "old3"]
+  if each(true, false) { Env.arguments = ["--tail", "1"] + Env.arguments }
+  append("a.log", "INFO request 1 served\n".repeat(3))
+  for at, start in compressed_starts {
+    io.save("old{at}", concat([
+      start,
+      "{"-".repeat(9999)}\n".repeat(if at == 0 { 110 } else { 1 }),
+    ]))
+  }
+
+  while_running(() => {
+    expect screen().contains("LIVE  3 lines in 1 pattern")
+    expect screen().contains("Waiting for old0: it's compressed (and 3 more)")
+  })
+}
+
+test "a file is judged by what it holds now, and not by its name" {
+  Env.arguments = ["notes.gz", "b.log"]
+  append("notes.gz", "BZh is how bzip begins\n")
+  append("b.log", "")
+  while_running(() => {
+    io.open_to_write("b.log").add(concat([compressed_starts[0], "packed\nbytes\n"]))
+    wait(1s)
+    expect screen().contains("1 line in") and screen().contains("b.log: it's compressed")
+
+    io.save("b.log", "one\ntwo\n")
+    wait(1s)
+    expect screen().contains("3 lines in") and not screen().contains("compressed")
+  })
+}
