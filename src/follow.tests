@@ -451,3 +451,56 @@ test "a file that's overwritten during a read is read once, from its start" {
 
   expect found + follower.drain() == ["first", "second", "third"]
 }
+
+type Format = gzip | zstd | xz | bzip2(level: u8)
+
+fn start_of(format: Format) -> List<u8> {
+  match format {
+    :gzip => [0x1f, 0x8b]
+    :zstd => [0x28, 0xb5, 0x2f, 0xfd]
+    :xz => [0xfd, 0x37, 0x7a, 0x58, 0x5a, 0]
+    :bzip2(level) => concat(["BZh{level % 10}1AY&SY"])
+  }
+}
+
+// What the name holds when it's first read, and how many lines of text if it's text.
+type Before = the_same(tail: u16?) | text(lines: u8)
+
+test "however a compressed file comes and goes, just the text is read" (
+  format: Format,
+  body: List<u8>,
+  before: Before,
+  first_write: u8,
+) {
+  packed = concat([start_of(format), body, "\n".repeat(2000)])
+  var follower = Follower.new(["a.log"])
+  log = io.open_to_write("a.log")
+  match before {
+    :the_same(tail) => {
+      log.add(packed)
+      if tail is some(bytes) { follower.skip_to_tail(bytes, Clock.monotonic()) }
+    }
+    :text(lines) => {
+      log.add("some text\n".repeat(lines))
+      expect follower.drain().size == lines
+      log.resize(0)
+      log.add(packed[..first_write % 12])
+      expect follower.drain() == []
+      log.add(packed[first_write % 12..])
+    }
+  }
+
+  expect follower.drain() == [] and follower.problems() == ["it's compressed"]
+  if each(true, false) { log.resize(0) } else { io.remove("a.log") }
+  append("a.log", "some text\n".repeat(2))
+  expect follower.piled_up() + follower.piled_up() == [true] and follower.problems() == [none]
+}
+
+test "a file that only nearly begins as a compressed one does is read" (format: Format, at: u8) {
+  var start = start_of(format)
+  start[at % start.size] = '?'
+  io.save("a.log", concat([start, "\n", start_of(format), "\n"]))
+  var follower = Follower.new(["a.log"])
+  if each(true, false) { follower.skip_to_tail(1000, Clock.monotonic()) }
+  expect follower.drain().size == 2
+}
