@@ -46,6 +46,7 @@ The list
 
 Files
 - Only regular files are followed. A name that can't be read is shown in red, and tried again ten times a second.
+- A file that begins as gzip (1F 8B), zstd (28 B5 2F FD), xz (FD 37 7A 58 5A 00) or bzip2 (`BZh`, a digit, `1AY&SY`) does is such a name, whatever it's called, and also with --tail or if it was empty at first. None of it is counted. If the name later holds plain text, that's read from its start.
 - A file that several names lead to is read once. A copy of it is another file, and is read again.
 - A file that has lost its name is still read, until it has been quiet for a minute. If it gets a followed name after that, it's read on from where it was.
 - A file counts as rewritten when the last 1,024 bytes that were read from it are no longer there. It's then read from its start. Lines that are written and destroyed between two looks are never read, and nor are those that replace the very same text.

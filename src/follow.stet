@@ -5,6 +5,7 @@
 import io
 import unix { FileInfo }
 import ./absence { Absence }
+import ./compression { is_compressed }
 import ./lines { Splitter }
 import ./pace
 
@@ -28,6 +29,8 @@ pub data Batch { source: Text, lines: List<Text>, is_piled_up: Bool, absence: Ab
 
 // `is_caught_up` says that every file was read to its end.
 pub data Round { batches: List<Batch>, sources: List<Source>, is_caught_up: Bool }
+
+type Compressed {}
 
 // A device and an inode. No other file can take them over while this one is open.
 type FileId = (Int, Int)
@@ -87,9 +90,14 @@ pub fn Follower.skip_to_tail(edit self, bytes: Size, now: MonotonicTime) {
 // The place that's `bytes` from the end. It has an overlap like any other, or a file that's emptied
 // before its first read would go unread until it had grown back.
 fn Place.at_tail(file: io.File, bytes: Size) -> Place {
-  offset = max(file.size() - bytes, 0)
+  size = file.size()
+  offset = max(size - bytes, 0)
   start = max(offset - overlap_bytes, 0)
   overlap = file.read_exact(start, offset - start) else return Place {}  // It has just shrunk.
+
+  // Only a read from the start would find out that it's compressed.
+  first = file.read_exact(0, min(size, compression.longest_signature)) else return Place {}
+  if is_compressed(first) { return Place {} }
   Place { offset, has_missed_start: overlap.last() is some(byte) and byte != '\n', overlap }
 }
 
@@ -108,9 +116,16 @@ pub fn Follower.poll(edit self, now: MonotonicTime, watched: Duration) -> Round 
   var batches = List<Batch>(), is_caught_up = true
   for id, edit log in @logs {
     (batch, is_at_end) = log.read_chunk(now, watched) catch e {
-      log.last_active = now  // It may have unread lines, so it mustn't be closed as quiet.
+      problem: Text = match e {
+        Compressed(_) => "it's compressed"
+        io.Error(failure) => {
+          log.last_active = now  // It may have unread lines, so it mustn't be closed as quiet.
+          "{failure.reason}"
+        }
+      }
+
       for edit name in @names {
-        if name.file == some(id) { name.source.problem = "{e.reason}" }
+        if name.file == some(id) { name.source.problem = problem }
       }
 
       continue
@@ -278,12 +293,25 @@ fn OpenLog.read_chunk(edit self, now: MonotonicTime, watched: Duration) -> (Batc
     }
   }
 
-  // A file that has been rewritten is like one that has never been read.
+  // A file that has been rewritten or refused is like one that has never been read.
   claim if succeeds {
     @last_read == if Place.advance returned none { none } else { some(now) }
   }
 
-  claim if fails { @last_read == old @last_read }
+  claim if fails {
+    @last_read == if fails Compressed(_) { none } else { old @last_read }
+  }
+
+  // A file is refused just when a read from its start shows that it's compressed.
+  claim before Place.advance(place, bytes) {
+    place.offset != place.overlap.size
+      or not bytes.starts_with(place.overlap)
+      or not is_compressed(bytes)
+  }
+
+  claim if fails Compressed(_) {
+    last io.File.read_at(_, at, buffer) returned size and at == 0 and is_compressed(buffer[..size])
+  }
 
   is_watched = @last_read is some(then) and now - then <= pace.longest_pause
   if not is_watched { @piled_up_to = @file.size() }
@@ -296,6 +324,11 @@ fn OpenLog.read_chunk(edit self, now: MonotonicTime, watched: Duration) -> (Batc
   // A read can take several calls, so it may have an old text's overlap and a new one's end.
   is_torn = size > known and @file.read_exact(@place.offset - known, known) != some(@place.overlap)
   bytes = buffer[..if is_torn { 0 } else { size }]
+  if @place.is_in_compressed(bytes) {
+    @last_read = none
+    fail Compressed {}
+  }
+
   if bytes != @place.overlap { @last_active = now }
   lines = @place.advance(bytes) else {
     @piled_up_to = 0   // That was an offset in the old text.
@@ -322,6 +355,12 @@ fn OpenLog.note_read(edit self, watched: Duration, is_piled_up: Bool) -> Absence
   away = if is_piled_up { @absence } else { none }
   if @place.offset >= @piled_up_to { @absence = none }
   away
+}
+
+// Whether what the file now has from the overlap's start on shows it to be compressed. If it has
+// been rewritten, that waits until `advance` has gone back to the start.
+fn Place.is_in_compressed(self, bytes: [u8]) -> Bool {
+  @offset == @overlap.size and bytes.starts_with(@overlap) and is_compressed(bytes)
 }
 
 // Takes what the file now has from the overlap's start on, and returns the lines that it completes.

@@ -504,3 +504,12 @@ test "a file that only nearly begins as a compressed one does is read" (format: 
   if each(true, false) { follower.skip_to_tail(1000, Clock.monotonic()) }
   expect follower.drain().size == 2
 }
+
+test "a compressed file is closed a minute after it has lost its name" {
+  io.save("a.log", start_of(:gzip))
+  var follower = Follower.new(["a.log"])
+  expect follower.problems() == ["it's compressed"]
+  io.remove("a.log")
+  _ = tasks.sleep(61s)
+  expect follower.drain() == [] and Fs.open_count() == 0
+}
