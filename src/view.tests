@@ -294,3 +294,17 @@ test "a screen of any size can show any line" (columns: u8, rows: u8, line: Text
   screen.pass(1, [line])
   screen.press("\r")
 }
+
+test "MongoDB's fatal lines and Redis's warnings have their own patterns and colors" {
+  date = `{"t":{"$date":"2027-01-06T06:00:01.000+00:00"},`
+  about = `"c":"STORAGE",  "id":22435,   "ctx":"conn7",`
+  screen = open([
+    date + `"s":"I",  ` + about + `"msg":"Checkpoint finished"}`,
+    date + `"s":"F",  ` + about + `"msg":"Data corruption detected"}`,
+    "7:M 06 Jan 2027 06:00:01.123 * Background saving terminated with success",
+    "7:M 06 Jan 2027 06:00:02.123 # Background saving terminated by signal 9",
+  ])
+  expect screen.shows("4 lines in 4 patterns")
+  expect screen.state.board.rows.map(row => cells.pattern_runs(row)[0].style.color)
+    == [:usual, :red, :usual, :yellow]
+}
