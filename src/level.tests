@@ -59,3 +59,45 @@ test "a line has the level that it was logged at, in each format" (facility: u8,
 test "a level is found whatever text is around it" (before: Text, after: Text) {
   expect named_in("{before} Error {after}").has(:error)
 }
+
+const mongo_start = `{"t":{"$date":"2027-01-06T06:00:01.000+00:00"},`
+
+test "a MongoDB line's first s is its level, and no other is" (message: Text) {
+  (code, level) = each<(Str, Level?)>(
+    ("F", :error),
+    ("E", :error),
+    ("W", :warning),
+    ("I", :info),
+    ("D", :debug),
+    ("D1", :debug),
+    ("D5", :debug),
+    ("D0", none),
+    ("D6", none),
+    ("D12", none),
+    ("V", none),
+    ("e", none),
+    ("E x", none),
+    ("", none),
+  )
+  key = each(`"s":"`, ` "s" : "`, `"c":"s","x\"s":"E","s":"`)
+  rest = key + code + `","attr":{"s":"W"},"msg":" ` + message
+  expected: List<Level> = if level is some(known) { [known] } else { [] }
+  expect named_in(mongo_start + rest) == expected + named_in(" {message}")
+  expect named_in(each(`{"t":{"date":1},`, " {mongo_start}") + rest) == named_in(" {message}")
+}
+
+test "a Redis line's mark is its level, if all that's before it is Redis's" (
+  process: u32,
+  spoiled: u8,
+  message: Text,
+) {
+  (mark, level) =
+    each(("#", Level.warning), ("*", Level.info), ("-", Level.debug), (".", Level.debug))
+  start = "{process}:{each("M", "S", "C", "X")} 06 Jan 2027 06:00:01.123 {mark} "
+  expect named_in(start + message) == [level] + named_in(" {message}")
+
+  at = spoiled % start.size
+  expect named_in("{start[..at]}?{start[at + 1..]}") == []
+  expect named_in("redis | {start}") == []
+  expect named_in("{process}:Q 06 Jan 2027 06:00:01.123 {mark} ") == []
+}
