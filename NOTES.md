@@ -4,7 +4,6 @@
 - **May a fold be missed, to keep up?** Taken as no. So lines that hardly ever fold get slower as their patterns pile up, and hold up every file: 100,000 lines of free text take 12 s and 200,000 take 45 s, and 10,000 hex dumps or 7 MB of a .gz file take 11 s. Past a million patterns of any kind, ranking them takes most of the time. The alternative is to limit the search or forget one-off patterns, so that an old line could show as new.
 - **Is a copy of a file the same log?** Taken as no, since a new log that begins like the old one would lose lines. So its lines are counted again if rsync or an editor replaces a file, if logrotate's copytruncate writes to a followed name, or if a file is cut back only partway. In that last case, and while a copy is still being written, they can show as a burst. The alternative is to skip whatever matches a file that's been read.
 - **How much is "most of their words"?** A pattern always keeps more than half of each line's words. A line joins one at once if they share two thirds of the words of whichever has fewer. Between a half and two thirds, it joins only when it's that much like four patterns. So short messages behind a long common prefix, as in JSON logs with many keys, fold together unless their levels differ.
-- **What counts as a level?** The names in src/level.stet, klog's `E0106 12:00:01`, Android's `E/Tag:`, syslog's `<3>`, and a number under the JSON key `"level"`, read as syslog's (0 to 7) or pino's (10 to 60). Any other form isn't known, such as MongoDB's `"s":"E"` or Redis's `#`, and nor is a level after a line's first 4,096 bytes. Such an error can still fold with other lines, against rule 3. The alternative is an option that says where a log has its level.
 - **What about the lines that are in a file at the start?** They're counted, and their patterns aren't new. They're in no rate, since the times that are written in lines aren't read.
 - **Does "familiar" hide a burst?** Taken as no. The burst is still lifted, but below other bursts and new patterns.
 - **Should familiar marks outlast the program?** Taken as no.
@@ -12,7 +11,7 @@
 ## Rules that must always hold
 1. The patterns' counts add up to the number of complete lines read, even when patterns merge.
 2. Each complete line is counted once, even when its file is rotated, emptied or replaced. Half a line is never counted, or joined to another file's text.
-3. A line is only folded into a pattern that keeps most of its words, and an error is never folded in with lines of another level.
+3. A line is only folded into a pattern that keeps most of its words, and an error is never folded in with lines of another level. Only the forms that are listed below, in a line's first 4,096 bytes, are levels.
 4. A burst is judged against that pattern's own past. A steady pattern is never a burst, however busy it is. Nor does a message that comes at a steady rate become one because another pattern widened, or because its file was away or rewritten, within README.md's limits.
 5. A new or bursting pattern is never listed below a quiet one, unless it's only new and I've marked it as familiar.
 6. Freezing holds the screen still, and never stops the counting.
@@ -22,6 +21,9 @@
 Patterns
 - A word with a digit in it is a blank from the start, and doesn't count as a word. So a status of 200 and one of 500 don't separate two lines.
 - Lines fold only if they name the same levels (debug, info, warning, error and their usual synonyms, in any case). Errors are red and warnings yellow.
+- The levels are the names in src/level.stet, klog's `E0106 12:00:01`, Android's `E/Tag:`, syslog's `<3>`, a number under the JSON key `"level"`, read as syslog's (0 to 7) or pino's (10 to 60), and MongoDB's and Redis's.
+- In a line that begins `{"t":{"$date":`, as MongoDB's do, the first `"s"` key is a level: F and E are errors, W is a warning, I is info, and D or D1 to D5 is debug.
+- In a line that begins like Redis's `7:M 06 Jan 2027 06:00:01.123 # `, with the role M, S, C or X, the mark is a level: `#` is a warning, `*` is info, and `-` and `.` are debug.
 - A level also counts inside a longer word if it's in capitals or ends a dotted name, as in `01-ERROR-disk` and `daemon.err`, but not in `error.log` or `user-info`. Beside an underscore it has to be in capitals and come last, as in `LOG_ERR`.
 - Color codes, also when JSON has written them out, and extra spaces are ignored. Lines from different files share patterns.
 - A line of any length is counted. Only its first 4,096 bytes are kept, after any zero bytes that it begins with, and only its first 200 words are compared.

@@ -11,11 +11,17 @@ const longest_name = 9
 // Returns the levels in the order that they're named. The line must have no color codes.
 pub fn named_in(line: Str) -> List<Level> {
   var levels = List<Level>(), start = 0
+  if of_redis_header(line.bytes) is some(level) { levels.push(level) }
+  mongo_at = mongo_level_at(line.bytes)
   while start < line.size {
     end = line.bytes.skip(start, name_bytes)
     if end > start {
       (before, word, after) = (line.bytes[..start], line.bytes[start..end], line.bytes[end..])
-      if of_word(before, word, after) is some(level) { levels.push(level) }
+      if mongo_at == start and of_mongo_code(word, after) is some(level) {
+        levels.push(level)
+      } else if of_word(before, word, after) is some(level) {
+        levels.push(level)
+      }
     }
 
     start = end + 1
@@ -88,6 +94,56 @@ fn of_logcat_header(before: [u8], letter: u8, after: [u8]) -> Level? {
   tag = after[1..try after.find_in(ascii_set(":("))].trim_end()
   if tag.size < 2 or tag.has(' ') { return none }
   if letter is 'V' | 'D' { :debug } else { of_letter(letter) }
+}
+
+// Redis begins a line with its process, its role, the date, the time and a mark, as in
+// `7:M 06 Jan 2027 06:00:01.123 # `.
+fn of_redis_header(line: [u8]) -> Level? {
+  process_end = line.skip(0, ascii_set("0123456789"))
+  if process_end == 0 or line[process_end..] is not [':', 'M' | 'S' | 'C' | 'X', ..] { return none }
+  match try after_redis_time(line[process_end + 2..]) {
+    ['#', ' ', ..] => :warning
+    ['*', ' ', ..] => :info
+    ['-' | '.', ' ', ..] => :debug
+    else => none
+  }
+}
+
+fn after_redis_time(text: [u8]) -> [u8]? {
+  form = " 00 aaa 0000 00:00:00.000 "
+  for at, wanted in form.bytes {
+    byte = try text.get(at)
+    fits = match wanted {
+      '0' => byte.is_digit()
+      'a' => byte.is_letter()
+      else => byte == wanted
+    }
+
+    if not fits { return none }
+  }
+
+  text[form.size..]
+}
+
+// If it's one of MongoDB's lines, returns where the text under its first "s" key begins.
+fn mongo_level_at(line: [u8]) -> Int? {
+  var rest = try line.strip_prefix(`{"t":{"$date":`)
+  loop {
+    (before, after) = rest.cut_bytes(`"s"`)
+    rest = try after
+    if before.trim_end() is [.., '{' | ','] and rest.trim_start().strip_prefix(":") is some(value) {
+      return line.size - (try value.trim_start().strip_prefix(`"`)).size
+    }
+  }
+}
+
+fn of_mongo_code(word: [u8], after: [u8]) -> Level? {
+  if after is not ['"', ..] { return none }
+  match word {
+    ['D'] | ['D', '1'..='5'] => :debug
+    [letter] => of_letter(letter)
+    else => none
+  }
 }
 
 fn of_letter(letter: u8) -> Level? {
