@@ -4,7 +4,13 @@ import ./history { Second }
 // The seconds at both ends are part of it, since some of their lines may have piled up.
 pub data Absence { first: Second, last: Second }
 
-pub fn includes(absences: [Absence], second: Int) -> Bool {
+pub spec fn is_in(second: Int, absences: [Absence]) -> Bool {
+  any absence in absences { absence.first <= second <= absence.last }
+}
+
+pub fn includes(absences: [Absence], second: Second) -> Bool {
+  claim result == is_in(second, absences)
+
   absences.any(absence => absence.first <= second <= absence.last)
 }
 
@@ -12,8 +18,8 @@ pub fn includes(absences: [Absence], second: Int) -> Bool {
 pub fn add(edit absences: List<Absence>, added: Absence) {
   claim every second: Int {
     if second >= added.last - 310 {
-      includes(absences, second)
-        == (includes(old absences, second) or added.first <= second <= added.last)
+      is_in(second, absences)
+        == (is_in(second, old absences) or added.first <= second <= added.last)
     }
   }
 
@@ -26,7 +32,7 @@ pub fn add(edit absences: List<Absence>, added: Absence) {
 pub fn seconds_outside(absences: [Absence], from: Second, to: Second) -> Int {
   require from <= to
 
-  claim result == range_list(from, to).count(second => not includes(absences, second))
+  claim result == range_list(from, to).count(second => not is_in(second, absences))
 
   // This is so of nearly every pattern, and each is asked twice a second.
   if absences.all(absence => absence.last < from) { return to - from }

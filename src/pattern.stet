@@ -53,7 +53,7 @@ pub type Pattern {
 // Lines that had piled up are in no period.
 spec fn count_between(arrivals: [Arrival], from: Int, to: Int, away: [Absence]) -> Int {
   arrivals.count(arrival => {
-    arrival is :live(second) and from <= second < to and not absence.includes(away, second)
+    arrival is :live(second) and from <= second < to and not absence.is_in(second, away)
   })
 }
 
@@ -67,7 +67,7 @@ spec fn Pattern.lines_in(self, second: Second) -> Int {
   @history.total_between(second, second + 1, [])
 }
 
-spec fn Pattern.was_away(self, second: Int) -> Bool { absence.includes(@away, second) }
+spec fn Pattern.was_away(self, second: Int) -> Bool { absence.is_in(second, @away) }
 
 pub fn Pattern.new(take alone: Template, first: Line, number: Size) -> Pattern {
   proved require alone == Template.of_line(first.text)
