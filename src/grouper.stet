@@ -48,7 +48,14 @@ fn Grouper.place(edit self, take alone: Template, line: Line) -> Id {
     matches.retain(found => found.is_close)
   }
 
-  best = matches.min_by(found => @rank(found, alone)) else {
+  // Most lines have one match, and ranking it would search its stages for nothing.
+  chosen = if matches.size == 1 {
+    matches.first()
+  } else {
+    matches.min_by(found => @rank(found, alone))
+  }
+
+  best = chosen else {
     id = @tally.start(alone, line)
     @add_to_index(id)
     return id
