@@ -51,10 +51,12 @@ fn main() {
   }
 
   io.append_lines("app.log", "user ann logged in\n")
-  :started(child) = exec.start("{program} app.log", options) else panic("it didn't start")
+  io.save("old.gz", concat([[0x1f, 0x8b], "packed\n".repeat(1_600_000)]))
+  :started(child) = exec.start("{program} app.log old.gz", options) else panic("it didn't start")
   terminal = Exec.stream(child, :input) else panic("it has no terminal")
   var screen = tui.Pane.new(80, 24, 0)
   wait_for(terminal, edit screen, "1 line")
+  wait_for(terminal, edit screen, "old.gz: it's compressed")
   io.append_lines("app.log", "user bob logged in\n")
   wait_for(terminal, edit screen, "user __ logged in")
 
