@@ -1,12 +1,8 @@
 # Notes
 
 ## Open questions
-- **May a fold be missed, to keep up?** Taken as no. So lines that hardly ever fold get slower as their patterns pile up, and hold up every file: 100,000 lines of free text take 12 s and 200,000 take 45 s, and 10,000 hex dumps or 7 MB of a .gz file take 11 s. Past a million patterns of any kind, ranking them takes most of the time. The alternative is to limit the search or forget one-off patterns, so that an old line could show as new.
-- **Is a copy of a file the same log?** Taken as no, since a new log that begins like the old one would lose lines. So its lines are counted again if rsync or an editor replaces a file, if logrotate's copytruncate writes to a followed name, or if a file is cut back only partway. In that last case, and while a copy is still being written, they can show as a burst. The alternative is to skip whatever matches a file that's been read.
-- **How much is "most of their words"?** A pattern always keeps more than half of each line's words. A line joins one at once if they share two thirds of the words of whichever has fewer. Between a half and two thirds, it joins only when it's that much like four patterns. So short messages behind a long common prefix, as in JSON logs with many keys, fold together unless their levels differ.
-- **What about the lines that are in a file at the start?** They're counted, and their patterns aren't new. They're in no rate, since the times that are written in lines aren't read.
-- **Does "familiar" hide a burst?** Taken as no. The burst is still lifted, but below other bursts and new patterns.
-- **Should familiar marks outlast the program?** Taken as no.
+- **Is a message steady if it only began a minute ago?** Taken as no, once its pattern has merged with an old, quiet one. The merged pattern has the older one's past, so a row that was NEW can turn into a BURST, as if its lines had gone to the old pattern all along. The alternative is to drop the past from before it began, but then it would be neither new nor a burst, and would sink.
+- **Has a name been away if it has never been read?** Taken as yes, from the start. So when it first appears, the patterns in it lose their past up to then, and can't burst for 20 seconds. The alternative is to keep that past, and then a steady pattern that's also in an older file shows as a burst.
 
 ## Rules that must always hold
 1. The patterns' counts add up to the number of complete lines read, even when patterns merge.
@@ -19,6 +15,7 @@
 
 ## Other rules
 Patterns
+- A pattern always keeps more than half of each line's words. A line joins one at once if they share two thirds of the words of whichever has fewer. Between a half and two thirds, it joins only when it's that much like four patterns. So short messages behind a long common prefix, as in JSON logs with many keys, fold together unless their levels differ.
 - A word with a digit in it is a blank from the start, and doesn't count as a word. So a status of 200 and one of 500 don't separate two lines.
 - Lines fold only if they name the same levels (debug, info, warning, error and their usual synonyms, in any case). Errors are red and warnings yellow.
 - The levels are the names in src/level.stet, klog's `E0106 12:00:01`, Android's `E/Tag:`, syslog's `<3>`, a number under the JSON key `"level"`, read as syslog's (0 to 7) or pino's (10 to 60), and MongoDB's and Redis's.
@@ -29,11 +26,11 @@ Patterns
 - A line of any length is counted. Only its first 4,096 bytes are kept, after any zero bytes that it begins with, and only its first 200 words are compared.
 - A line that several patterns cover goes to the one that covered it first, even if another keeps more of its words.
 - Patterns are never forgotten, and never split.
-- A merged pattern is as old as the older of the two, and is familiar only if both were. A mark that's made in a frozen view goes to the pattern that now has those lines.
+- A merged pattern is as old as the older of the two, and is familiar only if both were. A mark that's made in a frozen view goes to the pattern that now has those lines. Marks aren't saved.
 
 Rates
-- The header says CATCHING UP until every file has been read to its end, and the clock starts then.
-- It says BEHIND if the files have grown faster than they could be read for 3 seconds. No line is skipped, but the rates are those of the reading.
+- The header says CATCHING UP until every file has been read to its end, and the clock starts then. The lines that were read by then are in no rate, since the times that are written in lines aren't read.
+- It says BEHIND if the files have grown faster than they could be read for 3 seconds. No line is skipped.
 - After the reading has stopped for over 3 seconds, as at Ctrl-Z, the lines that piled up are counted and can be new, but are in no rate. The clock leaves that time out.
 - So are the lines that a file holds when it appears, takes another's name or is found to be rewritten, or when it's read after failing for over 3 seconds, but the clock goes on. A rotation thus leaves up to a tenth of a second's lines out of the rates.
 - When a name has been missing or unreadable for over 3 seconds of the clock and is read again, those seconds, and any lines timed in them, leave the past of each pattern that has lines among those that piled up. The part seconds at both ends go too. The rest of its past stays, and if under 10 seconds are left, it has no past yet. The lines stay in its graphs, and count toward its place in the list.
@@ -49,6 +46,6 @@ The list
 Files
 - Only regular files are followed. A name that can't be read is shown in red, and tried again ten times a second.
 - A file that begins as gzip (1F 8B), zstd (28 B5 2F FD), xz (FD 37 7A 58 5A 00) or bzip2 (`BZh`, a digit, `1AY&SY`) does is such a name, whatever it's called, and also with --tail or if it was empty at first. None of it is counted. If the name later holds plain text, that's read from its start.
-- A file that several names lead to is read once. A copy of it is another file, and is read again.
+- A file that several names lead to is read once.
 - A file that has lost its name is still read, until it has been quiet for a minute. If it gets a followed name after that, it's read on from where it was.
 - A file counts as rewritten when the last 1,024 bytes that were read from it are no longer there. It's then read from its start. Lines that are written and destroyed between two looks are never read, and nor are those that replace the very same text.
