@@ -79,3 +79,16 @@ pub proof fn a_burst_is_judged_against_its_own_past(lines: History, since: Secon
           >= 30 * lines.lines_between(since, now - 10))
   }
 }
+
+// If its file has been away, it's judged by what's left of that past, once that's ten seconds.
+pub proof fn an_absence_is_no_silence(lines: History, since: Second, now: Second, away: [Absence]) {
+  require now >= since + 10
+
+  spec start = max(since, now - 310)
+  spec seconds = range_list(start, now - 10).count(second => not absence.is_in(second, away))
+  spec recent = lines.total_between(now - 10, now, [])
+  claim of(lines, since, now, away).is_burst()
+    == (seconds >= 10
+      and recent >= 10
+      and recent * seconds >= 30 * lines.total_between(start, now - 10, away))
+}
