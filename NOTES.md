@@ -1,8 +1,8 @@
 # Notes
 
 ## Open questions
-- **Is a message steady if it only began a minute ago?** Taken as no, once its pattern has merged with an old, quiet one. The merged pattern has the older one's past, so a row that was NEW can turn into a BURST, as if its lines had gone to the old pattern all along. The alternative is to drop the past from before it began, but then it would be neither new nor a burst, and would sink.
-- **Has a name been away if it has never been read?** Taken as yes, from the start. So when it first appears, the patterns in it lose their past up to then, and can't burst for 20 seconds. The alternative is to keep that past, and then a steady pattern that's also in an older file shows as a burst.
+- **Is a log short if the start's reading left part of a file out?** Taken as yes, though the ticket doesn't list it. That's a file whose reads fail partway until the first LIVE, or that's rewritten before it has been read to its end. Otherwise its patterns' fixed past would lack lines, and a steady message would be a burst for the whole run, against rule 4.
+- **What if a steady message has no times, in a file that has only a few?** Taken as the ticket words it: each line gets the time of the last that had one. After a dated banner and nothing else, the log reaches back and the fixed past is empty, so the message is a burst. The alternative is to call a log short if its times are far apart, but so are a quiet log's.
 
 ## Rules that must always hold
 1. The patterns' counts add up to the number of complete lines read, even when patterns merge.
@@ -12,6 +12,9 @@
 5. A new or bursting pattern is never listed below a quiet one, unless it's only new and I've marked it as familiar.
 6. Freezing holds the screen still, and never stops the counting.
 7. Once a line has gone to a pattern, later lines with the same words and levels go there too, or to the pattern that it has merged into. Memory doesn't grow with the number of different lines that one pattern already covers.
+8. With --since, an old pattern's fixed past is exactly its own lines in the 300 seconds before the onset, through every merge, and a pattern with a line before the onset is never NEW.
+9. --since changes no count and no pattern, and memory doesn't grow with how far back the onset is.
+10. Within README.md's limits, a message that has been steady throughout is never a burst with --since, wherever its logs begin.
 
 ## Other rules
 Patterns
@@ -26,19 +29,20 @@ Patterns
 - A line of any length is counted. Only its first 4,096 bytes are kept, after any zero bytes that it begins with, and only its first 200 words are compared.
 - A line that several patterns cover goes to the one that covered it first, even if another keeps more of its words.
 - Patterns are never forgotten, and never split.
-- A merged pattern is as old as the older of the two, and is familiar only if both were. A mark that's made in a frozen view goes to the pattern that now has those lines. Marks aren't saved.
+- A merged pattern is as old as the older of the two, and is familiar only if both were. It has the older one's past, so a NEW row can turn into a BURST by merging with an old, quiet one. A mark that's made in a frozen view goes to the pattern that now has those lines. Marks aren't saved.
 
 Rates
-- The header says CATCHING UP until every file has been read to its end, and the clock starts then. The lines that were read by then are in no rate, since the times that are written in lines aren't read.
+- The header says CATCHING UP until every file has been read to its end, and the clock starts then. Without --since, the lines that were read by then are in no rate.
 - It says BEHIND if the files have grown faster than they could be read for 3 seconds. No line is skipped.
 - After the reading has stopped for over 3 seconds, as at Ctrl-Z, the lines that piled up are counted and can be new, but are in no rate. The clock leaves that time out.
 - So are the lines that a file holds when it appears, takes another's name or is found to be rewritten, or when it's read after failing for over 3 seconds, but the clock goes on. A rotation thus leaves up to a tenth of a second's lines out of the rates.
 - When a name has been missing or unreadable for over 3 seconds of the clock and is read again, those seconds, and any lines timed in them, leave the past of each pattern that has lines among those that piled up. The part seconds at both ends go too. The rest of its past stays, and if under 10 seconds are left, it has no past yet. The lines stay in its graphs, and count toward its place in the list.
+- A name that has never been read has been away from the start. So when it first appears, the patterns in it lose their past up to then, and can't burst for 20 seconds.
 - A merged pattern's past lacks the seconds that either's did.
 - The second that's under way is in the count, but not yet in a rate or a graph. Each graph is scaled to its own peak.
 
 The list
-- The sharpest burst comes first, then the newest pattern, and the rest go by their lines in the last five minutes. It's refreshed twice a second.
+- The sharpest burst comes first, then the newest pattern (with --since, the NEW one with the most lines), and the rest go by their lines in the last five minutes. It's refreshed twice a second.
 - The cursor follows its pattern, except on the top row, and after f has sent its pattern down.
 - Right scrolls on past the end of the longest pattern.
 - In a frozen view, f changes a row's mark but not its place. The count of lines since and the line about unreadable files stay live.
@@ -49,3 +53,28 @@ Files
 - A file that several names lead to is read once.
 - A file that has lost its name is still read, until it has been quiet for a minute. If it gets a followed name after that, it's read on from where it was.
 - A file counts as rewritten when the last 1,024 bytes that were read from it are no longer there. It's then read from its start. Lines that are written and destroyed between two looks are never read, and nor are those that replace the very same text.
+
+The onset
+- It's a whole second: the start's fraction is dropped. A time of day that the clocks skipped is looked for on the day before, and of one that they showed twice, it's the later that has come.
+- If TZ names no zone that the machine has, --since is refused as a bad option.
+- Until the first LIVE, the rows are as they'd be without --since, and no log is named as short.
+- An old pattern's fixed past is over all 300 seconds, even if it began within them. Absences and pauses take nothing from it.
+- A new pattern's samples page gives its earliest line's time also while it's a burst or familiar. For a line that's read after the first LIVE, that's when it was read.
+- The rates that have written times in them go by the wall clock's seconds. So an absence takes up to a second more from a new pattern's past than it would without --since.
+
+Times in lines
+- Only lines that are read before the first LIVE, with --since, are timed by what they say. The first of these forms counts:
+  - `2027-01-06T11:55:00`, also with slashes in the date or a space for the T, and then any `Z`, `+01:00` or `+0100` (or minus), with no space before it.
+  - `06/Jan/2027:11:55:00` or `06 Jan 2027 11:55:00`, and then any ` +0100`.
+  - `Jan  6 11:55:00`, or klog's `E0106 11:55:00` with I, W, E or F, in the year that's nearest to now.
+  - 10 digits for seconds or 13 for milliseconds, in quotes or not, under the JSON key `"ts"` or `"time"`.
+- Any of them may have a fraction. A day beside a month's name may have one digit. Color codes are ignored, and a number that's part of a longer one doesn't count.
+- No zone means local time. An impossible date or time is passed over, and so is a local one that the clocks skipped. Of one that they showed twice, it's the one nearer to the line before, unless that's still to come.
+- A line with no time takes that of the line before it in its file. Those before a file's first time count as before the onset, and are in no rate and no fixed past.
+- A line whose time is later than its reading is in no rate, and counts as after the onset.
+
+Short logs
+- Names are compared as they're typed, so `./app.log` and `app.log.1` are two logs. A short log is named by its shortest name, and the first on the command line is the one that's shown.
+- A name "can't be read at the start" if that's so at the first look, or at the last before the first LIVE.
+- A file that several logs' names lead to is in each of them.
+- Which logs are short is settled at the first LIVE. A pattern goes back to what it would be without --since as soon as it gets a line from one, even later or by a merge.
