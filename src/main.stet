@@ -1,13 +1,16 @@
-// logrates [--tail MB] FILE...
+// logrates [--tail MB] [--since WHEN] FILE...
 //
 // Follows log files, and shows their lines as patterns until the user quits.
 import cli
 import io
 import screen_io { ScreenIo }
+import system
 import tasks
 import terminal
+import zone
 import extra/term_ui as ui
 import ./app { App }
+import ./onset { Onset, When }
 import ./tally
 import ./view
 import ./watch { Watch, Watcher }
@@ -15,12 +18,15 @@ import ./watch { Watch, Watcher }
 // Follows log files, folds similar lines into patterns and lifts new or busy ones to the top.
 data Options {
   files: Files,
-  tail: u32?,  // start this many megabytes from each file's end, and not at its beginning
+  tail: u32?,    // start this many megabytes from each file's end, and not at its beginning
+  since: When?,  // lift what has changed since then, such as 10m, 2h or 11:50
 }
 
 type Files = List<cli.File> where it.size > 0
 
-Options is cli.Cli { files as "FILE", tail as "--tail MB" }
+Options is cli.Cli {
+  files as "FILE", tail as "--tail MB", since as "--since WHEN"
+}
 
 // Only the task that reads can add a line or move the clock, and it does so in one place.
 claim never uses Watch.add_line except [watch.count_round]
@@ -42,11 +48,11 @@ fn run_view() -> ui.Ending {
 }
 
 // Takes over the terminal, reads the files while the view runs, and then puts the terminal back.
-fn run(options: Options) -> ui.Ending {
+fn run(options: Options, onset: Onset?) -> ui.Ending {
   paths = options.files.map(file => file.path())
   tail_bytes = options.tail.map(megabytes => Size(Int(megabytes) * 1_000_000))
   (ending, received) = terminal.full_screen(time_to_stop, screen => {
-    with ScreenIo = screen.io(), Watch = Watcher.new(Clock.monotonic()) {
+    with ScreenIo = screen.io(), Watch = Watcher.new(Clock.monotonic(), onset) {
       tasks.cancel_when(run_view, () => watch.keep_reading(paths, tail_bytes))
     }
   })
@@ -56,9 +62,21 @@ fn run(options: Options) -> ui.Ending {
   ending
 }
 
+fn onset_at(when: When) -> Onset {
+  local = zone.local(system.time_zone()) catch e {
+    fail cli.invalid("logrates", "--since needs the local time zone: {e}")
+  }
+
+  Onset.new(when, Clock.now(), local)
+}
+
 fn main() -> u8 {
   options = cli.read<Options>("logrates") catch e { return cli.report(e) }
-  ending = run(options) catch e { return io.report(1, "logrates: can't use the terminal: {e}") }
+  onset = options.since.map(when => onset_at(when)) catch e { return cli.report(e) }
+  ending = run(options, onset) catch e {
+    return io.report(1, "logrates: can't use the terminal: {e}")
+  }
+
   match ending {
     :quit => 0
     :interrupted => 130  // as a shell reports Ctrl-C

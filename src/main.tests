@@ -1,10 +1,14 @@
 // These tests run the real main on a fake terminal. Time is simulated, so waiting takes no time.
+import clock { FakeClock }
 import sockets { FakeSignals }
 import system { FakeDisk, FakeEnv, FakeLog, FakeStdin, FakeStdout }
 import unix { FakeTerminal }
 import extra/tui
 
-with Env = FakeEnv { vars: Map(), arguments: ["a.log", "b.log"] },
+const noon_ms = 1_799_236_800_000  // 12:00:00 UTC on 6 January 2027
+
+with Clock = FakeClock { ms: noon_ms },
+  Env = FakeEnv { vars: Map(), arguments: ["a.log", "b.log"] },
   Fs, Disk, FileInfo, FileControl = FakeDisk.new(),
   Log = FakeLog.new(),
   Signals = FakeSignals.new(),
@@ -145,4 +149,35 @@ test "a file is judged by what it holds now, and not by its name" {
     wait(1s)
     expect screen().contains("3 lines in") and not screen().contains("compressed")
   })
+}
+
+test "the header gives the onset in local time" {
+  (when, rule, shown) = each(
+    ("10m", "UTC", "11:50:00"),
+    ("24h", "UTC", "12:00:00"),
+    ("0s", "UTC", "12:00:00"),
+    ("13:00", "UTC", "13:00:00"),
+    ("10m", "EET-2", "13:50:00"),
+  )
+  Env.arguments = ["--since", when, "a.log"]
+  Env.vars["TZ"] = rule
+  while_running(() => {
+    expect screen().contains("LIVE  0 lines in 0 patterns  since {shown}")
+  })
+}
+
+test "a bad --since is refused before the screen is taken" {
+  run_as_written()
+  Env.arguments = ["--since", each("10", "-5m", "1.5h", "25h", "24:00"), "a.log"]
+  expect main() == 2 and Log.lines[0].contains("--since") and Stdout.out.is_empty()
+}
+
+test "a time zone that the machine doesn't have only matters to --since" {
+  Env.vars["TZ"] = "Nowhere/Atlantis"
+  while_running(() => {
+    expect screen().contains("LIVE") and not screen().contains("since")
+  })
+
+  Env.arguments = ["--since", "10m", "a.log"]
+  expect main() == 2 and Log.lines[0].contains("--since needs the local time zone")
 }

@@ -82,6 +82,10 @@ fn header(state: App) {
     runs.push(Run { text: "  {new} new", style: cells.style(:new) })
   }
 
+  if board.onset is some(onset) {
+    runs.push(Run { text: "  since {onset.clock_text(onset.moment)}" })
+  }
+
   if state.is_frozen {
     since = cells.counted(Watch.lines_read() - board.lines_read, "line")
     runs.push(Run { text: "  +{since} since", style: Style { color: :yellow } })

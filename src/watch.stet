@@ -5,6 +5,7 @@ import ./absence { Absence }
 import ./follow { Batch, Follower, Round, Source }
 import ./grouper { Grouper }
 import ./history { Second }
+import ./onset { Onset }
 import ./pace { Arrival, Pace, Phase }
 import ./pattern { Line }
 import ./ranking { Row }
@@ -19,6 +20,7 @@ pub type Board {
   pub readonly now: Second,
   pub readonly phase: Phase,
   pub readonly is_behind: Bool,
+  pub readonly onset: Onset?,
 }
   claim @rows.sum(row => row.pattern.count) == @lines_read
 
@@ -56,9 +58,16 @@ pub shared port Watch = Watcher {
   set_familiar,
 }
 
-pub type Watcher { pace: Pace, grouper: Grouper = Grouper.new(), latest_sources: List<Source> = [] }
+pub type Watcher {
+  pace: Pace,
+  onset: Onset?,
+  grouper: Grouper = Grouper.new(),
+  latest_sources: List<Source> = [],
+}
 
-pub fn Watcher.new(now: MonotonicTime) -> Watcher { Watcher { pace: Pace.new(now) } }
+pub fn Watcher.new(now: MonotonicTime, take onset: Onset? = none) -> Watcher {
+  Watcher { pace: Pace.new(now), onset }
+}
 
 pub fn Watcher.after_read(
   edit self,
@@ -98,6 +107,7 @@ pub fn Watcher.board(self) -> Board {
     now,
     phase: @pace.phase,
     is_behind: @pace.is_behind(),
+    onset: @onset,
   }
 }
 
