@@ -20,12 +20,23 @@ const overlap_bytes = 1024
 // has lost its name is only closed when it has been quiet for this long.
 const linger_time = 60s
 
-// A name from the command line, and why it can't be read just now.
-pub data Source { name: Text, problem: Text? = none }
+// A name from the command line, why it can't be read just now, and the file that it leads to.
+pub data Source { name: Text, problem: Text? = none, file: FileId? = none }
 
-// The complete lines that one read found. `is_piled_up` says that they may have been written long
-// before it. If that's because the file was away, `absence` says when.
-pub data Batch { source: Text, lines: List<Text>, is_piled_up: Bool, absence: Absence? = none }
+// The complete lines that one read found, from `offset` on. `is_piled_up` says that they may have
+// been written long before it. If that's because the file was away, `absence` says when.
+pub data Batch {
+  source: Text,
+  file: FileId,
+  offset: Size,
+  lines: List<Text>,
+  ending: Ending,
+  is_piled_up: Bool,
+  absence: Absence? = none,
+}
+
+// Whether a read left more to read, reached the file's end, or has to start again.
+pub type Ending = more | end | rewritten
 
 // `is_caught_up` says that every file was read to its end.
 pub data Round { batches: List<Batch>, sources: List<Source>, is_caught_up: Bool }
@@ -33,7 +44,7 @@ pub data Round { batches: List<Batch>, sources: List<Source>, is_caught_up: Bool
 type Compressed {}
 
 // A device and an inode. No other file can take them over while this one is open.
-type FileId = (Int, Int)
+pub type FileId = (Int, Int)
 
 // `file` is what the name led to when it could last be looked up. `present_at` is the watch's clock
 // when it last had no problem.
@@ -44,6 +55,7 @@ type Name { path: Path, source: Source, file: FileId? = none, present_at: Durati
 // lasts until that has been read. `present_at` is the watch's clock at the last read of this file,
 // or before its first, of the name that led to it.
 type OpenLog {
+  id: FileId,
   file: io.File,
   created: Int?,
   name: Text,
@@ -105,8 +117,8 @@ fn Place.at_tail(file: io.File, bytes: Size) -> Place {
 // `watched` is the watch's clock, which stands still in a pause, so that a pause isn't an absence.
 pub fn Follower.poll(edit self, now: MonotonicTime, watched: Duration) -> Round {
   // Each read gives one batch, and it's caught up just when none of them stopped short of the end.
-  claim result.batches == OpenLog.read_chunk.calls.filter_map(call => call.result?.0)
-  claim result.is_caught_up == every OpenLog.read_chunk returned chunk { chunk.1 }
+  claim result.batches == OpenLog.read_chunk.calls.filter_map(call => call.result)
+  claim result.is_caught_up == every OpenLog.read_chunk returned batch { batch.ending is :end }
 
   // No open file is passed over.
   claim OpenLog.read_chunk.calls.size >= @logs.size
@@ -115,7 +127,7 @@ pub fn Follower.poll(edit self, now: MonotonicTime, watched: Duration) -> Round 
 
   var batches = List<Batch>(), is_caught_up = true
   for id, edit log in @logs {
-    (batch, is_at_end) = log.read_chunk(now, watched) catch e {
+    batch = log.read_chunk(now, watched) catch e {
       problem: Text = match e {
         Compressed(_) => "it's compressed"
         io.Error(failure) => {
@@ -131,8 +143,8 @@ pub fn Follower.poll(edit self, now: MonotonicTime, watched: Duration) -> Round 
       continue
     }
 
+    if batch.ending is not :end { is_caught_up = false }
     batches.push(batch)
-    if not is_at_end { is_caught_up = false }
   }
 
   for edit name in @names {
@@ -140,7 +152,8 @@ pub fn Follower.poll(edit self, now: MonotonicTime, watched: Duration) -> Round 
   }
 
   @close_quiet(now)
-  Round { batches, sources: @names.map(name => name.source), is_caught_up }
+  sources = @names.map(name => Source { ..name.source, file: name.file })
+  Round { batches, sources, is_caught_up }
 }
 
 fn Follower.close_quiet(edit self, now: MonotonicTime) {
@@ -217,6 +230,7 @@ fn Name.open_once(
     }
 
     logs[opened] = OpenLog {
+      id: opened,
       file,
       created,
       name: @source.name,
@@ -246,8 +260,8 @@ fn Name.identify(self, stat: io.Stat) -> FileId {
   }
 }
 
-// Returns the lines that the next chunk completes, and whether it reached the file's end.
-fn OpenLog.read_chunk(edit self, now: MonotonicTime, watched: Duration) -> (Batch, Bool) {
+// Returns the lines that the next chunk completes.
+fn OpenLog.read_chunk(edit self, now: MonotonicTime, watched: Duration) -> Batch {
   claim before io.File.read_at(_, at, _) { at == (old @place).offset - (old @place).overlap.size }
   claim if fails { identical(@place, old @place) }
 
@@ -266,14 +280,14 @@ fn OpenLog.read_chunk(edit self, now: MonotonicTime, watched: Duration) -> (Batc
 
   claim if succeeds {
     Place.advance.calls.size == 1
-      and every Place.advance returned lines { result.0.lines == (lines else []) }
+      and every Place.advance returned lines { result.lines == (lines else []) }
   }
 
   // Each read asks for new bytes, and has reached the end just when it gets fewer than that.
   claim before io.File.read_at(_, _, buffer) { buffer.size > (old @place).overlap.size }
   claim if succeeds {
     last io.File.read_at(_, _, buffer) returned size
-      and result.1 == (size < buffer.size and Place.advance returned some(_))
+      and (result.ending is :end) == (size < buffer.size and Place.advance returned some(_))
   }
 
   // A file that's still being written is never taken for a quiet one.
@@ -284,7 +298,7 @@ fn OpenLog.read_chunk(edit self, now: MonotonicTime, watched: Duration) -> (Batc
     if Place.advance returned none {
       @piled_up_to == 0
     } else {
-      result.0.is_piled_up == ((old @place).offset < @piled_up_to)
+      result.is_piled_up == ((old @place).offset < @piled_up_to)
         and if old @last_read is some(then) and now - then <= 3s {
           @piled_up_to == old @piled_up_to
         } else {
@@ -315,7 +329,8 @@ fn OpenLog.read_chunk(edit self, now: MonotonicTime, watched: Duration) -> (Batc
 
   is_watched = @last_read is some(then) and now - then <= pace.longest_pause
   if not is_watched { @piled_up_to = @file.size() }
-  is_piled_up = @place.offset < @piled_up_to
+  offset = @place.offset
+  is_piled_up = offset < @piled_up_to
 
   known = @place.overlap.size
   var buffer = List.filled(known + chunk_bytes, u8(0))
@@ -333,12 +348,13 @@ fn OpenLog.read_chunk(edit self, now: MonotonicTime, watched: Duration) -> (Batc
   lines = @place.advance(bytes) else {
     @piled_up_to = 0   // That was an offset in the old text.
     @last_read = none  // So all of the new text has piled up.
-    return (Batch { source: @name, lines: [], is_piled_up }, false)
+    return Batch { source: @name, file: @id, offset, lines: [], ending: :rewritten, is_piled_up }
   }
 
   @last_read = now
   away = @note_read(watched, is_piled_up)
-  (Batch { source: @name, lines, is_piled_up, absence: away }, size < buffer.size)
+  ending: Ending = if size < buffer.size { :end } else { :more }
+  Batch { source: @name, file: @id, offset, lines, ending, is_piled_up, absence: away }
 }
 
 // Call this after a read has moved the place. Returns the absence that its lines piled up in.

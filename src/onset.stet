@@ -4,6 +4,9 @@ import zone { LocalTime, Zone }
 
 const longest_ago = 24h
 
+// An old pattern's fixed past is this long, and ends at the onset.
+pub const past_length = 300s
+
 pub type When = ago(Duration) | at(TimeOfDay)
 
 pub When is Shown, FromText {
