@@ -44,8 +44,9 @@ pub fn History.add_line(edit self, now: Second) {
     }
   }
 
-  if edit @buckets.last() is some(latest) and latest.second == now {
-    latest.count += 1
+  // It's the last bucket, unless the times that are written in lines are out of order.
+  if @buckets.find_last_where(bucket => bucket.second == now) is some(at) {
+    @buckets[at].count += 1
   } else {
     @buckets.retain(bucket => bucket.second >= now - kept_seconds)
     @buckets.push(Bucket { second: now, count: 1 })

@@ -10,6 +10,12 @@ test "a history doesn't grow for ever" {
   expect lines.buckets.size == kept_seconds + 1
 }
 
+test "nor does it grow when two files' times take turns" {
+  var lines = History.new()
+  for at in 0..2000 { lines.add_line(100 * (at % 2) + at / 20) }
+  expect lines.buckets.size == 200 and lines.lines_between(0, 200) == 2000
+}
+
 type Step { pause: u8, is_in_first: Bool }
 
 test "two merged histories agree with a list of every line's time" (steps: List<Step>) {

@@ -3,13 +3,20 @@ import ./absence { Absence }
 import ./history { History, Second }
 import ./pace { Arrival }
 import ./template { Template }
+import ./timeline { Stamp, Timeline }
 import ./trend { Trend }
 
 const max_samples = 5
 
 // A complete line, the file that it's from, and when it came. It has an `absence` if it piled up
-// while that file was away.
-pub data Line { text: Str, source: Str = "", arrival: Arrival, absence: Absence? = none }
+// while that file was away, and a `stamp` if --since is given.
+pub data Line {
+  text: Str,
+  source: Str = "",
+  arrival: Arrival,
+  absence: Absence? = none,
+  stamp: Stamp? = none,
+}
 
 // `number` is how many lines were read before this one.
 pub data Sample { number: Size, source: Text, text: Text }
@@ -26,6 +33,7 @@ pub type Pattern {
   pub readonly first_seen: Second?,
   pub readonly history: History,
   pub readonly away: List<Absence>,
+  pub readonly timeline: Timeline,
   pub readonly samples: List<Sample>,
   pub readonly arrivals: ProofOnly<List<Arrival>>,
   pub readonly originals: ProofOnly<List<Template>>,
@@ -78,6 +86,8 @@ pub fn Pattern.new(take alone: Template, first: Line, number: Size) -> Pattern {
 
   var lines = History.new()
   if first.arrival is :live(second) { lines.add_line(second) }
+  var stamps = Timeline.new()
+  if first.stamp is some(stamp) { stamps.add(stamp) }
   proof template.covers_itself(alone)
   Pattern {
     template: alone,
@@ -85,6 +95,7 @@ pub fn Pattern.new(take alone: Template, first: Line, number: Size) -> Pattern {
     first_seen: first.arrival.second(),
     history: lines,
     away: if first.absence is some(away) { [away] } else { [] },
+    timeline: stamps,
     samples: [first.sample(number)],
     arrivals: proof_only([first.arrival]),
     originals: proof_only([alone]),
@@ -123,6 +134,7 @@ pub fn Pattern.add(edit self, alone: Template, line: Line, number: Size) {
   @first_seen = earlier(@first_seen, line.arrival.second())
   if line.arrival is :live(second) { @history.add_line(second) }
   if line.absence is some(away) { absence.add(edit @away, away) }
+  if line.stamp is some(stamp) { @timeline.add(stamp) }
   if @samples.size == max_samples { @samples.remove(0) }
   @samples.push(line.sample(number))
 }
@@ -164,6 +176,7 @@ pub fn Pattern.absorb(edit self, other: Pattern) {
   @first_seen = earlier(@first_seen, other.first_seen)
   @history.merge(other.history)
   @away.extend(other.away)
+  @timeline.merge(other.timeline)
   all = (@samples + other.samples).sorted_by(sample => sample.number)
   @samples = copy all.last_items(max_samples)
 }

@@ -24,6 +24,7 @@ test "a merged pattern has the past of both" {
   expect pattern.trend(30) == Trend {
     recent: trend.Rate { lines: 2, seconds: 10 },
     past: trend.Rate { lines: 1, seconds: 15 },
+    earlier_lines: 1,
   }
 
   pattern.absorb(pattern_with([:existing]))

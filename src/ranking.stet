@@ -74,6 +74,6 @@ fn weight(row: Row) -> Int {
   match row.standing {
     :burst | :familiar_burst => recent.lines * past.seconds / (past.lines + 1)
     :new => row.id
-    :usual | :familiar => recent.lines + past.lines + row.trend.lines_left_out
+    :usual | :familiar => recent.lines + row.trend.earlier_lines
   }
 }

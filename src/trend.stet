@@ -22,8 +22,9 @@ pub fn Rate.per_second(self) -> F64? {
   if @seconds == 0 { none } else { F64(@lines) / F64(@seconds) }
 }
 
-// `lines_left_out` came between the past's first and last seconds, but aren't in it.
-pub data Trend { recent: Rate, past: Rate, lines_left_out: Int = 0 }
+// `earlier_lines` are all those of the five minutes before the recent seconds. The past has fewer
+// after an absence, and has others if it's fixed.
+pub data Trend { recent: Rate, past: Rate, earlier_lines: Int }
 
 // `since` is when the pattern was first seen. The seconds before that aren't in its past, or a new
 // pattern with a steady rate would look like a burst. Nor are those in which its file was `away`.
@@ -31,14 +32,13 @@ pub data Trend { recent: Rate, past: Rate, lines_left_out: Int = 0 }
 pub fn of(lines: History, since: Second, now: Second, away: [Absence] = []) -> Trend {
   recent_start = max(now - recent_seconds, 0)
   past_start = min(max(recent_start - max_past_seconds, since), recent_start)
-  past_lines = lines.lines_between(past_start, recent_start, away)
   Trend {
     recent: Rate { lines: lines.lines_between(recent_start, now), seconds: now - recent_start },
     past: Rate {
-      lines: past_lines,
+      lines: lines.lines_between(past_start, recent_start, away),
       seconds: absence.seconds_outside(away, past_start, recent_start),
     },
-    lines_left_out: lines.lines_between(past_start, recent_start) - past_lines,
+    earlier_lines: lines.lines_between(past_start, recent_start),
   }
 }
 

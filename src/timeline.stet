@@ -1,0 +1,81 @@
+// What --since knows of a pattern: whether it was there before the onset, how busy it was then, and
+// when its lines were written.
+//
+// This is kept beside the pattern's own history, which has to be as it would be without --since in
+// case a line comes from a short log. Its seconds are Unix time's, since many logs give no
+// fraction, and they stand still when the watch's clock does.
+import ./absence { Absence }
+import ./history { History, Second }
+import ./onset { past_length }
+import ./trend { Rate, Trend }
+
+// When a line came, by the wall clock and in a timeline's seconds. A pause sets the two apart.
+pub data Start { time: Moment, second: Second }
+
+// A line that's `just_before` the onset is in the fixed past.
+pub type Era = long_before | just_before | after(Start)
+
+// `source` is the number of the line's followed name. It has a `second` if it's in a rate.
+pub data Stamp { source: Size, era: Era, second: Second? }
+
+// The wall clock is never before 1970, but a line can say that it is.
+pub fn second_of(time: Moment) -> Second { max(time.seconds(), 0) }
+
+// The stamp of a line that's read before the first LIVE, at `now`. It has no `time` if it's before
+// its file's first.
+pub fn Stamp.written(source: Size, time: Moment?, onset: Moment, now: Moment) -> Stamp {
+  written = time else return Stamp { source, era: :long_before, second: none }
+  second = second_of(written)
+  era: Era = if written >= onset {
+    :after(Start { time: written, second })
+  } else if written >= onset - past_length {
+    :just_before
+  } else {
+    :long_before
+  }
+
+  // Older lines can't be in any rate or graph, and would only take room.
+  is_in_rate = written <= now and second >= second_of(now) - history.kept_seconds
+  Stamp { source, era, second: if is_in_rate { some(second) } else { none } }
+}
+
+// `is_old` says that it has a line before the onset. `first` is its earliest line that isn't.
+pub type Timeline {
+  pub readonly sources: List<Size> = [],
+  pub readonly is_old: Bool = false,
+  pub readonly past_lines: Size = 0,
+  pub readonly first: Start? = none,
+  pub readonly history: History = History.new(),
+}
+
+pub fn Timeline.new() -> Timeline { Timeline {} }
+
+pub fn Timeline.add(edit self, stamp: Stamp) {
+  @sources.push_unique(stamp.source)
+  if stamp.era is :after(start) { @first = earlier(@first, start) } else { @is_old = true }
+  if stamp.era is :just_before { @past_lines += 1 }
+  if stamp.second is some(second) { @history.add_line(second) }
+}
+
+pub fn Timeline.merge(edit self, other: Timeline) {
+  for source in other.sources { @sources.push_unique(source) }
+  @is_old = @is_old or other.is_old
+  @past_lines += other.past_lines
+  if other.first is some(start) { @first = earlier(@first, start) }
+  @history.merge(other.history)
+}
+
+fn earlier(first: Start?, other: Start) -> Start {
+  known = first else return other
+  Start { time: min(known.time, other.time), second: min(known.second, other.second) }
+}
+
+// An old pattern has its fixed past, and a new one has the usual moving past, less `away`.
+pub fn Timeline.trend(self, now: Second, away: [Absence]) -> Trend {
+  if not @is_old {
+    return trend.of(@history, @first?.second else now, now, away)
+  }
+
+  fixed = Rate { lines: @past_lines, seconds: past_length.seconds() }
+  Trend { ..trend.of(@history, 0, now), past: fixed }
+}
