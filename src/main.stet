@@ -10,6 +10,7 @@ import terminal
 import zone
 import extra/term_ui as ui
 import ./app { App }
+import ./lookback { Lookback }
 import ./onset { Onset, When }
 import ./tally
 import ./view
@@ -51,8 +52,9 @@ fn run_view() -> ui.Ending {
 fn run(options: Options, onset: Onset?) -> ui.Ending {
   paths = options.files.map(file => file.path())
   tail_bytes = options.tail.map(megabytes => Size(Int(megabytes) * 1_000_000))
+  lookback = onset.map(since => Lookback.new(since, paths.map(path => path.display())))
   (ending, received) = terminal.full_screen(time_to_stop, screen => {
-    with ScreenIo = screen.io(), Watch = Watcher.new(Clock.monotonic(), onset) {
+    with ScreenIo = screen.io(), Watch = Watcher.new(Clock.monotonic(), lookback) {
       tasks.cancel_when(run_view, () => watch.keep_reading(paths, tail_bytes))
     }
   })

@@ -181,3 +181,13 @@ test "a time zone that the machine doesn't have only matters to --since" {
   Env.arguments = ["--since", "10m", "a.log"]
   expect main() == 2 and Log.lines[0].contains("--since needs the local time zone")
 }
+
+test "the line under the header names the logs that don't reach back" {
+  Env.arguments = ["--since", "10m", "a.log", "b.log", "c.log"]
+  append("a.log", "2027-01-06T11:30:00Z started\n")
+  append("b.log", "2027-01-06T11:58:00Z started\n")
+  while_running(() => {
+    expect screen().lines()[1].trim() == "Doesn't reach back: b.log (and 1 more)"
+    expect screen().lines()[2].starts_with("Waiting for c.log")
+  })
+}

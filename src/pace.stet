@@ -28,7 +28,7 @@ pub type Phase = starting | live | resuming
 
 pub type Pace {
   pub readonly phase: Phase = :starting,
-  watched: Duration = 0s,
+  pub readonly watched: Duration = 0s,
   last_read: MonotonicTime,
   last_caught_up: MonotonicTime,
 }

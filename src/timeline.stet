@@ -7,6 +7,7 @@
 import ./absence { Absence }
 import ./history { History, Second }
 import ./onset { past_length }
+import ./survey { ShortLogs }
 import ./trend { Rate, Trend }
 
 // When a line came, by the wall clock and in a timeline's seconds. A pause sets the two apart.
@@ -17,6 +18,9 @@ pub type Era = long_before | just_before | after(Start)
 
 // `source` is the number of the line's followed name. It has a `second` if it's in a rate.
 pub data Stamp { source: Size, era: Era, second: Second? }
+
+// What the timelines are judged by. `start` is the second in which the watch's clock started.
+pub data Outlook { start: Second, now: Second, short: ShortLogs }
 
 // The wall clock is never before 1970, but a line can say that it is.
 pub fn second_of(time: Moment) -> Second { max(time.seconds(), 0) }

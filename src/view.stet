@@ -36,6 +36,7 @@ pub fn show(edit state: App) {
 
   if ui.every("refresh", refresh_interval) { state.refresh() }
   header(state)
+  short_logs(state.board.short_logs)
   file_problems()
   if state.shows_details and state.selected_row() is some(row) {
     details.show(row, state.board.now)
@@ -94,11 +95,18 @@ fn header(state: App) {
   ui.styled_text(runs, wraps: false)
 }
 
+fn short_logs(names: [Text]) {
+  ui.label("Doesn't reach back: {first_of(names) else return}", style: Style { color: :yellow })
+}
+
 fn file_problems() {
   problems = Watch.sources().filter_map(source => "{source.name}: {try source.problem}")
-  first = problems.first() else return
-  more = if problems.size > 1 { " (and {problems.size - 1} more)" } else { "" }
-  ui.label("Waiting for {first}{more}", style: Style { color: :red })
+  ui.label("Waiting for {first_of(problems) else return}", style: Style { color: :red })
+}
+
+fn first_of(all: [Text]) -> Text? {
+  more = if all.size > 1 { " (and {all.size - 1} more)" } else { "" }
+  "{try all.first()}{more}"
 }
 
 fn pattern_list(edit state: App, room: Size) {

@@ -5,11 +5,13 @@ import ./absence { Absence }
 import ./follow { Batch, Follower, Round, Source }
 import ./grouper { Grouper }
 import ./history { Second }
+import ./lookback { Lookback }
 import ./onset { Onset }
 import ./pace { Arrival, Pace, Phase }
 import ./pattern { Line }
 import ./ranking { Row }
 import ./tally { Id }
+import ./timeline { Outlook, Stamp }
 
 const poll_interval = 100ms
 
@@ -21,6 +23,7 @@ pub type Board {
   pub readonly phase: Phase,
   pub readonly is_behind: Bool,
   pub readonly onset: Onset?,
+  pub readonly short_logs: List<Text>,
 }
   claim @rows.sum(row => row.pattern.count) == @lines_read
 
@@ -49,7 +52,9 @@ pub fn Board.set_familiar(edit self, at: Size, is_familiar: Bool) {
 
 pub shared port Watch = Watcher {
   after_read,
+  stamps,
   add_line,
+  finish_round,
   watched_by,
   board,
   lines_read,
@@ -60,13 +65,13 @@ pub shared port Watch = Watcher {
 
 pub type Watcher {
   pace: Pace,
-  onset: Onset?,
+  lookback: Lookback?,
   grouper: Grouper = Grouper.new(),
   latest_sources: List<Source> = [],
 }
 
-pub fn Watcher.new(now: MonotonicTime, take onset: Onset? = none) -> Watcher {
-  Watcher { pace: Pace.new(now), onset }
+pub fn Watcher.new(now: MonotonicTime, take lookback: Lookback? = none) -> Watcher {
+  Watcher { pace: Pace.new(now), lookback }
 }
 
 pub fn Watcher.after_read(
@@ -84,6 +89,12 @@ pub fn Watcher.after_read(
   @pace.after_read(now, is_caught_up)
 }
 
+// Returns a stamp for each of the batch's lines, or none at all without --since.
+pub fn Watcher.stamps(edit self, batch: Batch, arrival: Arrival, now: Moment) -> List<Stamp> {
+  edit lookback = @lookback else return []
+  lookback.stamps(batch, arrival, now, @pace.watched)
+}
+
 pub fn Watcher.add_line(edit self, line: Line) {
   claim @grouper.tally.lines_read == old @grouper.tally.lines_read + 1
 
@@ -95,19 +106,34 @@ pub fn Watcher.add_line(edit self, line: Line) {
   @grouper.add_line(line)
 }
 
+pub fn Watcher.finish_round(edit self, now: Moment) {
+  edit lookback = @lookback else return
+  lookback.finish_round(@latest_sources, @pace.phase is :live, now)
+}
+
+fn Watcher.outlook(self) -> Outlook? {
+  lookback = try @lookback
+  lookback.outlook(@pace.watched)
+}
+
 pub fn Watcher.board(self) -> Board {
   claim result.lines_read == @grouper.tally.lines_read
   claim result.now == @pace.second()
   claim identical(result.rows, ranking.rows(@grouper.tally, result.now))
 
   now = @pace.second()
+  outlook = @outlook()
+
+  // The clock starts before the last of the existing lines are counted, and --since needs them all.
+  is_unsettled = @lookback is not none and outlook is none
   Board {
     rows: ranking.rows(@grouper.tally, now),
     lines_read: @grouper.tally.lines_read,
     now,
-    phase: @pace.phase,
+    phase: if is_unsettled { :starting } else { @pace.phase },
     is_behind: @pace.is_behind(),
-    onset: @onset,
+    onset: @lookback?.onset,
+    short_logs: outlook?.short.logs else [],
   }
 }
 
@@ -169,18 +195,28 @@ fn count_round(round: Round) -> Bool {
   claim Watch.after_read.calls.size == 1
 
   round_arrival = Watch.after_read(Clock.monotonic(), round.is_caught_up, round.sources)
+  read_at = Clock.now()
   for done, batch in round.batches {
     invariant Watch.add_line.calls.size == lines_of(round.batches[..done]).size
 
     arrival = if batch.is_piled_up { round_arrival.piled_up() } else { round_arrival }
+    stamps = Watch.stamps(batch, arrival, read_at)
     for at, text in batch.lines {
       invariant Watch.add_line.calls.size == lines_of(round.batches[..done]).size + at
 
-      Watch.add_line(Line { text, source: batch.source, arrival, absence: batch.absence })
+      Watch.add_line(Line {
+        text,
+        source: batch.source,
+        arrival,
+        absence: batch.absence,
+        stamp: stamps.get(at),
+      })
+
       if not tasks.yield_now() { return false }
     }
   }
 
+  Watch.finish_round(read_at)
   true
 }
 
