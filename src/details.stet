@@ -51,7 +51,7 @@ fn comparison(of: Trend) -> Text {
 fn graph(row: Row, now: Second) {
   ui.with_size(height: :fixed(5), (room, _) => {
     columns = min(room, graph_columns)
-    counts = row.pattern.history.periods(now, columns, graph_column_seconds)
+    counts = row.periods(now, columns, graph_column_seconds)
     peak = trend.Rate { lines: counts.max() else return, seconds: graph_column_seconds }
     ui.column(width: :fixed(columns), () => {
       ui.sparkline(

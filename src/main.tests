@@ -4,8 +4,7 @@ import sockets { FakeSignals }
 import system { FakeDisk, FakeEnv, FakeLog, FakeStdin, FakeStdout }
 import unix { FakeTerminal }
 import extra/tui
-
-const noon_ms = 1_799_236_800_000  // 12:00:00 UTC on 6 January 2027
+import ./outage { flow, noon_ms, service_log }
 
 with Clock = FakeClock { ms: noon_ms },
   Env = FakeEnv { vars: Map(), arguments: ["a.log", "b.log"] },
@@ -189,5 +188,99 @@ test "the line under the header names the logs that don't reach back" {
   while_running(() => {
     expect screen().lines()[1].trim() == "Doesn't reach back: b.log (and 1 more)"
     expect screen().lines()[2].starts_with("Waiting for c.log")
+  })
+}
+
+// The screen's lines with single spaces.
+fn screen_lines() -> List<Text> { screen().lines().map(line => line.words().list().join(" ")) }
+
+// The rows of the list.
+fn listed() -> List<Text> {
+  lines = screen_lines()
+  top = lines.find_where(line => line.starts_with("COUNT")) else panic("there's no list")
+  lines[top + 1..]
+    .filter(line => not line.is_empty())
+    .split_where(line => line.starts_with("─"))[0]
+    .map(line => copy line)
+}
+
+// Lets `scene` see the first LIVE screen.
+fn at_first_live(scene: fn()) {
+  run_as_written()
+  tasks.cancel_when(
+    () => {
+      while not screen().contains("LIVE") { wait(50ms) }
+      scene()
+    },
+    () => { _ = main() },
+  )
+}
+
+const outage_rows: List<Text> = [
+  "BURST 4,104 8.0 ×40 ▇▇▇▇▇▇▇▇▇▇▇▇ __ WARN retrying call to billing",
+  "NEW 840 2.0 ×1.0 ▇▇▇▇▇▇▇▇▇▇▇▇ __ ERROR connection to __ refused",
+  "36,000 20 ×1.0 ▇▇▇▇▇▇▇▇▇▇▇▇ __ INFO user ann logged in",
+]
+
+test "the first LIVE screen lifts what has changed since the onset" {
+  Env.arguments = ["--since", each("10m", "600s", "11:50", "11:50:00"), "app.log"]
+  append("app.log", service_log(-1800, 0))
+  at_first_live(() => {
+    expect screen_lines()[0] == "LIVE 40,944 lines in 3 patterns 1 burst 1 new since 11:50:00"
+    expect listed() == outage_rows
+  })
+}
+
+test "without --since, the counts are the same and nothing is lifted" {
+  Env.arguments = ["app.log"]
+  append("app.log", service_log(-1800, 0))
+  at_first_live(() => {
+    expect screen_lines()[0] == "LIVE 40,944 lines in 3 patterns"
+    expect listed().map(row => copy row.cut(' ').0) == ["36,000", "4,104", "840"]
+  })
+}
+
+test "with --since 0s, what's going on is the past" {
+  Env.arguments = ["--since", "0s", "app.log"]
+  append("app.log", service_log(-1800, 0))
+  at_first_live(() => {
+    expect screen_lines()[0] == "LIVE 40,944 lines in 3 patterns since 12:00:00"
+    expect listed()[1].starts_with("4,104 8.0 ×1.0")
+  })
+}
+
+fn rotate_outage() {
+  append("app.log.1", service_log(-1800, -300))
+  append("app.log", service_log(-300, 0))
+  io.save("app.log.2.gz", compressed_starts[0])
+}
+
+test "a log's rotated files give it its past, in any order" {
+  rotate_outage()
+  var names: List<Text> = ["app.log", "app.log.1"]
+  if each(true, false) { names.reverse() }
+  names.insert(each(0..3), "app.log.2.gz")
+  Env.arguments = ["--since", "10m"] + names
+  at_first_live(() => {
+    expect listed() == outage_rows and not screen().contains("reach back")
+  })
+}
+
+test "without them it's short, and nothing is lifted" {
+  rotate_outage()
+  Env.arguments = ["--since", "10m", "app.log"]
+  at_first_live(() => {
+    expect screen_lines()[..2]
+      == ["LIVE 9,000 lines in 3 patterns since 11:50:00", "Doesn't reach back: app.log"]
+  })
+}
+
+test "a pattern that merges with an old one has its fixed past, and isn't new" {
+  append("a.log", flow("started", -1800, -1799) + flow("user ann logged in from home", -300, 0, 5))
+  append("b.log", flow("started", -1800, -1799) + flow("user bob logged in from home", -660, -600))
+  Env.arguments = ["--since", "10m"] + each<List<Text>>(["a.log", "b.log"], ["b.log", "a.log"])
+  at_first_live(() => {
+    expect listed()
+      == ["BURST 1,560 5.0 ×25 ▇▇▇▇▇▇▇▇▇▇▇▇ __ user __ logged in from home", "2 0 - __ started"]
   })
 }

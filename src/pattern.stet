@@ -3,7 +3,7 @@ import ./absence { Absence }
 import ./history { History, Second }
 import ./pace { Arrival }
 import ./template { Template }
-import ./timeline { Stamp, Timeline }
+import ./timeline { Outlook, Stamp, Timeline }
 import ./trend { Trend }
 
 const max_samples = 5
@@ -197,4 +197,8 @@ pub fn Pattern.trend(self, now: Second) -> Trend {
   }
 
   trend.of(@history, @first_seen else 0, now, @away)
+}
+
+pub fn Pattern.trend_since(self, outlook: Outlook) -> Trend {
+  @timeline.trend(outlook.now, @away.map(away => outlook.seconds_of(away)))
 }

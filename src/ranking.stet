@@ -2,6 +2,7 @@
 import ./history { Second }
 import ./pattern { Pattern }
 import ./tally { Id, Tally }
+import ./timeline { Outlook }
 import ./trend { Trend }
 
 const new_seconds = 60
@@ -9,9 +10,17 @@ const new_seconds = 60
 // From the top of the list to the bottom.
 pub type Standing = burst | new | familiar_burst | usual | familiar
 
-pub data Row { id: Id, pattern: Frozen<Pattern>, trend: Trend, standing: Standing }
+// If it's judged by its pattern's timeline, `timeline_now` is the second that's under way there.
+pub data Row {
+  id: Id,
+  pattern: Frozen<Pattern>,
+  timeline_now: Second?,
+  trend: Trend,
+  standing: Standing,
+}
 
-pub fn rows(tally: Tally, now: Second) -> List<Row> {
+// There's an `outlook` with --since, from the first LIVE on.
+pub fn rows(tally: Tally, now: Second, outlook: Outlook? = none) -> List<Row> {
   claim result.size == tally.patterns.size
   claim result.sum(row => row.pattern.count) == tally.lines_read
   claim every row in result { row.trend == row.pattern.trend(now) }
@@ -30,7 +39,7 @@ pub fn rows(tally: Tally, now: Second) -> List<Row> {
     }
   }
 
-  var all = tally.patterns.entry_list().map(entry => row_for(entry.key, entry.value, now))
+  var all = tally.patterns.entry_list().map(entry => row_for(entry.key, entry.value, now, outlook))
   all.sort_by(row => (Int(row.standing), -weight(row), -row.pattern.count, row.id))
   all
 }
@@ -42,13 +51,25 @@ spec fn needs_attention(row: Row, now: Second) -> Bool {
       and now < second + 60)
 }
 
-fn row_for(id: Id, pattern: Frozen<Pattern>, now: Second) -> Row {
+fn row_for(id: Id, pattern: Frozen<Pattern>, now: Second, outlook: Outlook?) -> Row {
+  if outlook is some(since) and pattern.timeline.reaches_back(since) {
+    trend = pattern.trend_since(since)
+    standing = standing_for(pattern, trend, now, since.now)
+    return Row { id, pattern, timeline_now: since.now, trend, standing }
+  }
+
   trend = pattern.trend(now)
-  Row { id, pattern, trend, standing: standing_for(pattern, trend, now) }
+  Row { id, pattern, timeline_now: none, trend, standing: standing_for(pattern, trend, now, none) }
 }
 
-fn standing_for(pattern: Frozen<Pattern>, trend: Trend, now: Second) -> Standing {
-  is_new = pattern.first_seen is some(second) and now - second < new_seconds
+fn standing_for(
+  pattern: Frozen<Pattern>,
+  trend: Trend,
+  now: Second,
+  timeline_now: Second?,
+) -> Standing {
+  is_recent = pattern.first_seen is some(second) and now - second < new_seconds
+  is_new = not pattern.timeline.is_old and (timeline_now is not none or is_recent)
   standing_of(pattern.is_familiar, trend.is_burst(), is_new)
 }
 
@@ -64,7 +85,15 @@ table standing_of(is_familiar: Bool, is_burst: Bool, is_new: Bool) -> Standing {
 pub fn Row.with_familiar(self, is_familiar: Bool, now: Second) -> Row {
   var marked = @pattern
   marked.edit_value(each => each.is_familiar = is_familiar)
-  Row { ..self, pattern: marked, standing: standing_for(marked, @trend, now) }
+  Row { ..self, pattern: marked, standing: standing_for(marked, @trend, now, @timeline_now) }
+}
+
+// For a graph, the lines in each of the last `count` periods of `seconds`.
+pub fn Row.periods(self, now: Second, count: Size, seconds: Size) -> List<Int> {
+  match @timeline_now {
+    some(second) => @pattern.timeline.history.periods(second, count, seconds)
+    none => @pattern.history.periods(now, count, seconds)
+  }
 }
 
 // Orders the rows of one standing, the heaviest first: the sharpest burst, the newest pattern and

@@ -74,6 +74,16 @@ fn earlier(first: Start?, other: Start) -> Start {
   Start { time: min(known.time, other.time), second: min(known.second, other.second) }
 }
 
+// Whether a pattern is judged by this timeline, which it isn't if it has a line from a short log.
+pub fn Timeline.reaches_back(self, outlook: Outlook) -> Bool {
+  not @sources.any(source => outlook.short.sources.has(source))
+}
+
+// The seconds of a timeline that an absence on the watch's clock has any part of.
+pub fn Outlook.seconds_of(self, away: Absence) -> Absence {
+  Absence { first: @start + away.first, last: @start + away.last + 1 }
+}
+
 // An old pattern has its fixed past, and a new one has the usual moving past, less `away`.
 pub fn Timeline.trend(self, now: Second, away: [Absence]) -> Trend {
   if not @is_old {

@@ -154,7 +154,7 @@ fn cell(row: Row, column: Column, state: App) {
     :rate => ui.label(cells.rate(row.trend.recent), align: :right)
     :ratio => ui.label(cells.ratio(row.trend), style: style, align: :right)
     :graph => {
-      counts = row.pattern.history.periods(state.board.now, graph_columns, graph_column_seconds)
+      counts = row.periods(state.board.now, graph_columns, graph_column_seconds)
       ui.label(cells.graph(counts), style: style)
     }
     :pattern =>

@@ -39,6 +39,8 @@ pub spec fn Board.differs_only_in_marks(self, other: Board) -> Bool {
         and row.pattern.count == was.pattern.count
         and row.pattern.template == was.pattern.template
         and row.pattern.history == was.pattern.history
+        and row.timeline_now == was.timeline_now
+        and identical(row.pattern.timeline, was.pattern.timeline)
         and row.pattern.samples == was.pattern.samples
     }
 }
@@ -119,7 +121,7 @@ fn Watcher.outlook(self) -> Outlook? {
 pub fn Watcher.board(self) -> Board {
   claim result.lines_read == @grouper.tally.lines_read
   claim result.now == @pace.second()
-  claim identical(result.rows, ranking.rows(@grouper.tally, result.now))
+  claim identical(result.rows, ranking.rows(@grouper.tally, result.now, @outlook()))
 
   now = @pace.second()
   outlook = @outlook()
@@ -127,7 +129,7 @@ pub fn Watcher.board(self) -> Board {
   // The clock starts before the last of the existing lines are counted, and --since needs them all.
   is_unsettled = @lookback is not none and outlook is none
   Board {
-    rows: ranking.rows(@grouper.tally, now),
+    rows: ranking.rows(@grouper.tally, now, outlook),
     lines_read: @grouper.tally.lines_read,
     now,
     phase: if is_unsettled { :starting } else { @pace.phase },

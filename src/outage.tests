@@ -1,0 +1,29 @@
+// The logs that the tests of --since share. Times are seconds after noon, when the program starts.
+
+pub const noon_ms = 1_799_236_800_000  // 12:00:00 UTC on 6 January 2027
+
+// The message with its time, so many times in each second from `from` until `to`.
+pub fn flow(message: Str, from: Int, to: Int, rate: Int = 1) -> Text {
+  var text = ""
+  for second in from..to {
+    time = "{Moment.from_ms(noon_ms) + second * 1s}".replace(".000", "")
+    text.add("{time} {message}\n".repeat(rate))
+  }
+
+  text
+}
+
+// A service whose retries jump at 11:52, and whose errors begin at 11:53.
+pub fn service_log(from: Int, to: Int) -> Text {
+  var text = ""
+  for second in from..to {
+    retries = if second >= -480 { 8 } else if second % 5 == 0 { 1 } else { 0 }
+    text.add(flow("INFO user ann logged in", second, second + 1, 20))
+    text.add(flow("WARN retrying call to billing", second, second + 1, retries))
+    if second >= -420 {
+      text.add(flow("ERROR connection to db1 refused", second, second + 1, 2))
+    }
+  }
+
+  text
+}
