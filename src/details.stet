@@ -3,9 +3,10 @@ import extra/term_ui as ui
 import extra/tui { Run, Style }
 import ./cells
 import ./history { Second }
+import ./onset { Onset }
 import ./ranking { Row }
 import ./shape
-import ./trend { Trend }
+import ./trend
 
 // The graph covers five minutes, or as much of them as there's room for.
 const graph_columns = 60
@@ -13,10 +14,14 @@ const graph_column_seconds = 5
 
 const muted = Style { dim: true }
 
-pub fn show(row: Row, now: Second) {
+pub fn show(row: Row, now: Second, onset: Onset?) {
   ui.panel(title(row), height: :fill, padding: (1, 0), () => ui.scroll("details", () => {
     ui.styled_text(cells.pattern_runs(row))
-    ui.text(comparison(row.trend), style: cells.style(row.standing))
+    ui.text(comparison(row), style: cells.style(row.standing))
+    if onset is some(since) and row.began_at() is some(time) {
+      ui.label("Its first line was at {since.clock_text(time)}")
+    }
+
     graph(row, now)
     ui.separator()
     ui.label("Latest lines, the newest first", style: muted)
@@ -40,12 +45,14 @@ fn title(row: Row) -> Text {
   }
 }
 
-fn comparison(of: Trend) -> Text {
+fn comparison(row: Row) -> Text {
+  of = row.trend
   if of.recent.seconds == 0 { return "No rate yet" }
   recent = "{cells.rate(of.recent)}/s in the last {of.recent.seconds} s"
   if not of.has_past() { return "{recent}, with too short a past to compare" }
   ratio = if of.ratio() is none { "" } else { " ({cells.ratio(of)})" }
-  "{recent}, against {cells.rate(of.past)}/s in the {of.past.seconds} s before{ratio}"
+  end = if row.has_fixed_past() { " the onset" } else { "" }
+  "{recent}, against {cells.rate(of.past)}/s in the {of.past.seconds} s before{end}{ratio}"
 }
 
 fn graph(row: Row, now: Second) {

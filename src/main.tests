@@ -284,3 +284,111 @@ test "a pattern that merges with an old one has its fixed past, and isn't new" {
       == ["BURST 1,560 5.0 ×25 ▇▇▇▇▇▇▇▇▇▇▇▇ __ user __ logged in from home", "2 0 - __ started"]
   })
 }
+
+// The fake keyboard is next read when the screen is refreshed.
+fn press(keys: Str) {
+  Stdin.after(0s, keys)
+  wait(1s)
+}
+
+test "the samples page says when a new pattern began, and what an old one is compared with" {
+  Env.arguments = ["--since", "10m", "app.log"]
+  append("app.log", service_log(-1800, 0))
+  Stdin.after(700ms, " ")  // Nothing more is written, so the rates would fall.
+  at_first_live(() => {
+    press("\r")
+    expect screen().contains("against 0.2/s in the 300 s before the onset (×40)")
+    expect not screen().contains("first line") and screen().contains("peak 8.0/s")
+    for key in ["\r", "j", "\r"] { press(key) }
+    expect screen().contains("against 2.0/s in the 300 s before (×1.0)")
+    expect screen().contains("Its first line was at 11:53:00")
+  })
+}
+
+// Expects a line that begins with `start` to be the only new one and to have this time on its page,
+// or else nothing to be new.
+fn check_fire(start: Str, shown: Str?, first: Str = "2027-01-06T11:00:00Z") {
+  Env.arguments = ["--since", "10m", "a.log"]
+  append("a.log", "{first} started\n{start} disk is on fire\n")
+  at_first_live(() => {
+    expect not screen().contains("reach back")
+    expect listed().map(row => row.starts_with("NEW")) == [shown is not none, false]
+    press("\r")
+    if shown is some(time) {
+      expect screen().contains("disk is on fire") and screen().contains("first line was at {time}")
+    }
+  })
+}
+
+test "a line is timed by any of the known forms" {
+  start = each(
+    "2027-01-06 11:55:00,250",
+    "2027/01/06 11:55:00",
+    "2027-01-06T12:55:00.5+01:00",
+    "2027-01-06T06:55:00-0500",
+    "10.0.0.1 - - [06/Jan/2027:13:55:00 +0200]",
+    "7:M 06 Jan 2027 11:55:00.123 #",
+    "Jan  6 11:55:00",
+    "E0106 11:55:00.000123",
+    `{"ts":1799236500.25}`,
+    `{"time":1799236500250}`,
+    "2027-01-06T11:55:00Z expired=2020-01-01T00:00:00Z",
+  )
+  check_fire(start, "11:55:00")
+}
+
+test "and by nothing else" { check_fire(each("2027-02-30 11:55:00", "11:55:00"), none) }
+
+test "a time with no zone is local, and so is the one on the samples page" {
+  Env.vars["TZ"] = "EET-2"
+  (start, shown) =
+    each<(Str, Str?)>(("2027-01-06 13:55:00", "13:55:00"), ("2027-01-06 11:55:00", none))
+  check_fire(start, shown)
+}
+
+test "just after New Year, December is last year's" {
+  Clock.ms = noon_ms - (5 * 24h + 11h + 58m).ms()
+  check_fire("Dec 31 23:58:00", "23:58:00", first: "Dec 31 23:00:00")
+}
+
+fn write_crash(started: Str) {
+  Env.arguments = ["--since", "10m", "a.log"]
+  append(
+    "a.log",
+    """
+      leftover text
+      2027-01-06T{started}Z started
+      2027-01-06T11:49:59Z cache warmed
+      2027-01-06T11:50:00Z ERROR worker crashed
+        at Pool.take
+      2027-01-06T11:51:00Z ERROR worker crashed
+      2027-01-06T13:00:00Z WARN clock ahead
+
+      """,
+  )
+}
+
+test "what has no line before the onset is new, with the most lines first" {
+  Clock.ms += each(0, 900)
+  write_crash("11:45:00")
+  at_first_live(() => {
+    expect listed() == [
+      "NEW 2 0 - __ ERROR worker crashed",
+      "NEW 1 0 - at Pool.take",
+      "NEW 1 0 - __ WARN clock ahead",
+      "1 0 - leftover text",
+      "1 0 ×0 __ started",
+      "1 0 ×0 __ cache warmed",
+    ]
+  })
+}
+
+test "a log that begins a second too late lifts nothing, and gives no first line" {
+  write_crash("11:45:01")
+  at_first_live(() => {
+    expect screen_lines()[..2]
+      == ["LIVE 7 lines in 6 patterns since 11:50:00", "Doesn't reach back: a.log"]
+    press("\r")
+    expect screen().contains("worker crashed") and not screen().contains("first line")
+  })
+}

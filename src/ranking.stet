@@ -40,7 +40,9 @@ pub fn rows(tally: Tally, now: Second, outlook: Outlook? = none) -> List<Row> {
   }
 
   var all = tally.patterns.entry_list().map(entry => row_for(entry.key, entry.value, now, outlook))
-  all.sort_by(row => (Int(row.standing), -weight(row), -row.pattern.count, row.id))
+  all.sort_by(
+    row => (Int(row.standing), -weight(row, outlook is not none), -row.pattern.count, row.id)
+  )
   all
 }
 
@@ -88,6 +90,17 @@ pub fn Row.with_familiar(self, is_familiar: Bool, now: Second) -> Row {
   Row { ..self, pattern: marked, standing: standing_for(marked, @trend, now, @timeline_now) }
 }
 
+pub fn Row.has_fixed_past(self) -> Bool { @timeline_now is not none and @pattern.timeline.is_old }
+
+// The time of its earliest line, if it has begun since the onset.
+pub fn Row.began_at(self) -> Moment? {
+  if @timeline_now is none or @pattern.timeline.is_old {
+    none
+  } else {
+    @pattern.timeline.first?.time
+  }
+}
+
 // For a graph, the lines in each of the last `count` periods of `seconds`.
 pub fn Row.periods(self, now: Second, count: Size, seconds: Size) -> List<Int> {
   match @timeline_now {
@@ -98,11 +111,12 @@ pub fn Row.periods(self, now: Second, count: Size, seconds: Size) -> List<Int> {
 
 // Orders the rows of one standing, the heaviest first: the sharpest burst, the newest pattern and
 // the busiest of the rest. That's over five minutes, so that the list doesn't keep shuffling.
-fn weight(row: Row) -> Int {
+// With --since, patterns are new for the whole run, so it's those with the most lines.
+fn weight(row: Row, has_onset: Bool) -> Int {
   (recent, past) = (row.trend.recent, row.trend.past)
   match row.standing {
     :burst | :familiar_burst => recent.lines * past.seconds / (past.lines + 1)
-    :new => row.id
+    :new => if has_onset { row.pattern.count } else { row.id }
     :usual | :familiar => recent.lines + row.trend.earlier_lines
   }
 }

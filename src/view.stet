@@ -39,7 +39,7 @@ pub fn show(edit state: App) {
   short_logs(state.board.short_logs)
   file_problems()
   if state.shows_details and state.selected_row() is some(row) {
-    details.show(row, state.board.now)
+    details.show(row, state.board.now, state.board.onset)
     if ui.is_pressed(:escape, help: "back") or ui.is_pressed(:enter) { state.shows_details = false }
   } else {
     ui.with_size((room, _) => pattern_list(edit state, room))
