@@ -30,6 +30,7 @@ fn while_reading(scene: fn(), tail_bytes: Size? = none, interval: Duration = 500
   sim.set_max_delay(0ms)  // The seconds are counted by the lines that are written.
   tasks.cancel_when(
     () => {
+      wait(1ms)  // Otherwise the scene and the reads would tie, and either could come first.
       while Watch.board().phase is :starting { wait(1ms) }
       scene()
     },
@@ -194,5 +195,116 @@ test "a steady rate has no seam at the first LIVE, however long the catching up 
         write_tenths(tenth, tenth + 1)
       }
     })
+  }
+}
+
+// A log that has had a steady message since so many seconds before noon. It needs 900 to reach
+// back.
+type Steady { age: Age, rate: Rate, has_times: Bool }
+type Age = Int where 0 <= it <= 1200
+type Rate = Int where 1 <= it <= 6
+type Tail = Int where 0 <= it <= 200_000
+
+fn Steady.lines(self, from: Int, to: Int) -> Text {
+  if @has_times { flow("tick", from, to, @rate) } else { "tick\n".repeat((to - from) * @rate) }
+}
+
+test "a steady message is never a burst, wherever its logs begin" (
+  a: Steady,
+  b: Steady,
+  tail: Tail?,
+) {
+  set_time_limit(120s)
+  append("a.log", a.lines(-a.age, 0))
+  append("b.log", b.lines(-b.age, 0))
+  with Watch = watcher() {
+    while_reading(tail_bytes: tail.map(bytes => Size(bytes)), scene: () => {
+      for second in 0..22 {
+        expect Watch.board().rows.all(row => not row.trend.is_burst())
+        append("a.log", a.lines(second, second + 1))
+        append("b.log", b.lines(second, second + 1))
+        wait(1s)
+      }
+
+      expect Watch.board().rows[0].trend.ratio() == 1.0
+    })
+  }
+}
+
+// With so few words, generated lines often fold and their patterns often merge.
+type Word = ann | bob | cat | dog | error
+type Entry { words: List<Word>, second: Written, is_in_a: Bool }
+type Written = Int where -1000 <= it <= 50
+
+fn Entry.write(self) {
+  message = @words.first_items(6).map(word => "{word}").join(" ")
+  append(if @is_in_a { "a.log" } else { "b.log" }, flow(message, @second, @second + 1))
+}
+
+// Starts at noon, on logs that begin in these seconds, and writes each of `later` a second apart.
+fn board_after(
+  has_onset: Bool,
+  starts: (Int, Int),
+  existing: [Entry],
+  later: [Entry],
+) -> watch.Board {
+  Clock.ms += noon_ms - Clock.now().ms()
+  io.save("a.log", flow("INFO started", starts.0, starts.0 + 1))
+  io.save("b.log", flow("WARN started", starts.1, starts.1 + 1))
+  for entry in existing { entry.write() }
+  with Watch = watcher(has_onset) {
+    while_reading(() => {
+      for entry in later.first_items(25) {
+        entry.write()
+        wait(1s)
+      }
+    })
+
+    Watch.board()
+  }
+}
+
+test "--since changes no count and no pattern, and nothing at all for a short log's" (
+  existing: List<Entry>,
+  later: List<Entry>,
+) {
+  set_time_limit(120s)
+  (since, plain) = (
+    board_after(true, (-900, -899), existing, later),
+    board_after(false, (-900, -899), existing, later),
+  )
+  expect since.short_logs == ["b.log"]
+    and since.now == plain.now
+    and since.rows.size == plain.rows.size
+  for row in since.rows {
+    other = plain.rows.first_where(each => each.id == row.id) else panic("it has no such pattern")
+    expect row.pattern.count == other.pattern.count
+      and row.pattern.template == other.pattern.template
+    if row.pattern.samples.any(sample => sample.source == "b.log") {
+      expect row.standing == other.standing and row.trend == other.trend
+      expect row.periods(since.now, 60, 5) == other.periods(plain.now, 60, 5)
+    }
+  }
+}
+
+test "whatever merges, each line of the 300 seconds is in one fixed past, and isn't in a NEW row" (
+  existing: List<Entry>,
+  later: List<Entry>,
+) {
+  set_time_limit(120s)
+  rows = board_after(true, (-901, -901), existing, later).rows
+  old_rows = rows.filter(row => row.has_fixed_past())
+  expect old_rows.sum(row => row.trend.past.lines)
+    == existing.count(entry => -900 <= entry.second < -600)
+  for row in rows {
+    // The samples are all of a small pattern's lines, and their numbers say which were there first.
+    early = row.pattern.samples.filter(sample => sample.number < existing.size + 2)
+    times = early.map(sample => copy sample.text[11..19])
+    if times.any(time => time < "11:50:00") { expect row.standing is not :new }
+    if row.pattern.count == row.pattern.samples.size {
+      expect row.has_fixed_past() == times.any(time => time < "11:50:00")
+      expect not row.has_fixed_past()
+        or row.trend.past.lines == times.count(time => "11:45:00" <= time < "11:50:00")
+    }
   }
 }
