@@ -77,11 +77,16 @@ spec fn Pattern.lines_in(self, second: Second) -> Int {
 
 spec fn Pattern.was_away(self, second: Int) -> Bool { absence.is_in(second, @away) }
 
+spec fn Line.stamps(self) -> [Stamp] {
+  if @stamp is some(stamp) { [stamp] } else { [] }
+}
+
 pub fn Pattern.new(take alone: Template, first: Line, number: Size) -> Pattern {
   proved require alone == Template.of_line(first.text)
 
   claim result.template == alone and result.originals == [alone]
   claim result.count == 1 and result.arrivals == [first.arrival] and not result.is_familiar
+  claim result.timeline.stamps == first.stamps()
   claim result.away == if first.absence is some(away) { [away] } else { [] }
 
   var lines = History.new()
@@ -107,6 +112,7 @@ pub fn Pattern.add(edit self, alone: Template, line: Line, number: Size) {
 
   claim @template == old @template and @originals == old @originals + [alone]
   claim @count == old @count + 1 and @arrivals == old @arrivals + [line.arrival]
+  claim @timeline.stamps == old @timeline.stamps + line.stamps()
 
   // A line is in the rate of the second that it arrived in, unless it had piled up.
   claim match line.arrival {
@@ -161,6 +167,7 @@ pub fn Pattern.absorb(edit self, other: Pattern) {
   }
 
   claim @away == old @away + other.away
+  claim @timeline.stamps == old @timeline.stamps + other.timeline.stamps
 
   // A merge never makes lines familiar that the user hasn't marked.
   claim @is_familiar == (old @is_familiar and other.is_familiar)

@@ -23,8 +23,23 @@ pub data Row {
 pub fn rows(tally: Tally, now: Second, outlook: Outlook? = none) -> List<Row> {
   claim result.size == tally.patterns.size
   claim result.sum(row => row.pattern.count) == tally.lines_read
-  claim every row in result { row.trend == row.pattern.trend(now) }
   claim every row in result { identical(tally.patterns.get(row.id), some(row.pattern)) }
+
+  // Without --since, or with a line from a short log, a row doesn't go by its timeline.
+  claim every row in result {
+    if outlook is some(since) and row.pattern.timeline.reaches_back(since) {
+      row.timeline_now == since.now and row.trend == row.pattern.trend_since(since)
+    } else {
+      row.timeline_now is none and row.trend == row.pattern.trend(now)
+    }
+  }
+
+  // Nothing that was there before the onset is ever called new.
+  claim every row in result {
+    if row.standing is :new {
+      every stamp in row.pattern.timeline.stamps { stamp.era is :after(_) }
+    }
+  }
 
   // A row is tagged as a burst or as new just when it is one.
   claim every row in result {
@@ -49,8 +64,9 @@ pub fn rows(tally: Tally, now: Second, outlook: Outlook? = none) -> List<Row> {
 spec fn needs_attention(row: Row, now: Second) -> Bool {
   row.trend.is_burst()
     or (not row.pattern.is_familiar
-      and row.pattern.first_seen is some(second)
-      and now < second + 60)
+      and not row.pattern.timeline.is_old
+      and (row.timeline_now is not none
+        or (row.pattern.first_seen is some(second) and now < second + 60)))
 }
 
 fn row_for(id: Id, pattern: Frozen<Pattern>, now: Second, outlook: Outlook?) -> Row {

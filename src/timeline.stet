@@ -28,6 +28,18 @@ pub fn second_of(time: Moment) -> Second { max(time.seconds(), 0) }
 // The stamp of a line that's read before the first LIVE, at `now`. It has no `time` if it's before
 // its file's first.
 pub fn Stamp.written(source: Size, time: Moment?, onset: Moment, now: Moment) -> Stamp {
+  claim result.source == source
+  claim (result.era is :just_before) == (time is some(at) and onset - 300s <= at < onset)
+  claim (result.era is :after(_)) == (time is some(at) and at >= onset)
+
+  // A line with no time, or from the future, is in no rate. Any other is, unless it's too old.
+  claim result.second
+    == if time is some(at) and at <= now and second_of(at) + 310 >= second_of(now) {
+      some(second_of(at))
+    } else {
+      none
+    }
+
   written = time else return Stamp { source, era: :long_before, second: none }
   second = second_of(written)
   era: Era = if written >= onset {
@@ -44,17 +56,50 @@ pub fn Stamp.written(source: Size, time: Moment?, onset: Moment, now: Moment) ->
 }
 
 // `is_old` says that it has a line before the onset. `first` is its earliest line that isn't.
+// `stamps` is only there for the claims.
 pub type Timeline {
   pub readonly sources: List<Size> = [],
   pub readonly is_old: Bool = false,
   pub readonly past_lines: Size = 0,
   pub readonly first: Start? = none,
   pub readonly history: History = History.new(),
+  pub readonly stamps: ProofOnly<List<Stamp>> = proof_only([]),
+}
+  claim @past_lines == @stamps.count(stamp => stamp.era is :just_before)
+  claim @is_old == @stamps.any(stamp => stamp.era is not :after(_))
+  claim every source: Size {
+    @sources.has(source) == @stamps.any(stamp => stamp.source == source)
+  }
+
+  // Its history has its own lines and no others, as far back as 310 seconds before the latest.
+  claim every from: Int, to: Int, away: List<Absence> {
+    if has_none_after(@stamps, from + 310) {
+      @history.total_between(from, to, away) == count_between(@stamps, from, to, away)
+    }
+  }
+
+spec fn count_between(stamps: [Stamp], from: Int, to: Int, away: [Absence]) -> Int {
+  stamps.count(stamp => {
+    stamp.second is some(second) and from <= second < to and not absence.is_in(second, away)
+  })
 }
 
-pub fn Timeline.new() -> Timeline { Timeline {} }
+spec fn has_none_after(stamps: [Stamp], now: Int) -> Bool {
+  every stamp in stamps {
+    if stamp.second is some(second) { second <= now }
+  }
+}
+
+pub fn Timeline.new() -> Timeline {
+  claim result.stamps == []
+
+  Timeline {}
+}
 
 pub fn Timeline.add(edit self, stamp: Stamp) {
+  claim @stamps == old @stamps + [stamp]
+
+  @stamps = proof_only(@stamps + [stamp])
   @sources.push_unique(stamp.source)
   if stamp.era is :after(start) { @first = earlier(@first, start) } else { @is_old = true }
   if stamp.era is :just_before { @past_lines += 1 }
@@ -62,7 +107,10 @@ pub fn Timeline.add(edit self, stamp: Stamp) {
 }
 
 pub fn Timeline.merge(edit self, other: Timeline) {
-  for source in other.sources { @sources.push_unique(source) }
+  claim @stamps == old @stamps + other.stamps
+
+  @stamps = proof_only(@stamps + other.stamps)
+  @sources.append(other.sources.filter(source => not @sources.has(source)))
   @is_old = @is_old or other.is_old
   @past_lines += other.past_lines
   if other.first is some(start) { @first = earlier(@first, start) }
@@ -76,6 +124,8 @@ fn earlier(first: Start?, other: Start) -> Start {
 
 // Whether a pattern is judged by this timeline, which it isn't if it has a line from a short log.
 pub fn Timeline.reaches_back(self, outlook: Outlook) -> Bool {
+  claim result == every stamp in @stamps { not outlook.short.sources.has(stamp.source) }
+
   not @sources.any(source => outlook.short.sources.has(source))
 }
 
@@ -86,6 +136,16 @@ pub fn Outlook.seconds_of(self, away: Absence) -> Absence {
 
 // An old pattern has its fixed past, and a new one has the usual moving past, less `away`.
 pub fn Timeline.trend(self, now: Second, away: [Absence]) -> Trend {
+  claim if @stamps.any(stamp => stamp.era is not :after(_)) {
+    result.past.seconds == 300
+      and result.past.lines == @stamps.count(stamp => stamp.era is :just_before)
+  }
+
+  claim result.recent.seconds == min(now, 10)
+  claim if has_none_after(@stamps, now) {
+    result.recent.lines == count_between(@stamps, now - 10, now, [])
+  }
+
   if not @is_old {
     return trend.of(@history, @first?.second else now, now, away)
   }

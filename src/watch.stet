@@ -93,6 +93,8 @@ pub fn Watcher.after_read(
 
 // Returns a stamp for each of the batch's lines, or none at all without --since.
 pub fn Watcher.stamps(edit self, batch: Batch, arrival: Arrival, now: Moment) -> List<Stamp> {
+  claim if old @lookback is none { result.is_empty() }
+
   edit lookback = @lookback else return []
   lookback.stamps(batch, arrival, now, @pace.watched)
 }
@@ -195,6 +197,11 @@ fn count_round(round: Round) -> Bool {
   }
 
   claim Watch.after_read.calls.size == 1
+
+  // Only the watch stamps a line, so none has a stamp without --since.
+  claim before Watch.add_line(line) {
+    if line.stamp is some(stamp) { last Watch.stamps returned given and given.has(stamp) }
+  }
 
   round_arrival = Watch.after_read(Clock.monotonic(), round.is_caught_up, round.sources)
   read_at = Clock.now()
