@@ -40,19 +40,22 @@ fn free_text(line_count: Size) -> Text {
   text
 }
 
-fn main() {
-  program = settings.program("PROGRAM") else panic("PROGRAM isn't set")
-  options = exec.Start {
+fn on_terminal() -> exec.Start {
+  exec.Start {
     input: :terminal,
     output: :terminal,
     rows: 24,
     columns: 80,
     input_permit: exec.any_input(),
   }
+}
 
+fn follow_floods() {
+  program = settings.program("PROGRAM") else panic("PROGRAM isn't set")
   io.append_lines("app.log", "user ann logged in\n")
   io.save("old.gz", concat([[0x1f, 0x8b], "packed\n".repeat(1_600_000)]))
-  :started(child) = exec.start("{program} app.log old.gz", options) else panic("it didn't start")
+  :started(child) =
+    exec.start("{program} app.log old.gz", on_terminal()) else panic("it didn't start")
   terminal = Exec.stream(child, :input) else panic("it has no terminal")
   var screen = tui.Pane.new(80, 24, 0)
   wait_for(terminal, edit screen, "1 line")
@@ -87,4 +90,36 @@ fn main() {
   // Read to the end, since it can't end while the terminal's buffer is full.
   while tasks.limit_waits(60s, () => terminal.next()) is not none {}
   if not exec.wait_for_end(child) is :exited(0) { panic("it didn't end cleanly") }
+}
+
+// The onset is as far back as it can be, in a rotated log of 450,000 lines.
+fn look_back_a_day() {
+  program = Env.get("PROGRAM") else panic("PROGRAM isn't set")
+  now = Clock.now()
+  var older = "", newer = ""
+  for ago in reverse 0..90_000 {
+    edit log = if ago >= 40_000 { older } else { newer }
+    time = now - ago * 1s
+    log.add("{time} INFO user ann logged in\n".repeat(5))
+    if ago < 3600 { log.add("{time} ERROR connection refused\n") }
+  }
+
+  io.save("day.log.1", older)
+  io.save("day.log", newer)
+
+  // The command from `settings.program` can't be given an option.
+  command = exec.any_program(program, ["--since", "24h", "day.log", "day.log.1"])
+  :started(child) = exec.start(command, on_terminal()) else panic("it didn't start")
+  terminal = Exec.stream(child, :input) else panic("it has no terminal")
+  var screen = tui.Pane.new(80, 24, 0)
+  wait_for(terminal, edit screen, "LIVE  453,600 lines in 2 patterns  1 new  since ")
+  wait_for(terminal, edit screen, "NEW     3,600")
+  terminal.add("q".bytes)
+  while tasks.limit_waits(60s, () => terminal.next()) is not none {}
+  if not exec.wait_for_end(child) is :exited(0) { panic("it didn't end cleanly") }
+}
+
+fn main() {
+  follow_floods()
+  look_back_a_day()
 }
