@@ -71,3 +71,16 @@ test "two merged timelines agree with a list of every line's time" (lines: List<
   expect found.recent == Rate { lines: times.count(time => 590 <= time < 600), seconds: 10 }
   expect merged.sources.has(1) == lines.any(line => not line.is_in_first)
 }
+
+test "an absence keeps all of its time, wherever in a second the clock started" (ms: u16, at: u16) {
+  live_at = read_at() + ms * 1ms
+  watched = at * 1ms
+  outlook = Outlook {
+    start: second_of(live_at),
+    now: 0,
+    short: ShortLogs { logs: [], sources: Set() },
+  }
+
+  away = outlook.seconds_of(Absence { first: watched.seconds(), last: watched.seconds() })
+  expect away.first <= second_of(live_at + watched) <= away.last and away.last - away.first <= 1
+}
