@@ -1,8 +1,8 @@
 # Notes
 
 ## Open questions
-- **Is a log short if the start's reading left part of a file out?** Taken as yes, though the ticket doesn't list it. That's a file whose reads fail partway until the first LIVE, or that's rewritten before it has been read to its end. Otherwise its patterns' fixed past would lack lines, and a steady message would be a burst for the whole run, against rule 4.
-- **What if a steady message has no times, in a file that has only a few?** Taken as the ticket words it: each line gets the time of the last that had one. After a dated banner and nothing else, the log reaches back and the fixed past is empty, so the message is a burst. The alternative is to call a log short if its times are far apart, but so are a quiet log's.
+- **With errors first, may a quiet error be above a burst or a new pattern?** The ticket's three groups say so, but rule 5 forbids it, and the ticket doesn't name that rule. Taken as no: the lifted rows (BURST, NEW and burst) stay on top, with their errors and warnings first, and the untagged rows follow, with theirs first. So with --since, where NEW lasts the whole run, many NEW rows can keep an old, quiet error down until they're marked familiar.
+- **May e reorder a frozen view?** The ticket says "at once", but rule 6 holds the screen still, and the ticket doesn't name that rule. Taken as no: like f, it's noted, and the key help changes, but no row moves until the view is resumed.
 
 ## Rules that must always hold
 1. The patterns' counts add up to the number of complete lines read, even when patterns merge.
@@ -15,12 +15,16 @@
 8. With --since, an old pattern's fixed past is exactly its own lines in the 300 seconds before the onset, through every merge, and a pattern with a line before the onset is never NEW.
 9. --since changes no count and no pattern, and memory doesn't grow with how far back the onset is.
 10. Within README.md's limits, a message that has been steady throughout is never a burst with --since, wherever its logs begin.
+11. Pressing e changes only the order: no row is lost or shown twice, and no count, rate or tag changes.
+12. A failed request is never counted in one pattern with a line that isn't one, such as a request that succeeded.
 
 ## Other rules
 Patterns
 - A pattern always keeps more than half of each line's words. A line joins one at once if they share two thirds of the words of whichever has fewer. Between a half and two thirds, it joins only when it's that much like four patterns. So short messages behind a long common prefix, as in JSON logs with many keys, fold together unless their levels differ.
-- A word with a digit in it is a blank from the start, and doesn't count as a word. So a status of 200 and one of 500 don't separate two lines.
-- Lines fold only if they name the same levels (debug, info, warning, error and their usual synonyms, in any case). Errors are red and warnings yellow.
+- A word with a digit in it is a blank from the start, and doesn't count as a word. So a status of 200 and one of 404 don't separate two lines.
+- Lines fold only if they name the same levels (debug, info, warning, error and their usual synonyms, in any case). A pattern is red if its first level is an error, and yellow if that's a warning.
+- A failed request has, in a row: `HTTP/`, one or more digits and dots, `"` or `\"`, one space, three digits from 500 to 599, and a space or the line's end. It's red whatever other levels it names, though those still keep failed requests apart from each other. Other statuses are no level.
+- All of that, with the last space, has to be in the first 4,096 bytes. Where a longer line is cut isn't its end.
 - The levels are the names in src/level.stet, klog's `E0106 12:00:01`, Android's `E/Tag:`, syslog's `<3>`, a number under the JSON key `"level"`, read as syslog's (0 to 7) or pino's (10 to 60), and MongoDB's and Redis's.
 - In a line that begins `{"t":{"$date":`, as MongoDB's do, the first `"s"` key is a level: F and E are errors, W is a warning, I is info, and D or D1 to D5 is debug.
 - In a line that begins like Redis's `7:M 06 Jan 2027 06:00:01.123 # `, with the role M, S, C or X, the mark is a level: `#` is a warning, `*` is info, and `-` and `.` are debug.
@@ -43,6 +47,8 @@ Rates
 
 The list
 - The sharpest burst comes first, then the newest pattern (with --since, the NEW one with the most lines), and the rest go by their lines in the last five minutes. It's refreshed twice a second.
+- With errors first, the red rows come first, then the yellow and then the rest, among the lifted rows and again among the untagged ones. Each group keeps the usual order, and so do the fam. rows at the bottom. A familiar pattern's burst is a lifted row.
+- e also works while the list is empty. Like f, it refreshes a live list, so lines that came since the last refresh show with it.
 - The cursor follows its pattern, except on the top row, and after f has sent its pattern down.
 - Right scrolls on past the end of the longest pattern.
 - In a frozen view, f changes a row's mark but not its place. The count of lines since and the line about unreadable files stay live.
@@ -71,10 +77,12 @@ Times in lines
 - Any of them may have a fraction. A day beside a month's name may have one digit. Color codes are ignored, and a number that's part of a longer one doesn't count.
 - No zone means local time. An impossible date or time is passed over, and so is a local one that the clocks skipped. Of one that they showed twice, it's the one nearer to the line before, unless that's still to come.
 - A line with no time takes that of the line before it in its file. Those before a file's first time count as before the onset, and are in no rate and no fixed past.
+- That's so however few of a file's lines have times. After a dated banner and nothing else, the log reaches back and the fixed past is empty, so a steady message is a burst.
 - A line whose time is later than its reading is in no rate, and counts as after the onset.
 
 Short logs
 - Names are compared as they're typed, so `./app.log` and `app.log.1` are two logs. A short log is named by its shortest name, and the first on the command line is the one that's shown.
 - A name "can't be read at the start" if that's so at the first look, or at the last before the first LIVE.
+- A log is also short if the start's reading left part of one of its files out: its reads failed partway until the first LIVE, or it was rewritten before it had been read to its end.
 - A file that several logs' names lead to is in each of them.
 - Which logs are short is settled at the first LIVE. A pattern goes back to what it would be without --since as soon as it gets a line from one, even later or by a merge.
