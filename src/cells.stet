@@ -37,10 +37,10 @@ pub fn pattern_runs(row: Row) -> List<Run> {
     return [Run { text: "(empty line)", style: Style { dim: true } }]
   }
 
-  color: Color = match row.pattern.template.levels.first() {
-    some(:error) => :red
-    some(:warning) => :yellow
-    else => :usual
+  color: Color = match row.urgency() {
+    :error => :red
+    :warning => :yellow
+    :ordinary => :usual
   }
 
   dim = row.pattern.is_familiar

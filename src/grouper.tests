@@ -172,3 +172,20 @@ test "a line follows its pattern into a merge, though another has come to cover 
   expect grouper.place_text("a b c d e f g h x") == 0 and grouper.tally.current_id(1) == 0
   expect grouper.place_text(line) == 0
 }
+
+type Request { words: List<Word>, has_failed: Bool }
+
+test "whatever words they have, failed requests share no pattern with others" (
+  requests: List<Request>,
+) {
+  var grouper = Grouper.new(), failed = List<Id>(), served = List<Id>()
+  for request in requests {
+    path = request.words.first_items(6).map(word => "{word}").join("/")
+    edit ids = if request.has_failed { failed } else { served }
+    status = if request.has_failed { 503 } else { 200 }
+    ids.push(grouper.place_text("\"GET /{path} HTTP/1.1\" {status} 12"))
+  }
+
+  with_failures = Set.of(failed.map(id => grouper.tally.current_id(id)))
+  expect not served.any(id => with_failures.has(grouper.tally.current_id(id)))
+}

@@ -2,15 +2,30 @@
 //
 // It reads the line and not its shape, where `app.ERROR` is one word and `local0.err` is a blank.
 
-pub type Level = debug | info | warning | error
+// A failed request is an error with a level of its own. Otherwise it would fold with a request that
+// succeeded and has a word like `error` in it.
+pub type Level = debug | info | warning | error | failed_request
+
+// What a line's levels come to, from the most urgent to the least.
+pub type Urgency = error | warning | ordinary
+
+pub fn urgency_of(levels: [Level]) -> Urgency {
+  match levels.first() {
+    some(:failed_request | :error) => :error
+    some(:warning) => :warning
+    some(:info | :debug) | none => :ordinary
+  }
+}
 
 const name_bytes = ascii_set_where(c => c is 'a'..='z' | 'A'..='Z' | '0'..='9' | '_')
 
 const longest_name = 9
 
-// Returns the levels in the order that they're named. The line must have no color codes.
+// Returns the levels in the order that they're named, except that a failed request comes first. The
+// line must have no color codes.
 pub fn named_in(line: Str) -> List<Level> {
   var levels = List<Level>(), start = 0
+  if is_failed_request(line.bytes) { levels.push(:failed_request) }
   if of_redis_header(line.bytes) is some(level) { levels.push(level) }
   mongo_at = mongo_level_at(line.bytes)
   while start < line.size {
@@ -28,6 +43,29 @@ pub fn named_in(line: Str) -> List<Level> {
   }
 
   levels
+}
+
+// An access log has the status after the quoted request, as in `"GET / HTTP/1.1" 503 512`.
+fn is_failed_request(line: [u8]) -> Bool {
+  var rest = line
+  while rest.cut_bytes("HTTP/") is (_, some(after)) {
+    if from_status(after)
+        is some(['5', '0'..='9', '0'..='9'] | ['5', '0'..='9', '0'..='9', ' ', ..]) {
+      return true
+    }
+
+    rest = after
+  }
+
+  false
+}
+
+// Takes what follows `HTTP/`, and skips to the status. JSON puts a backslash before the quote.
+fn from_status(text: [u8]) -> [u8]? {
+  version_end = text.skip(0, ascii_set("0123456789."))
+  if version_end == 0 { return none }
+  rest = text[version_end..]
+  rest.strip_prefix(`" `) else rest.strip_prefix(`\" `)
 }
 
 fn of_word(before: [u8], word: [u8], after: [u8]) -> Level? {

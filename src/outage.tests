@@ -1,4 +1,4 @@
-// The logs that the tests of --since share. Times are seconds after noon, when the program starts.
+// The logs that several tests share. Times are seconds after noon, when the program starts.
 
 pub const noon_ms = 1_799_236_800_000  // 12:00:00 UTC on 6 January 2027
 
@@ -26,4 +26,11 @@ pub fn service_log(from: Int, to: Int) -> Text {
   }
 
   text
+}
+
+// A line of an access log, without its line break.
+pub fn request(status: Int, second: Int = -300) -> Text {
+  time = "{Moment.from_ms(noon_ms) + second * 1s}"
+  "10.1.2.3 - - [06/Jan/2027:{time[11..19]} +0000] "
+    + "\"GET /api/orders/17 HTTP/1.1\" {status} 512 \"-\" \"curl/8.1\""
 }

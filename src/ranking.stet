@@ -1,5 +1,6 @@
 // Puts the patterns in the order that they deserve attention.
 import ./history { Second }
+import ./level { Urgency }
 import ./pattern { Pattern }
 import ./tally { Id, Tally }
 import ./timeline { Outlook }
@@ -105,6 +106,8 @@ pub fn Row.with_familiar(self, is_familiar: Bool, now: Second) -> Row {
   marked.edit_value(each => each.is_familiar = is_familiar)
   Row { ..self, pattern: marked, standing: standing_for(marked, @trend, now, @timeline_now) }
 }
+
+pub fn Row.urgency(self) -> Urgency { level.urgency_of(@pattern.template.levels) }
 
 pub fn Row.has_fixed_past(self) -> Bool { @timeline_now is not none and @pattern.timeline.is_old }
 

@@ -71,6 +71,14 @@ test "an error is kept apart when its level is a number, a letter or part of a n
     is none
 }
 
+test "a failed request folds with another, but not with one that only names an error" {
+  failed = `"GET /api/orders HTTP/1.1" 503 12`
+  colored = "\"\x1b[35mGET /api/orders HTTP/1.1\x1b[0m\" \x1b[91m500\x1b[0m 12"
+  expect folded([failed, colored]) == `"GET /api/orders HTTP/_" _`
+  expect folded([failed, `"GET /api/error HTTP/1.1" 200 12`]) is none
+  expect folded([failed, `ERROR "GET /api/orders HTTP/1.1" 200 12`]) is none
+}
+
 test "lines without words fold only with each other" {
   expect folded(["", "12:00 17"]) == "_"
   expect folded(["", "word"]) is none

@@ -1,6 +1,8 @@
 // A Session runs the view with no terminal, and the tests stand in for the task that reads.
+import random
 import tasks
 import ./follow { Source }
+import ./outage { request }
 import ./pattern { Line }
 import ./watch { Watcher }
 
@@ -51,6 +53,18 @@ fn Screen.shows(self, text: Str) -> Bool { @rows().any(row => row.contains(text)
 
 fn Screen.is_on(self, text: Str) -> Bool { ui.highlighted_text(@frame).contains(text) }
 
+// The list's COUNT column, from the top.
+fn Screen.counts(self) -> List<Int> {
+  rows = @rows()
+  listed = rows[2..].split_where(row => row.starts_with("─"))[0]
+  listed.map(row => row.words().filter_map(word => word.to_int())[0])
+}
+
+fn Screen.colors_of(self, word: Str) -> List<tui.Color> {
+  runs = @frame.runs().flat_map(row => copy row)
+  runs.filter(run => run.text.contains(word)).map(run => run.style.color)
+}
+
 test "the list shows each pattern's count and blanks, with a new one on top" {
   var screen = open(["user ann logged in", "user bob logged in", ""])
   screen.pass(1, ["disk 3 is full"])
@@ -92,9 +106,7 @@ test "a pattern has the color of the first level that it names" {
     ("WARN disk had an error", tui.Color.yellow),
     ("INFO disk had no error", tui.Color.usual),
   )
-  runs = open([line]).frame.runs().flat_map(row => copy row)
-  colors = runs.filter(run => run.text.contains("disk")).map(run => run.style.color)
-  expect colors == [color, color]  // It's in the list, and again below it.
+  expect open([line]).colors_of("disk") == [color, color]  // It's in the list, and again below it.
 }
 
 test "a narrow screen leaves out the rates" {
@@ -307,4 +319,36 @@ test "MongoDB's fatal lines and Redis's warnings have their own patterns and col
   expect screen.shows("4 lines in 4 patterns")
   expect screen.state.board.rows.map(row => cells.pattern_runs(row)[0].style.color)
     == [:usual, :red, :usual, :yellow]
+}
+
+test "a failed request is red" {
+  line = each(
+    `"GET /a HTTP/2.0" 599`,
+    `"GET /a HTTP/2" 500 12`,
+    `INFO: 10.0.0.1:4711 - "GET /a HTTP/1.1" 502 Bad Gateway`,
+    `{"log":"\"GET /a HTTP/1.1\" 503 12\n","stream":"stdout"}`,
+  )
+  expect open([line]).colors_of("GET") == [:red, :red]
+}
+
+test "any other request has the usual color" {
+  line = each(
+    `"GET /a HTTP/1.1" 200 503`,
+    `"GET /a HTTP/1.1" 499 12`,
+    `"GET /a HTTP/1.1" 600 12`,
+    `"GET /a HTTP/1.1" 5030 12`,
+    "GET /a status 503",
+  )
+  expect open([line]).colors_of("GET") == [:usual, :usual]
+}
+
+test "an access log's failed requests are a pattern of their own" (seed: u8) {
+  var lines = [(200, 100), (404, 10), (500, 3), (503, 4)].flat_map(
+    ((status, count)) => List.filled(count, request(status))
+  )
+  var rng = random.new(seed)
+  rng.shuffle(edit lines)
+  screen = open(lines.map(line => line[..]))
+  expect screen.rows()[0] == "LIVE 117 lines in 2 patterns"
+  expect screen.counts() == [110, 7] and screen.colors_of("GET")[..2] == [:usual, :red]
 }
