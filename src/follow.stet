@@ -6,7 +6,7 @@ import io
 import unix { FileInfo }
 import ./absence { Absence }
 import ./compression { is_compressed }
-import ./lines { Splitter }
+import ./lines { Kept, Splitter }
 import ./pace
 
 // Each file gets a read of this size in turn, so that a flood in one doesn't starve the others.
@@ -29,7 +29,7 @@ pub data Batch {
   source: Text,
   file: FileId,
   offset: Size,
-  lines: List<Text>,
+  lines: List<Kept>,
   ending: Ending,
   is_piled_up: Bool,
   absence: Absence? = none,
@@ -381,7 +381,7 @@ fn Place.is_in_compressed(self, bytes: [u8]) -> Bool {
 
 // Takes what the file now has from the overlap's start on, and returns the lines that it completes.
 // If the file was emptied or rewritten, it goes back to the start and returns none.
-fn Place.advance(edit self, bytes: [u8]) -> List<Text>? {
+fn Place.advance(edit self, bytes: [u8]) -> List<Kept>? {
   claim (result is not none) == bytes.starts_with(old @overlap)
 
   // Each new line break gives one line, apart from the end of a line that --tail cut into.

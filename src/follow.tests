@@ -11,7 +11,7 @@ fn Follower.drain(edit self) -> List<Text> {
   var lines = List<Text>()
   loop {
     round = @poll(Clock.monotonic(), 0s)
-    for batch in round.batches { lines.extend(batch.lines) }
+    for batch in round.batches { lines.append(batch.lines.map(line => copy line.text)) }
     if round.is_caught_up { return lines }
   }
 }
@@ -42,7 +42,7 @@ test "a flood in one file doesn't hold up another" {
   append("b.log", "quiet\n")
   var follower = Follower.new(["a.log", "b.log"])
   round = follower.poll(Clock.monotonic(), 0s)
-  expect not round.is_caught_up and round.batches[1].lines == ["quiet"]
+  expect not round.is_caught_up and round.batches[1].lines.map(line => line.text) == ["quiet"]
   expect round.batches[0].lines.size + follower.drain().size == 30_000
 }
 

@@ -30,7 +30,7 @@ pub fn Grouper.new() -> Grouper { Grouper {} }
 pub fn Grouper.add_line(edit self, line: Line) {
   claim @tally.lines_read == old @tally.lines_read + 1
 
-  _ = @place(Template.of_line(line.text), line)
+  _ = @place(line.template(), line)
 }
 
 pub fn Grouper.set_familiar(edit self, id: Id, is_familiar: Bool) {
@@ -39,7 +39,7 @@ pub fn Grouper.set_familiar(edit self, id: Id, is_familiar: Bool) {
 
 // Counts a line in the pattern that suits it best, or else in a new one, and returns that pattern.
 fn Grouper.place(edit self, take alone: Template, line: Line) -> Id {
-  proved require alone == Template.of_line(line.text)
+  proved require alone == line.template()
 
   claim @tally.lines_read == old @tally.lines_read + 1
 

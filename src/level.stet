@@ -22,10 +22,10 @@ const name_bytes = ascii_set_where(c => c is 'a'..='z' | 'A'..='Z' | '0'..='9' |
 const longest_name = 9
 
 // Returns the levels in the order that they're named, except that a failed request comes first. The
-// line must have no color codes.
-pub fn named_in(line: Str) -> List<Level> {
+// line must have no color codes. `is_cut` says that it's only the start of a longer one.
+pub fn named_in(line: Str, is_cut: Bool = false) -> List<Level> {
   var levels = List<Level>(), start = 0
-  if is_failed_request(line.bytes) { levels.push(:failed_request) }
+  if is_failed_request(line.bytes, is_cut) { levels.push(:failed_request) }
   if of_redis_header(line.bytes) is some(level) { levels.push(level) }
   mongo_at = mongo_level_at(line.bytes)
   while start < line.size {
@@ -46,15 +46,14 @@ pub fn named_in(line: Str) -> List<Level> {
 }
 
 // An access log has the status after the quoted request, as in `"GET / HTTP/1.1" 503 512`.
-fn is_failed_request(line: [u8]) -> Bool {
+fn is_failed_request(line: [u8], is_cut: Bool) -> Bool {
   var rest = line
   while rest.cut_bytes("HTTP/") is (_, some(after)) {
-    if from_status(after)
-        is some(['5', '0'..='9', '0'..='9'] | ['5', '0'..='9', '0'..='9', ' ', ..]) {
-      return true
+    match from_status(after) {
+      some(['5', '0'..='9', '0'..='9', ' ', ..]) => return true
+      some(['5', '0'..='9', '0'..='9']) => return not is_cut  // The number may go on after a cut.
+      else => rest = after
     }
-
-    rest = after
   }
 
   false

@@ -1,6 +1,8 @@
+fn Splitter.texts(edit self, chunk: [u8]) -> List<Text> { @push(chunk).map(line => copy line.text) }
+
 fn split(chunks: [Text]) -> List<Text> {
   var splitter = Splitter.new()
-  chunks.flat_map(chunk => splitter.push(chunk))
+  chunks.flat_map(chunk => splitter.texts(chunk))
 }
 
 test "half a line waits for the rest" {
@@ -10,7 +12,7 @@ test "half a line waits for the rest" {
 
 test "a line that isn't UTF-8 still counts" {
   var splitter = Splitter.new()
-  expect splitter.push([u8('a'), 0xff, '\n']) == ["a\u{fffd}"]
+  expect splitter.texts([u8('a'), 0xff, '\n']) == ["a\u{fffd}"]
 }
 
 test "a very long line is one line, and is cut between characters" {
@@ -19,6 +21,13 @@ test "a very long line is one line, and is cut between characters" {
 
 test "just the first 4,096 bytes of a line are kept" {
   expect split(["x".repeat(4000), "x".repeat(97), "\n"]) == ["x".repeat(4096)]
+}
+
+test "a line is cut just when it has over 4,096 bytes before its line break" {
+  size = each(4094..4100)
+  var splitter = Splitter.new()
+  expect splitter.push("x".repeat(size) + each("\n", "\r\n"))
+    == [Kept { text: "x".repeat(min(size, 4096)), is_cut: size > 4096 }]
 }
 
 type Piece = letter | accent | line_break
@@ -34,7 +43,7 @@ test "it doesn't matter where a read ends" (pieces: List<Piece>, size: u8) {
   }
 
   var splitter = Splitter.new(), lines = List<Text>()
-  for chunk in text.bytes.chunks(size % 7 + 1) { lines.append(splitter.push(chunk)) }
+  for chunk in text.bytes.chunks(size % 7 + 1) { lines.append(splitter.texts(chunk)) }
   parts = text.split('\n').list()
   expect lines == parts[..parts.size - 1].map(part => "{part}")
 }
@@ -47,6 +56,6 @@ test "no hole before a line hides any of it" (lines: List<(u16, Text)>, size: u1
   }
 
   var splitter = Splitter.new(), found = List<Text>()
-  for chunk in text.bytes.chunks(Int(size) + 100) { found.append(splitter.push(chunk)) }
+  for chunk in text.bytes.chunks(Int(size) + 100) { found.append(splitter.texts(chunk)) }
   expect found == written
 }

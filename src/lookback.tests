@@ -163,7 +163,7 @@ test "nothing is lifted, and it isn't LIVE, until the last existing line has bee
   with Watch = watcher() {
     arrival = Watch.after_read(Clock.monotonic(), round.is_caught_up, round.sources)
     for at, stamp in Watch.stamps(round.batches[0], arrival, Clock.now()) {
-      Watch.add_line(pattern.Line { text: round.batches[0].lines[at], arrival, stamp })
+      Watch.add_line(pattern.Line { text: round.batches[0].lines[at].text, arrival, stamp })
       expect Watch.board().phase is :starting and not summary().has("NEW - fresh")
     }
 

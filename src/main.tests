@@ -392,3 +392,23 @@ test "a log that begins a second too late lifts nothing, and gives no first line
     expect screen().contains("worker crashed") and not screen().contains("first line")
   })
 }
+
+test "a request has failed only if its line's first 4,096 bytes say so" {
+  (size, ending, has_failed) = each(
+    (4095, " 12", true),
+    (4095, "\r", true),
+    (4096, "", true),
+    (4096, "\r", true),
+    (4095, "é", false),
+    (4096, "0 12", false),
+    (4096, " 12", false),
+    (4096, "\r\r", false),
+    (4097, "", false),
+  )
+  line = `"GET /a HTTP/1.1" 503`
+  append("a.log", "{line}\n{line.pad_start(size)}{ending}\n")
+  while_running(() => {
+    expect screen()
+      .contains(if has_failed { "2 lines in 1 pattern" } else { "2 lines in 2 patterns" })
+  })
+}

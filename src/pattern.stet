@@ -9,14 +9,18 @@ import ./trend { Trend }
 const max_samples = 5
 
 // A complete line, the file that it's from, and when it came. It has an `absence` if it piled up
-// while that file was away, and a `stamp` if --since is given.
+// while that file was away, and a `stamp` if --since is given. If it `is_cut`, `text` is only its
+// start.
 pub data Line {
   text: Str,
+  is_cut: Bool = false,
   source: Str = "",
   arrival: Arrival,
   absence: Absence? = none,
   stamp: Stamp? = none,
 }
+
+pub fn Line.template(self) -> Template { Template.of_line(@text, @is_cut) }
 
 // `number` is how many lines were read before this one.
 pub data Sample { number: Size, source: Text, text: Text }
@@ -82,7 +86,7 @@ spec fn Line.stamps(self) -> [Stamp] {
 }
 
 pub fn Pattern.new(take alone: Template, first: Line, number: Size) -> Pattern {
-  proved require alone == Template.of_line(first.text)
+  proved require alone == first.template()
 
   claim result.template == alone and result.originals == [alone]
   claim result.count == 1 and result.arrivals == [first.arrival] and not result.is_familiar
@@ -108,7 +112,7 @@ pub fn Pattern.new(take alone: Template, first: Line, number: Size) -> Pattern {
 }
 
 pub fn Pattern.add(edit self, alone: Template, line: Line, number: Size) {
-  proved require alone == Template.of_line(line.text) and @template.covers(alone)
+  proved require alone == line.template() and @template.covers(alone)
 
   claim @template == old @template and @originals == old @originals + [alone]
   claim @count == old @count + 1 and @arrivals == old @arrivals + [line.arrival]

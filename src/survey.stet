@@ -54,9 +54,9 @@ pub fn Survey.time_lines(edit self, batch: Batch, onset: Onset, now: Moment) -> 
   if batch.ending is not :rewritten { file.is_at_end = batch.ending is :end }
 
   var times = List<Moment?>()
-  for text in batch.lines {
+  for line in batch.lines {
     file.latest_time =
-      timestamp.first_in(text, onset.local, now, file.latest_time) else file.latest_time
+      timestamp.first_in(line.text, onset.local, now, file.latest_time) else file.latest_time
     file.first_time = file.first_time else file.latest_time
     times.push(file.latest_time)
   }

@@ -25,7 +25,7 @@ pub fn Tally.new() -> Tally {
 
 // Counts a line as the first of a new pattern.
 pub fn Tally.start(edit self, take alone: Template, line: Line) -> Id {
-  proved require alone == Template.of_line(line.text)
+  proved require alone == line.template()
 
   claim @lines_read == old @lines_read + 1
   claim not (old @patterns).has(result) and @patterns[result].count == 1
@@ -39,7 +39,7 @@ pub fn Tally.start(edit self, take alone: Template, line: Line) -> Id {
 // Counts a line in a pattern that's already there.
 pub fn Tally.count_in(edit self, id: Id, alone: Template, line: Line) {
   require @patterns.has(id)
-  proved require alone == Template.of_line(line.text) and @patterns[id].template.covers(alone)
+  proved require alone == line.template() and @patterns[id].template.covers(alone)
 
   claim @lines_read == old @lines_read + 1
   claim @patterns[id].count == (old @patterns)[id].count + 1

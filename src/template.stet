@@ -24,7 +24,7 @@ pub type Template {
   // could wear away a word at a time until it swallowed everything.
   claim @words.size <= @longest and (@longest == 0 or 2 * @words.size > @longest)
 
-pub fn Template.of_line(line: Str) -> Template {
+pub fn Template.of_line(line: Str, is_cut: Bool = false) -> Template {
   claim result.longest == result.words.size
 
   plain = shape.without_colors(line)
@@ -35,7 +35,7 @@ pub fn Template.of_line(line: Str) -> Template {
     shape.add_blank(edit gaps[compared_words])
   }
 
-  Template { longest: words.size, levels: level.named_in(plain), words, gaps }
+  Template { longest: words.size, levels: level.named_in(plain, is_cut), words, gaps }
 }
 
 // The template as a shape, with `shape.blank` for each part that changes.

@@ -5,6 +5,7 @@ import ./absence { Absence }
 import ./follow { Batch, Follower, Round, Source }
 import ./grouper { Grouper }
 import ./history { Second }
+import ./lines { Kept }
 import ./lookback { Lookback }
 import ./onset { Onset }
 import ./pace { Arrival, Pace, Phase }
@@ -180,7 +181,8 @@ fn count_round(round: Round) -> Bool {
   claim if result { Watch.add_line.calls.size == lines_of(round.batches).size }
   claim before Watch.add_line(line) {
     Watch.add_line.calls.size < lines_of(round.batches).size
-      and line.text == lines_of(round.batches)[Watch.add_line.calls.size].0
+      and Kept { text: line.text, is_cut: line.is_cut }
+        == lines_of(round.batches)[Watch.add_line.calls.size].0
   }
 
   // The lines get the arrival that the watch gave for this round, at the time on the clock. Those
@@ -210,11 +212,12 @@ fn count_round(round: Round) -> Bool {
 
     arrival = if batch.is_piled_up { round_arrival.piled_up() } else { round_arrival }
     stamps = Watch.stamps(batch, arrival, read_at)
-    for at, text in batch.lines {
+    for at, kept in batch.lines {
       invariant Watch.add_line.calls.size == lines_of(round.batches[..done]).size + at
 
       Watch.add_line(Line {
-        text,
+        text: kept.text,
+        is_cut: kept.is_cut,
         source: batch.source,
         arrival,
         absence: batch.absence,
@@ -229,7 +232,7 @@ fn count_round(round: Round) -> Bool {
   true
 }
 
-// Each line's text, whether it had piled up, and in which absence.
-spec fn lines_of(batches: [Batch]) -> [(Text, Bool, Absence?)] {
-  batches.flat_map(batch => batch.lines.map(text => (text, batch.is_piled_up, batch.absence)))
+// What's kept of each line, whether it had piled up, and in which absence.
+spec fn lines_of(batches: [Batch]) -> [(Kept, Bool, Absence?)] {
+  batches.flat_map(batch => batch.lines.map(kept => (kept, batch.is_piled_up, batch.absence)))
 }
