@@ -12,7 +12,7 @@ pub data App {
   shows_details: Bool = false,
 }
 
-pub fn App.new() -> App { App { board: Frozen.of(Watch.board()) } }
+pub fn App.new() -> App { App { board: Frozen.of(Watch.board(:usual)) } }
 
 pub fn App.selected_row(self) -> read Row? { @board.rows.get(@selected) }
 
@@ -27,7 +27,7 @@ pub fn App.refresh(edit self) {
 
   if @is_frozen { return }
   followed = if @selected > 0 or @shows_details { @selected_row()?.id } else { none }
-  @board = Frozen.of(Watch.board())
+  @board = Frozen.of(Watch.board(:usual))
   id = Watch.current_id(followed else return)
   @selected = @board.rows.find_where(row => row.id == id) else panic("patterns only go by merging")
 }

@@ -31,7 +31,7 @@ fn while_reading(scene: fn(), tail_bytes: Size? = none, interval: Duration = 500
   tasks.cancel_when(
     () => {
       wait(1ms)  // Otherwise the scene and the reads would tie, and either could come first.
-      while Watch.board().phase is :starting { wait(1ms) }
+      while Watch.board(:usual).phase is :starting { wait(1ms) }
       scene()
     },
     () => watch.keep_reading(["a.log", "b.log"], tail_bytes, interval),
@@ -40,7 +40,7 @@ fn while_reading(scene: fn(), tail_bytes: Size? = none, interval: Duration = 500
 
 // Each row's tag, its comparison and the last word of its pattern.
 fn summary() -> List<Text> {
-  Watch.board().rows.map(row => {
+  Watch.board(:usual).rows.map(row => {
     word = row.pattern.template.words.last() else ""
     copy "{cells.tag(row.standing)} {cells.ratio(row.trend)} {word}".trim()
   })
@@ -64,7 +64,7 @@ test "a burst stays lifted while it lasts, and a new pattern stays new until it'
         expect summary() == lifted
       }
 
-      for row in Watch.board().rows[..2] { Watch.set_familiar(row.id, true) }
+      for row in Watch.board(:usual).rows[..2] { Watch.set_familiar(row.id, true) }
       expect summary() == ["burst ×40 billing", "×1.0 in", "fam. ×1.0 refused"]
     })
   }
@@ -107,14 +107,14 @@ test "a pattern with lines from a short log is no burst" {
       tail_bytes: if shortfall is :is_cut { some(1_000_000) } else { none },
       scene: () => {
         for second in 0..30 {
-          expect Watch.board().rows[0].standing is :usual
+          expect Watch.board(:usual).rows[0].standing is :usual
           append("a.log", flow("INFO tick", second, second + 1))
           busy = flow("INFO tick", second, second + 1, 100)
           append("b.log", if shortfall is :has_no_times { "INFO tick\n".repeat(100) } else { busy })
           wait(1s)
         }
 
-        expect summary() == ["×1.0 tick"] and Watch.board().short_logs == ["b.log"]
+        expect summary() == ["×1.0 tick"] and Watch.board(:usual).short_logs == ["b.log"]
       },
     )
   }
@@ -132,7 +132,7 @@ test "a line that's read later is timed by the clock, whatever it says, and can 
       }
 
       expect summary()[0] == "BURST ×5.0 fire"
-      expect Watch.board().rows[0].began_at()?.seconds() == noon_ms / 1000 + 5
+      expect Watch.board(:usual).rows[0].began_at()?.seconds() == noon_ms / 1000 + 5
     })
   }
 }
@@ -164,11 +164,11 @@ test "nothing is lifted, and it isn't LIVE, until the last existing line has bee
     arrival = Watch.after_read(Clock.monotonic(), round.is_caught_up, round.sources)
     for at, stamp in Watch.stamps(round.batches[0], arrival, Clock.now()) {
       Watch.add_line(pattern.Line { text: round.batches[0].lines[at].text, arrival, stamp })
-      expect Watch.board().phase is :starting and not summary().has("NEW - fresh")
+      expect Watch.board(:usual).phase is :starting and not summary().has("NEW - fresh")
     }
 
     Watch.finish_round(Clock.now())
-    expect Watch.board().phase is :live and summary().has("NEW - fresh")
+    expect Watch.board(:usual).phase is :live and summary().has("NEW - fresh")
   }
 }
 
@@ -190,7 +190,7 @@ test "a steady rate has no seam at the first LIVE, however long the catching up 
     write_tenths(0, tenths)
     while_reading(interval: 10ms, scene: () => {
       for tenth in tenths..tenths + 30 {
-        expect Watch.board().rows.map(row => row.trend.recent.lines) == [100, 100]
+        expect Watch.board(:usual).rows.map(row => row.trend.recent.lines) == [100, 100]
         expect summary() == ["NEW ×1.0 new", "×1.0 old"]
         write_tenths(tenth, tenth + 1)
       }
@@ -220,13 +220,13 @@ test "a steady message is never a burst, wherever its logs begin" (
   with Watch = watcher() {
     while_reading(tail_bytes: tail.map(bytes => Size(bytes)), scene: () => {
       for second in 0..22 {
-        expect Watch.board().rows.all(row => not row.trend.is_burst())
+        expect Watch.board(:usual).rows.all(row => not row.trend.is_burst())
         append("a.log", a.lines(second, second + 1))
         append("b.log", b.lines(second, second + 1))
         wait(1s)
       }
 
-      expect Watch.board().rows[0].trend.ratio() == 1.0
+      expect Watch.board(:usual).rows[0].trend.ratio() == 1.0
     })
   }
 }
@@ -260,7 +260,7 @@ fn board_after(
       }
     })
 
-    Watch.board()
+    Watch.board(:usual)
   }
 }
 

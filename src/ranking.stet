@@ -8,7 +8,9 @@ import ./trend { Trend }
 
 const new_seconds = 60
 
-// From the top of the list to the bottom.
+pub type Order = usual | errors_first
+
+// From the top of the list to the bottom, in the usual order.
 pub type Standing = burst | new | familiar_burst | usual | familiar
 
 // If it's judged by its pattern's timeline, `timeline_now` is the second that's under way there.
@@ -21,7 +23,12 @@ pub data Row {
 }
 
 // There's an `outlook` with --since, from the first LIVE on.
-pub fn rows(tally: Tally, now: Second, outlook: Outlook? = none) -> List<Row> {
+pub fn rows(
+  tally: Tally,
+  now: Second,
+  outlook: Outlook? = none,
+  order: Order = :usual,
+) -> List<Row> {
   claim result.size == tally.patterns.size
   claim result.sum(row => row.pattern.count) == tally.lines_read
   claim every row in result { identical(tally.patterns.get(row.id), some(row.pattern)) }
@@ -59,7 +66,25 @@ pub fn rows(tally: Tally, now: Second, outlook: Outlook? = none) -> List<Row> {
   all.sort_by(
     row => (Int(row.standing), -weight(row, outlook is not none), -row.pattern.count, row.id)
   )
+  if order is :errors_first { put_errors_first(edit all) }
   all
+}
+
+// The sort is stable, so each group keeps the order that it had.
+fn put_errors_first(edit all: [Row]) {
+  all.sort_by_int(row => group_of(row.standing, row.urgency()))
+}
+
+// The groups with errors first, from the top. Not even an error goes above a row that's lifted, or
+// old errors could push a burst off the screen.
+table group_of(standing: Standing, urgency: Urgency) -> Int {
+  :burst or :new or :familiar_burst | :error    => 0
+  :burst or :new or :familiar_burst | :warning  => 1
+  :burst or :new or :familiar_burst | :ordinary => 2
+  :usual                            | :error    => 3
+  :usual                            | :warning  => 4
+  :usual                            | :ordinary => 5
+  :familiar                         | _         => 6
 }
 
 spec fn needs_attention(row: Row, now: Second) -> Bool {

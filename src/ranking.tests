@@ -20,8 +20,8 @@ fn tally_after(existing: [Str], flows: [Flow], now: Second) -> Tally {
   grouper.tally
 }
 
-fn order(tally: Tally, now: Second) -> List<(Text, Standing)> {
-  rows(tally, now).map(row => (row.pattern.template.text(), row.standing))
+fn order(tally: Tally, now: Second, wanted: Order = :usual) -> List<(Text, Standing)> {
+  rows(tally, now, order: wanted).map(row => (row.pattern.template.text(), row.standing))
 }
 
 test "bursts and new patterns are above far busier ones" {
@@ -51,4 +51,30 @@ test "a pattern is new for a minute, unless it was in a file at the start" {
   tally = tally_after(["known"], flows, 5)
   expect order(tally, 64) == [("fresh", :new), ("known", :usual)]
   expect order(tally, 65) == [("known", :usual), ("fresh", :usual)]
+}
+
+test "errors come first among the lifted rows, and again among the untagged ones" {
+  flows = [
+    Flow { text: "INFO sharp", from: 95, to: 100, rate: 9 },
+    Flow { text: "WARN mild", from: 95, to: 100, rate: 2 },
+    Flow { text: "ERROR known", from: 95, to: 100, rate: 9 },
+    Flow { text: "ERROR new", from: 50, to: 100 },
+    Flow { text: "newer", from: 99, to: 100 },
+    Flow { text: "INFO no error", from: 0, to: 100, rate: 50 },
+    Flow { text: "WARN steady", from: 0, to: 100, rate: 5 },
+    Flow { text: "FATAL rare", from: 0, to: 1 },
+  ]
+  var tally = tally_after(["ERROR known", "INFO sharp", "WARN mild", "ERROR stale"], flows, 100)
+  tally.set_familiar(0, true)
+  expect order(tally, 100, :errors_first) == [
+    ("ERROR new", :new),
+    ("ERROR known", :familiar_burst),
+    ("WARN mild", :burst),
+    ("INFO sharp", :burst),
+    ("newer", :new),
+    ("FATAL rare", :usual),
+    ("ERROR stale", :usual),
+    ("WARN steady", :usual),
+    ("INFO no error", :usual),
+  ]
 }

@@ -10,7 +10,7 @@ import ./lookback { Lookback }
 import ./onset { Onset }
 import ./pace { Arrival, Pace, Phase }
 import ./pattern { Line }
-import ./ranking { Row }
+import ./ranking { Order, Row }
 import ./tally { Id }
 import ./timeline { Outlook, Stamp }
 
@@ -121,10 +121,10 @@ fn Watcher.outlook(self) -> Outlook? {
   lookback.outlook(@pace.watched)
 }
 
-pub fn Watcher.board(self) -> Board {
+pub fn Watcher.board(self, order: Order) -> Board {
   claim result.lines_read == @grouper.tally.lines_read
   claim result.now == @pace.second()
-  claim identical(result.rows, ranking.rows(@grouper.tally, result.now, @outlook()))
+  claim identical(result.rows, ranking.rows(@grouper.tally, result.now, @outlook(), order))
 
   now = @pace.second()
   outlook = @outlook()
@@ -132,7 +132,7 @@ pub fn Watcher.board(self) -> Board {
   // The clock starts before the last of the existing lines are counted, and --since needs them all.
   is_unsettled = @lookback is not none and outlook is none
   Board {
-    rows: ranking.rows(@grouper.tally, now, outlook),
+    rows: ranking.rows(@grouper.tally, now, outlook, order),
     lines_read: @grouper.tally.lines_read,
     now,
     phase: if is_unsettled { :starting } else { @pace.phase },

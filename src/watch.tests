@@ -33,7 +33,7 @@ test "every kind of line is counted, and a sample names its own file" {
   append("a.log", "\n\r\n  \n\0\nsame\nsame\n17\n")
   append("b.log", "other\nhalf a li")
   while_reading(() => {
-    rows = Watch.board().rows
+    rows = Watch.board(:usual).rows
     expect rows.map(row => (Int(row.pattern.count), row.pattern.samples[0].source))
       == [(5, "a.log"), (2, "a.log"), (1, "b.log")]
   })
@@ -49,9 +49,9 @@ test "a large file's old lines are in no rate and aren't new, but the next line 
   while_reading(() => {
     append("b.log", "fresh\n")
     wait(2s)
-    expect Watch.board().rows.map(row => (Int(row.pattern.count), row.trend.recent.lines))
+    expect Watch.board(:usual).rows.map(row => (Int(row.pattern.count), row.trend.recent.lines))
       == [(1, 1), (60, 0), (60, 0), (60, 0)]
-    expect Watch.board().rows.map(row => row.standing) == [:new, :usual, :usual, :usual]
+    expect Watch.board(:usual).rows.map(row => row.standing) == [:new, :usual, :usual, :usual]
   })
 }
 
@@ -83,7 +83,7 @@ test "the count is the number of line breaks, however the writes fall" (steps: L
     }
 
     wait(1s)
-    expect Watch.board().lines_read == steps.count(step => step.piece is :line_break)
+    expect Watch.board(:usual).lines_read == steps.count(step => step.piece is :line_break)
   })
 }
 
@@ -104,7 +104,7 @@ test "lines that piled up while a file's reads were failing are counted, but are
     tick("a.log", 60)
     fail_reads(30)
     tick("a.log", 35)
-    row = Watch.board().rows[0]
+    row = Watch.board(:usual).rows[0]
     expect row.pattern.count == 190 and not row.trend.is_burst()
   })
 }
@@ -115,7 +115,7 @@ test "the old lines of a file that appears are counted and can be new, but aren'
     tick("a.log", 30)
     io.rename("elsewhere", "b.log")
     tick("a.log", 2)
-    expect Watch.board().rows.map(row => (Int(row.pattern.count), row.standing))
+    expect Watch.board(:usual).rows.map(row => (Int(row.pattern.count), row.standing))
       == [(1, :new), (564, :new)]
   })
 }
@@ -132,7 +132,7 @@ type Trouble =
 type Troubles = List<(Trouble, Seconds)> where it.size <= 2
 type Seconds = Int where 0 <= it <= 7
 
-fn recent_lines() -> Int { Watch.board().rows.sum(row => row.trend.recent.lines) }
+fn recent_lines() -> Int { Watch.board(:usual).rows.sum(row => row.trend.recent.lines) }
 
 // Keeps ticking, and expects each rate to have no more than the lines of its ten seconds, and of
 // the three that a read may be late by.
@@ -177,7 +177,7 @@ fn steadily(seconds: Int, rate: Int, write: fn()) {
       wait(1s / rate)
     }
 
-    expect Watch.board().rows.all(row => not row.trend.is_burst())
+    expect Watch.board(:usual).rows.all(row => not row.trend.is_burst())
   }
 }
 
@@ -191,10 +191,12 @@ test "a steady message stays in its pattern when a rare line widens another" {
     steadily(30, 5, () => append("a.log", steady))
     append("a.log", "night shift has finished sending report to billing team\n")
     steadily(15, 5, () => append("a.log", steady))
-    expect Watch.board().rows.map(row => (Int(row.pattern.count), row.pattern.template.text())) == [
-      (227, "worker alpha has finished sending report 0"),
-      (2, "0 has finished sending report to billing team"),
-    ]
+    expect Watch.board(:usual).rows
+        .map(row => (Int(row.pattern.count), row.pattern.template.text()))
+      == [
+        (227, "worker alpha has finished sending report 0"),
+        (2, "0 has finished sending report to billing team"),
+      ]
   })
 }
 
@@ -216,7 +218,7 @@ test "a steady pattern is no burst when its file comes back" {
   while_reading_every(seldom, () => {
     tick_through_absence()
     steadily(30, 2, () => append("a.log", "INFO tick\n"))
-    row = Watch.board().rows[0]
+    row = Watch.board(:usual).rows[0]
     expect row.pattern.count == 240 and row.trend.ratio() is some(ratio) and 0.95 <= ratio < 1.05
   })
 }
@@ -230,7 +232,7 @@ test "a real rise still shows when its file comes back" {
       wait(1s)
     }
 
-    expect Watch.board().rows[0].standing is :burst
+    expect Watch.board(:usual).rows[0].standing is :burst
   })
 }
 
@@ -271,7 +273,7 @@ test "whatever keeps a file away, its patterns' past is the time that it was rea
     steadily(25, 2, () => dated_tick("a.log"))
 
     // The first second had no ticks, and an outage may take a second at either end with it.
-    past = Watch.board().rows[0].trend.past
+    past = Watch.board(:usual).rows[0].trend.past
     there = 1 + all.sum(outage => outage.there) + 25 - 10
     expect there - 1 - 2 * all.size <= past.seconds <= there
     expect 2 * (past.seconds - 1) - 1 <= past.lines <= 2 * (past.seconds - 1) + 1
@@ -279,7 +281,7 @@ test "whatever keeps a file away, its patterns' past is the time that it was rea
 }
 
 fn trend_of(text: Str) -> trend.Trend {
-  Watch.board().rows.first_where(row => row.pattern.template.text() == text)?.trend
+  Watch.board(:usual).rows.first_where(row => row.pattern.template.text() == text)?.trend
     else panic("it has no row")
 }
 
@@ -299,7 +301,7 @@ test "an absence and its lines leave the past of just the patterns that piled up
     expect trend_of("shared").past == trend.Rate { lines: 29, seconds: 30 }
 
     // The lines that were left out still count toward its place in the list.
-    expect Watch.board().rows[0].pattern.template.text() == "shared"
+    expect Watch.board(:usual).rows[0].pattern.template.text() == "shared"
   })
 }
 
@@ -329,7 +331,7 @@ fn count_with_rewrite(rewrite: fn()) -> Int {
       steadily(1, 1, () => append("a.log", requests(number, number + 1)))
     }
 
-    count = Watch.board().lines_read
+    count = Watch.board(:usual).lines_read
   })
 
   count
