@@ -1,13 +1,14 @@
 // The state of the screen, and what the user can do to it.
-import ./ranking { Row }
+import ./ranking { Order, Row }
 import ./watch { Board, Watch }
 
 // `selected` is a row of the board, or 0 if it has none. `first_column` is how far the patterns are
-// scrolled sideways.
+// scrolled sideways. `order` is the one that's been asked for, which a frozen board may not have.
 pub data App {
   board: Frozen<Board>,
   selected: Size = 0,
   first_column: Size = 0,
+  order: Order = :usual,
   is_frozen: Bool = false,
   shows_details: Bool = false,
 }
@@ -27,7 +28,7 @@ pub fn App.refresh(edit self) {
 
   if @is_frozen { return }
   followed = if @selected > 0 or @shows_details { @selected_row()?.id } else { none }
-  @board = Frozen.of(Watch.board(:usual))
+  @board = Frozen.of(Watch.board(@order))
   id = Watch.current_id(followed else return)
   @selected = @board.rows.find_where(row => row.id == id) else panic("patterns only go by merging")
 }
@@ -37,6 +38,12 @@ pub fn App.toggle_freeze(edit self) {
   claim if @is_frozen { identical(@board, old @board) }
 
   @is_frozen = not @is_frozen
+  @refresh()
+}
+
+// A frozen board keeps its order until it's resumed.
+pub fn App.toggle_order(edit self) {
+  @order = if @order is :usual { :errors_first } else { :usual }
   @refresh()
 }
 

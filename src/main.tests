@@ -4,7 +4,7 @@ import sockets { FakeSignals }
 import system { FakeDisk, FakeEnv, FakeLog, FakeStdin, FakeStdout }
 import unix { FakeTerminal }
 import extra/tui
-import ./outage { flow, noon_ms, service_log }
+import ./outage { flow, noon_ms, request, service_log }
 
 with Clock = FakeClock { ms: noon_ms },
   Env = FakeEnv { vars: Map(), arguments: ["a.log", "b.log"] },
@@ -19,11 +19,13 @@ fn append(path: Path, text: Str) { io.open_to_write(path).add(text) }
 
 fn wait(time: Duration) { _ = tasks.sleep(time) }
 
-fn screen() -> Text {
+fn frame() -> tui.Frame {
   var pane = tui.Pane.new(80, 24, 0)
   _ = pane.push(Stdout.out)
-  pane.frame(0).text()
+  pane.frame(0)
 }
+
+fn screen() -> Text { frame().text() }
 
 // Runs the program, and lets `scene` act beside it.
 fn while_running(scene: fn()) {
@@ -410,5 +412,28 @@ test "a request has failed only if its line's first 4,096 bytes say so" {
   while_running(() => {
     expect screen()
       .contains(if has_failed { "2 lines in 1 pattern" } else { "2 lines in 2 patterns" })
+  })
+}
+
+test "requests that have begun to fail since the onset are new, with or without e" {
+  var log = ""
+  for second in -1800..0 {
+    failures = if second >= -300 { 18 } else { 0 }
+    log.add("{request(200, second)}\n".repeat(30 - failures))
+    log.add("{request(503, second)}\n".repeat(failures))
+  }
+
+  Env.arguments = ["--since", "10m", "access.log"]
+  Env.vars["TERM"] = "xterm"  // Without one, nothing is drawn in color.
+  append("access.log", log)
+  is_on = each(true, false)
+  if is_on { Stdin.after(0s, "e") }
+  at_first_live(() => {
+    expect screen().contains(if is_on { "e usual order" } else { "e errors first" })
+    expect screen_lines()[0] == "LIVE 54,000 lines in 2 patterns 1 new since 11:50:00"
+    expect listed()[0].starts_with("NEW 5,400 18 ×1.0")
+      and listed()[1].starts_with("48,600 12 ×0.4")
+    runs = frame().runs().flat_map(row => row.filter(part => part.text.contains("GET")))
+    expect runs[..2].map(part => part.style.color) == [:red, :usual]
   })
 }

@@ -43,6 +43,8 @@ pub fn show(edit state: App) {
     if ui.is_pressed(:escape, help: "back") or ui.is_pressed(:enter) { state.shows_details = false }
   } else {
     ui.with_size((room, _) => pattern_list(edit state, room))
+    help = if state.order is :usual { "errors first" } else { "usual order" }
+    if ui.is_pressed(:char('e'), help: help) { state.toggle_order() }
   }
 
   if state.selected_row()?.pattern.is_familiar is some(is_familiar)

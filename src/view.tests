@@ -352,3 +352,84 @@ test "an access log's failed requests are a pattern of their own" (seed: u8) {
   expect screen.rows()[0] == "LIVE 117 lines in 2 patterns"
   expect screen.counts() == [110, 7] and screen.colors_of("GET")[..2] == [:usual, :red]
 }
+
+fn open_levels() -> Screen {
+  var lines = List<Str>()
+  lines.grow_by(50, "INFO user ann logged in")
+  lines.grow_by(40, "job 7 done")
+  lines.grow_by(30, "DEBUG cache hit")
+  lines.grow_by(20, "WARN retrying call to billing")
+  lines.grow_by(5, "ERROR connection to db1 refused")
+  lines.grow_by(2, "FATAL pool exhausted")
+  open(lines)
+}
+
+test "e puts the errors first and then the warnings, until it's pressed again" {
+  var screen = open_levels()
+  expect screen.counts() == [50, 40, 30, 20, 5, 2] and screen.shows("e errors first")
+  screen.press("e")
+  for seconds in [0, 60] {
+    screen.pass(seconds)
+    expect screen.counts() == [5, 2, 20, 50, 40, 30] and screen.shows("e usual order")
+    expect screen.rows()[0] == "LIVE 147 lines in 6 patterns"
+  }
+
+  screen.press("e")
+  expect screen.counts() == [50, 40, 30, 20, 5, 2]
+  expect screen.shows("e errors first") and screen.shows("q quit")
+}
+
+test "the cursor follows its pattern through e, except on the top row" {
+  (keys, text, place) = each(("jjje", "WARN", 2), ("e", "ERROR", 0))
+  var screen = open_levels()
+  screen.press(keys)
+  expect screen.is_on(text) and screen.state.selected == place
+}
+
+test "e does nothing on the samples page" {
+  var screen = open_levels()
+  screen.press(each("", "e"))
+  before = screen.rows()
+  screen.press("\r")
+  page = screen.rows()
+  screen.press("e")
+  expect screen.rows() == page
+  expect not screen.shows("errors first") and not screen.shows("usual order")
+  screen.press(escape)
+  expect screen.rows() == before
+}
+
+test "with errors first, familiar rows stay at the bottom, in the usual order" {
+  var screen = open_levels()
+  screen.press("ef")
+  expect screen.counts() == [2, 20, 50, 40, 30, 5]
+  screen.press("jjf")
+  expect screen.counts() == [2, 20, 40, 30, 50, 5]
+}
+
+test "with errors first, a new error is on top, and no old one hides another new pattern" {
+  var screen = open_levels()
+  screen.press("e")
+  screen.pass(1, ["ERROR disk is full"])
+  expect screen.counts() == [1, 5, 2, 20, 50, 40, 30] and screen.rows()[2].starts_with("NEW")
+  screen.pass(3, ["fresh"])
+  expect screen.counts() == [1, 3, 5, 2, 20, 50, 40, 30]
+  screen.pass(60)
+  expect screen.counts() == [1, 5, 2, 20, 3, 50, 40, 30]
+}
+
+test "e in a frozen view moves nothing until it's resumed" {
+  var screen = open_levels()
+  screen.press(" e")
+  screen.pass(1)
+  expect screen.counts() == [50, 40, 30, 20, 5, 2] and screen.shows("e usual order")
+  screen.press(" ")
+  expect screen.counts() == [5, 2, 20, 50, 40, 30]
+}
+
+test "e can be pressed before there are any lines" {
+  var screen = open([])
+  screen.press("e")
+  screen.pass(1, ["ERROR disk is full", "tick", "tick"])
+  expect screen.counts() == [1, 2]
+}
