@@ -21,9 +21,9 @@ pub fn App.selected_row(self) -> read Row? { @board.rows.get(@selected) }
 // stays, so that an unattended screen always shows what has been lifted.
 pub fn App.refresh(edit self) {
   claim if old @is_frozen { identical(self, old self) }
-  claim @is_frozen == old @is_frozen
+  claim @is_frozen == old @is_frozen and @order == old @order
   claim if not @is_frozen {
-    last Watch.board returned latest and identical(@board.value, latest)
+    last Watch.board(asked) returned latest and asked == @order and identical(@board.value, latest)
   }
 
   if @is_frozen { return }
@@ -43,6 +43,12 @@ pub fn App.toggle_freeze(edit self) {
 
 // A frozen board keeps its order until it's resumed.
 pub fn App.toggle_order(edit self) {
+  claim @order != old @order and @is_frozen == old @is_frozen
+  claim if @is_frozen { identical(@board, old @board) }
+
+  // It only looks at what has been read, so it can't change a count or a mark.
+  claim never uses Watch except [Watch.board, Watch.current_id]
+
   @order = if @order is :usual { :errors_first } else { :usual }
   @refresh()
 }

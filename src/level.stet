@@ -24,6 +24,9 @@ const longest_name = 9
 // Returns the levels in the order that they're named, except that a failed request comes first. The
 // line must have no color codes. `is_cut` says that it's only the start of a longer one.
 pub fn named_in(line: Str, is_cut: Bool = false) -> List<Level> {
+  claim result.has(:failed_request) == is_failed_request(line.bytes, is_cut)
+  claim if result.has(:failed_request) { urgency_of(result) is :error }
+
   var levels = List<Level>(), start = 0
   if is_failed_request(line.bytes, is_cut) { levels.push(:failed_request) }
   if of_redis_header(line.bytes) is some(level) { levels.push(level) }

@@ -23,12 +23,7 @@ pub data Row {
 }
 
 // There's an `outlook` with --since, from the first LIVE on.
-pub fn rows(
-  tally: Tally,
-  now: Second,
-  outlook: Outlook? = none,
-  order: Order = :usual,
-) -> List<Row> {
+pub fn rows(tally: Tally, now: Second, outlook: Outlook? = none) -> List<Row> {
   claim result.size == tally.patterns.size
   claim result.sum(row => row.pattern.count) == tally.lines_read
   claim every row in result { identical(tally.patterns.get(row.id), some(row.pattern)) }
@@ -66,13 +61,27 @@ pub fn rows(
   all.sort_by(
     row => (Int(row.standing), -weight(row, outlook is not none), -row.pattern.count, row.id)
   )
-  if order is :errors_first { put_errors_first(edit all) }
   all
 }
 
-// The sort is stable, so each group keeps the order that it had.
-fn put_errors_first(edit all: [Row]) {
-  all.sort_by_int(row => group_of(row.standing, row.urgency()))
+// Takes rows in the usual order, which each group keeps, since the sort is stable.
+pub fn in_order(take all: List<Row>, order: Order) -> List<Row> {
+  // No row is lost, repeated or changed.
+  claim is_permutation(result, old all)
+  claim if order is :usual { identical(result, old all) }
+
+  // With errors first, only its tag can keep a row below a less urgent one.
+  claim if order is :errors_first {
+    every upper in 0..result.size {
+      every lower in upper..result.size { may_be_above(result[upper], result[lower]) }
+    }
+  }
+
+  if order is :errors_first {
+    all.sort_by_int(row => group_of(row.standing, row.urgency()))
+  }
+
+  all
 }
 
 // The groups with errors first, from the top. Not even an error goes above a row that's lifted, or
@@ -87,7 +96,19 @@ table group_of(standing: Standing, urgency: Urgency) -> Int {
   :familiar                         | _         => 6
 }
 
-spec fn needs_attention(row: Row, now: Second) -> Bool {
+spec fn may_be_above(upper: Row, lower: Row) -> Bool {
+  is_as_urgent =
+    upper.urgency() is :error or lower.urgency() is :ordinary or upper.urgency() == lower.urgency()
+  match (upper.standing, lower.standing) {
+    (_, :familiar) => true
+    (:familiar, _) => false
+    (:burst | :new | :familiar_burst, :usual) => true
+    (:usual, :burst | :new | :familiar_burst) => false
+    else => is_as_urgent
+  }
+}
+
+pub spec fn needs_attention(row: Row, now: Second) -> Bool {
   row.trend.is_burst()
     or (not row.pattern.is_familiar
       and not row.pattern.timeline.is_old

@@ -21,7 +21,7 @@ fn tally_after(existing: [Str], flows: [Flow], now: Second) -> Tally {
 }
 
 fn order(tally: Tally, now: Second, wanted: Order = :usual) -> List<(Text, Standing)> {
-  rows(tally, now, order: wanted).map(row => (row.pattern.template.text(), row.standing))
+  in_order(rows(tally, now), wanted).map(row => (row.pattern.template.text(), row.standing))
 }
 
 test "bursts and new patterns are above far busier ones" {

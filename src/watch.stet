@@ -124,7 +124,19 @@ fn Watcher.outlook(self) -> Outlook? {
 pub fn Watcher.board(self, order: Order) -> Board {
   claim result.lines_read == @grouper.tally.lines_read
   claim result.now == @pace.second()
-  claim identical(result.rows, ranking.rows(@grouper.tally, result.now, @outlook(), order))
+  claim identical(
+    result.rows,
+    ranking.in_order(ranking.rows(@grouper.tally, result.now, @outlook()), order),
+  )
+
+  // In neither order is something that needs attention below a pattern that doesn't.
+  claim every upper in 0..result.rows.size {
+    every lower in upper..result.rows.size {
+      if ranking.needs_attention(result.rows[lower], result.now) {
+        ranking.needs_attention(result.rows[upper], result.now)
+      }
+    }
+  }
 
   now = @pace.second()
   outlook = @outlook()
@@ -132,7 +144,7 @@ pub fn Watcher.board(self, order: Order) -> Board {
   // The clock starts before the last of the existing lines are counted, and --since needs them all.
   is_unsettled = @lookback is not none and outlook is none
   Board {
-    rows: ranking.rows(@grouper.tally, now, outlook, order),
+    rows: ranking.in_order(ranking.rows(@grouper.tally, now, outlook), order),
     lines_read: @grouper.tally.lines_read,
     now,
     phase: if is_unsettled { :starting } else { @pace.phase },
