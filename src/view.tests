@@ -348,9 +348,11 @@ test "an access log's failed requests are a pattern of their own" (seed: u8) {
   )
   var rng = random.new(seed)
   rng.shuffle(edit lines)
-  screen = open(lines.map(line => line[..]))
+  var screen = open(lines.map(line => line[..]))
   expect screen.rows()[0] == "LIVE 117 lines in 2 patterns"
   expect screen.counts() == [110, 7] and screen.colors_of("GET")[..2] == [:usual, :red]
+  screen.press("e")
+  expect screen.counts() == [7, 110] and screen.colors_of("GET")[..2] == [:red, :usual]
 }
 
 fn open_levels() -> Screen {
@@ -432,4 +434,55 @@ test "e can be pressed before there are any lines" {
   screen.press("e")
   screen.pass(1, ["ERROR disk is full", "tick", "tick"])
   expect screen.counts() == [1, 2]
+}
+
+table Kind | text: Str {
+  error    | "ERROR"
+  request  | `INFO HTTP/1.1" 503`
+  warning  | "WARN error"
+  info     | "INFO error"
+  plain    | ""
+}
+
+type Message { kind: Kind, lines: Lines, is_old: Bool, is_familiar: Bool }
+type Lines = Int where 1 <= it <= 20
+
+// The ticket's three groups, each in the order that it had.
+fn by_color(rows: [Row]) -> List<Row> {
+  [tui.Color.red, :yellow, :usual].flat_map(
+    color => rows.filter(row => cells.pattern_runs(row)[0].style.color == color)
+  )
+}
+
+test "whatever the rows, e only regroups them, and another e undoes it" (drawn: List<Message>) {
+  messages = drawn.first_items(26)
+  texts = List.filled_by(messages.size, at => {
+    "{Char(u8('a' + at))}x ".repeat(4) + messages[at].kind.text
+  })
+
+  var screen = open([])
+  screen.pass(20)
+  for at, message in messages {
+    id = Watch.lines_read()
+    if message.is_old { Watch.add_line(Line { text: texts[at], arrival: :existing }) }
+    for _ in 0..message.lines { Watch.add_line(Line { text: texts[at], arrival: :live(20) }) }
+    Watch.set_familiar(id, message.is_familiar)
+  }
+
+  screen.pass(1)
+  (before, usual) = (screen.rows(), copy screen.state.board.rows)
+  expect usual.size == messages.size
+  expected = by_color(usual.filter(row => row.standing is not (:usual | :familiar)))
+    + by_color(usual.filter(row => row.standing is :usual))
+    + usual.filter(row => row.standing is :familiar)
+
+  screen.press("e")
+  expect screen.state.board.rows.map(figures) == expected.map(figures)
+  expect screen.rows()[0] == before[0]
+  screen.press("e")
+  expect screen.rows() == before
+}
+
+fn figures(row: Row) -> Text {
+  "{row.id} {cells.tag(row.standing)} {row.pattern.count} {cells.rate(row.trend.recent)} {cells.ratio(row.trend)}"
 }

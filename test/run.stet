@@ -85,6 +85,14 @@ fn follow_floods() {
   replacement.add(free_text(50_000))
   wait_for(terminal, edit screen, "370,004 lines")
   if Clock.monotonic() - started > 40s { panic("free text took {Clock.monotonic() - started}") }
+
+  // A single failed request is below all that's newer, until e is pressed.
+  replacement.add("\"GET /orders HTTP/1.1\" 503 12\n")
+  replacement.add(List.filled_by(100, number => "late{unique_word(number)}\n").join(""))
+  wait_for(terminal, edit screen, "370,105 lines")
+  if screen.frame(0).text().contains("GET /orders") { panic("it was in sight before e") }
+  terminal.add("e".bytes)
+  wait_for(terminal, edit screen, "GET /orders")
   terminal.add("q".bytes)
 
   // Read to the end, since it can't end while the terminal's buffer is full.
