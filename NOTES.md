@@ -46,7 +46,7 @@ Rates
 - The second that's under way is in the count, but not yet in a rate or a graph. Each graph is scaled to its own peak.
 
 The list
-- The sharpest burst comes first, then the newest pattern (with --since, the NEW one with the most lines), and the rest go by their lines in the last five minutes. It's refreshed twice a second.
+- In the usual order, the sharpest burst comes first, then the newest pattern (with --since, the NEW one with the most lines), and the rest go by their lines in the last five minutes. It's refreshed twice a second.
 - With errors first, the red rows come first, then the yellow and then the rest, among the lifted rows and again among the untagged ones. Each group keeps the usual order, and so do the fam. rows at the bottom. A familiar pattern's burst is a lifted row.
 - e also works while the list is empty. Like f, it refreshes a live list, so lines that came since the last refresh show with it.
 - The cursor follows its pattern, except on the top row, and after f has sent its pattern down.
