@@ -1,8 +1,7 @@
 # Notes
 
 ## Open questions
-- **With errors first, may a quiet error be above a burst or a new pattern?** The ticket's three groups say so, but rule 5 forbids it, and the ticket doesn't name that rule. Taken as no: the lifted rows (BURST, NEW and burst) stay on top, with their errors and warnings first, and the untagged rows follow, with theirs first. So with --since, where NEW lasts the whole run, many NEW rows can keep an old, quiet error down until they're marked familiar.
-- **May e reorder a frozen view?** The ticket says "at once", but rule 6 holds the screen still, and the ticket doesn't name that rule. Taken as no: like f, it's noted, and the key help changes, but no row moves until the view is resumed.
+None.
 
 ## Rules that must always hold
 1. The patterns' counts add up to the number of complete lines read, even when patterns merge.
@@ -51,7 +50,8 @@ The list
 - e also works while the list is empty. Like f, it refreshes a live list, so lines that came since the last refresh show with it.
 - The cursor follows its pattern, except on the top row, and after f has sent its pattern down.
 - Right scrolls on past the end of the longest pattern.
-- In a frozen view, f changes a row's mark but not its place. The count of lines since and the line about unreadable files stay live.
+- With --since, where NEW lasts the whole run, many NEW rows can keep an old, quiet error down, even with errors first, until they're marked familiar.
+- In a frozen view, f changes a row's mark and e changes the key help, but no row moves until it's resumed. The count of lines since and the line about unreadable files stay live.
 
 Files
 - Only regular files are followed. A name that can't be read is shown in red, and tried again ten times a second.
