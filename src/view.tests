@@ -486,3 +486,64 @@ test "whatever the rows, e only regroups them, and another e undoes it" (drawn: 
 fn figures(row: Row) -> Text {
   "{row.id} {cells.tag(row.standing)} {row.pattern.count} {cells.rate(row.trend.recent)} {cells.ratio(row.trend)}"
 }
+
+fn error_saying(message: Str, time: Str = "11:55:00") -> Text {
+  `{"time": "2027-01-06T`
+    + time
+    + `Z", "level": "error", "service": "shop", "msg": "`
+    + message
+    + `"}`
+}
+
+// The cursor is on the errors' row.
+fn open_shop() -> Screen {
+  error = error_saying("client closed connection")
+  open(List.filled(5, error[..]) + List.filled(3, "INFO cache hit"[..]))
+}
+
+// Each row's tag and count, from the top.
+fn Screen.tags(self) -> List<(Text, Int)> {
+  @state.board.rows.map(row => (copy cells.tag(row.standing), Int(row.pattern.count)))
+}
+
+test "a mark comes off when a line takes one of its words, and only then" {
+  var screen = open_shop()
+  screen.press(each("f", "ef"))
+  screen.pass(1, [error_saying("client closed connection", "11:56:07")])
+  expect screen.tags() == [("", 3), ("fam.", 6)]
+  screen.pass(1, [error_saying("disk is full")])
+  expect screen.tags() == [("", 7), ("", 3)]
+
+  screen.press("f")
+  screen.pass(1, [error_saying("queue is stuck")])
+  expect screen.tags() == [("", 3), ("fam.", 8)]
+}
+
+test "a frozen view shows that a mark has come off when it's resumed" {
+  (before, after) = each(("f ", ""), (" f", ""), (" ", "f"))
+  var screen = open_shop()
+  screen.press(before)
+  frozen = screen.rows()
+  screen.pass(1, [error_saying("disk is full")])
+  expect screen.rows()[1..] == frozen[1..]
+  screen.press(after)
+  expect screen.tags().has(("fam.", 5))
+  screen.press(" ")
+  expect screen.tags() == [("", 6), ("", 3)]
+}
+
+test "a mark doesn't take if a word has gone since the live list was drawn" {
+  var screen = open_shop()
+  Watch.add_line(Line { text: error_saying("disk is full"), arrival: :existing })
+  screen.press("f")
+  expect screen.tags() == [("", 6), ("", 3)]
+}
+
+test "two marks come off when their patterns lose words by merging" {
+  start = "backup of the main store"
+  var screen = open(["{start} has finished cleanly", "{start} was stopped early"])
+  screen.press("ff")
+  expect screen.tags() == [("fam.", 1), ("fam.", 1)]
+  screen.pass(1, ["{start} has gone missing"])
+  expect screen.tags() == [("", 3)]
+}
