@@ -33,8 +33,8 @@ pub fn Grouper.add_line(edit self, line: Line) {
   _ = @place(line.template(), line)
 }
 
-pub fn Grouper.set_familiar(edit self, id: Id, is_familiar: Bool) {
-  @tally.set_familiar(id, is_familiar)
+pub fn Grouper.set_familiar(edit self, id: Id, is_familiar: Bool, shown: [Text]) {
+  @tally.set_familiar(id, is_familiar, shown)
 }
 
 // Counts a line in the pattern that suits it best, or else in a new one, and returns that pattern.

@@ -27,18 +27,19 @@ pub data Sample { number: Size, source: Text, text: Text }
 
 fn Line.sample(self, number: Size) -> Sample { Sample { number, source: @source, text: @text } }
 
-// `samples` are its latest lines, the oldest first. `away` has its lines' absences. The last two
-// fields are only there for the claims. For each line that it has counted, they have when it came
-// and its template by itself.
+// `samples` are its latest lines, the oldest first. `away` has its lines' absences. The last three
+// fields are only there for the claims. They have the words that were shown when it was last
+// marked, and for each line that it has counted, when it came and its template by itself.
 pub type Pattern {
   pub readonly template: Template,
-  pub is_familiar: Bool = false,
+  pub readonly is_familiar: Bool = false,
   pub readonly count: Size,
   pub readonly first_seen: Second?,
   pub readonly history: History,
   pub readonly away: List<Absence>,
   pub readonly timeline: Timeline,
   pub readonly samples: List<Sample>,
+  pub readonly marked_words: ProofOnly<List<Text>> = proof_only([]),
   pub readonly arrivals: ProofOnly<List<Arrival>>,
   pub readonly originals: ProofOnly<List<Template>>,
 }
@@ -46,6 +47,9 @@ pub type Pattern {
 
   // However it's widened or merged, it keeps most of each line's words and names the same levels.
   claim every alone in @originals { @template.covers(alone) }
+
+  // A familiar pattern still has every word that it showed when it was marked.
+  claim if @is_familiar { @template.words == @marked_words }
 
   // It's as old as its oldest line, and has no age if one of them was in a file at the start.
   claim (@first_seen is none) == @arrivals.has(:existing)
@@ -147,6 +151,19 @@ pub fn Pattern.add(edit self, alone: Template, line: Line, number: Size) {
   if line.stamp is some(stamp) { @timeline.add(stamp) }
   if @samples.size == max_samples { @samples.remove(0) }
   @samples.push(line.sample(number))
+}
+
+// `shown` are the words that the user saw, on a board that may be out of date.
+pub fn Pattern.set_familiar(edit self, is_familiar: Bool, shown: [Text]) {
+  claim @marked_words == shown
+  claim identical(self, Pattern {
+    ..old self,
+    is_familiar: @is_familiar,
+    marked_words: @marked_words,
+  })
+
+  @is_familiar = is_familiar
+  @marked_words = proof_only(copy shown)
 }
 
 pub fn Pattern.widen(edit self, take wider: Template) {

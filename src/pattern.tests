@@ -12,7 +12,8 @@ test "lines that had piled up are in the count, but in no rate" {
 
 test "a merged pattern is familiar only if both were" {
   var first = pattern_with([:existing]), second = pattern_with([:existing])
-  (first.is_familiar, second.is_familiar) = (true, each(true, false))
+  first.set_familiar(true, ["tick"])
+  second.set_familiar(each(true, false), ["tick"])
   first.absorb(second)
   expect first.is_familiar == second.is_familiar
 }

@@ -149,7 +149,7 @@ table standing_of(is_familiar: Bool, is_burst: Bool, is_new: Bool) -> Standing {
 // The same row with its mark changed, for a board that's frozen.
 pub fn Row.with_familiar(self, is_familiar: Bool, now: Second) -> Row {
   var marked = @pattern
-  marked.edit_value(each => each.is_familiar = is_familiar)
+  marked.edit_value(each => each.set_familiar(is_familiar, @pattern.template.words))
   Row { ..self, pattern: marked, standing: standing_for(marked, @trend, now, @timeline_now) }
 }
 

@@ -74,10 +74,10 @@ pub fn Tally.merge(edit self, older: Id, newer: Id) {
   @merged_into[newer] = older
 }
 
-pub fn Tally.set_familiar(edit self, id: Id, is_familiar: Bool) {
+pub fn Tally.set_familiar(edit self, id: Id, is_familiar: Bool, shown: [Text]) {
   claim @lines_read == old @lines_read
 
-  @patterns[@current_id(id)].edit_value(each => each.is_familiar = is_familiar)
+  @patterns[@current_id(id)].edit_value(each => each.set_familiar(is_familiar, shown))
 }
 
 // Returns the pattern that now has the lines of the one that had this id.

@@ -4,6 +4,7 @@ import tasks
 import ./follow { Source }
 import ./outage { request }
 import ./pattern { Line }
+import ./template { Template }
 import ./watch { Watcher }
 
 with Watch = Watcher.new(Clock.monotonic())
@@ -466,7 +467,7 @@ test "whatever the rows, e only regroups them, and another e undoes it" (drawn: 
     id = Watch.lines_read()
     if message.is_old { Watch.add_line(Line { text: texts[at], arrival: :existing }) }
     for _ in 0..message.lines { Watch.add_line(Line { text: texts[at], arrival: :live(20) }) }
-    Watch.set_familiar(id, message.is_familiar)
+    Watch.set_familiar(id, message.is_familiar, Template.of_line(texts[at]).words)
   }
 
   screen.pass(1)
@@ -546,4 +547,47 @@ test "two marks come off when their patterns lose words by merging" {
   expect screen.tags() == [("fam.", 1), ("fam.", 1)]
   screen.pass(1, ["{start} has gone missing"])
   expect screen.tags() == [("", 3)]
+}
+
+// Lines with the same start and one of a few endings, which widen and merge each other's patterns.
+fn backup_line(edit rng: random.Rng) -> Text {
+  ending = List.filled_by(2 + rng.below(3), _ => "{Word.all[rng.below(4)]}")
+  "{["backup", "ERROR restore"][rng.below(2)]} of the store {ending.join(" ")}"
+}
+
+test "whatever is typed or written, a mark lasts just as long as the words that it was for" (
+  seed: u16,
+) {
+  var rng = random.new(seed), screen = open([]), marks = Map<Int, List<Text>>()
+  for _ in 0..30 {
+    if rng.below(3) == 0 {
+      before = Watch.board(:usual).rows
+      number = Watch.lines_read()
+      Watch.add_line(Line { text: backup_line(edit rng), arrival: :existing })
+      after = Watch.board(:usual).rows
+
+      // A merge takes in a pattern that has just lost a word.
+      if after.size < before.size {
+        got_it = after.filter(row => row.pattern.samples.any(sample => sample.number == number))
+        marks.swap_remove(got_it[0].id)
+      }
+    } else {
+      key = ["f", "f", "j", "k", " ", "e"][rng.below(6)]
+      if key == "f" and screen.state.selected_row() is some(row) {
+        id = Watch.current_id(row.id)
+        if row.pattern.is_familiar {
+          marks.swap_remove(id)
+        } else {
+          marks[id] = row.pattern.template.words
+        }
+      }
+
+      screen.press(key)
+    }
+
+    for row in Watch.board(:usual).rows {
+      has_words = marks.get(row.id) is some(words) and row.pattern.template.has_in_order(words)
+      expect row.pattern.is_familiar == has_words
+    }
+  }
 }

@@ -162,8 +162,8 @@ pub fn Watcher.sources(self) -> List<Source> { @latest_sources }
 
 pub fn Watcher.current_id(self, id: Id) -> Id { @grouper.tally.current_id(id) }
 
-pub fn Watcher.set_familiar(edit self, id: Id, is_familiar: Bool) {
-  @grouper.set_familiar(id, is_familiar)
+pub fn Watcher.set_familiar(edit self, id: Id, is_familiar: Bool, shown: [Text]) {
+  @grouper.set_familiar(id, is_familiar, shown)
 }
 
 // Counts the files' lines until the task is canceled. With `tail_bytes`, it starts that far from
