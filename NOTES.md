@@ -16,6 +16,7 @@ None.
 10. Within README.md's limits, a message that has been steady throughout is never a burst with --since, wherever its logs begin.
 11. Pressing e changes only the order: no row is lost or shown twice, and no count, rate or tag changes.
 12. A failed request is never counted in one pattern with a line that isn't one, such as a request that succeeded.
+13. A familiar pattern still has every word that it showed when I marked it.
 
 ## Other rules
 Patterns
@@ -32,7 +33,8 @@ Patterns
 - A line of any length is counted. Only its first 4,096 bytes are kept, after any zero bytes that it begins with, and only its first 200 words are compared.
 - A line that several patterns cover goes to the one that covered it first, even if another keeps more of its words.
 - Patterns are never forgotten, and never split.
-- A merged pattern is as old as the older of the two, and is familiar only if both were. It has the older one's past, so a NEW row can turn into a BURST by merging with an old, quiet one. A mark that's made in a frozen view goes to the pattern that now has those lines. Marks aren't saved.
+- A merged pattern is as old as the older of the two. It has the older one's past, so a NEW row can turn into a BURST by merging with an old, quiet one.
+- A mark doesn't take if the pattern has lost a word since its row was drawn, in a frozen view or a live one. A merged pattern is familiar only if both were, and neither lost a word. Marks aren't saved.
 
 Rates
 - The header says CATCHING UP until every file has been read to its end, and the clock starts then. Without --since, the lines that were read by then are in no rate.

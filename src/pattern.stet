@@ -155,26 +155,28 @@ pub fn Pattern.add(edit self, alone: Template, line: Line, number: Size) {
 
 // `shown` are the words that the user saw, on a board that may be out of date.
 pub fn Pattern.set_familiar(edit self, is_familiar: Bool, shown: [Text]) {
-  claim @marked_words == shown
+  claim @is_familiar == (is_familiar and @template.words == shown) and @marked_words == shown
   claim identical(self, Pattern {
     ..old self,
     is_familiar: @is_familiar,
     marked_words: @marked_words,
   })
 
-  @is_familiar = is_familiar
+  @is_familiar = is_familiar and @template.words == shown
   @marked_words = proof_only(copy shown)
 }
 
 pub fn Pattern.widen(edit self, take wider: Template) {
   proved require wider.covers(@template)
 
-  claim identical(self, Pattern { ..old self, template: wider })
+  claim identical(self, Pattern { ..old self, template: wider, is_familiar: @is_familiar })
+  claim @is_familiar == (old @is_familiar and wider.words == old @template.words)
 
   prove every alone in @originals { wider.covers(alone) } by {
     template.covering_carries_over(wider, @template, alone)
   }
 
+  if wider.words != @template.words { @is_familiar = false }
   @template = wider
 }
 
@@ -190,8 +192,10 @@ pub fn Pattern.absorb(edit self, other: Pattern) {
   claim @away == old @away + other.away
   claim @timeline.stamps == old @timeline.stamps + other.timeline.stamps
 
-  // A merge never makes lines familiar that the user hasn't marked.
-  claim @is_familiar == (old @is_familiar and other.is_familiar)
+  // A merge never makes lines familiar that the user hasn't marked, or keeps a mark without its
+  // words.
+  claim @is_familiar
+    == (old @is_familiar and other.is_familiar and @template.words == other.template.words)
 
   prove every alone in other.originals { @template.covers(alone) } by {
     template.covering_carries_over(@template, other.template, alone)
@@ -200,7 +204,7 @@ pub fn Pattern.absorb(edit self, other: Pattern) {
   @count += other.count
   @originals = proof_only(@originals + other.originals)
   @arrivals = proof_only(@arrivals + other.arrivals)
-  @is_familiar = @is_familiar and other.is_familiar
+  @is_familiar = @is_familiar and other.is_familiar and @template.words == other.template.words
   @first_seen = earlier(@first_seen, other.first_seen)
   @history.merge(other.history)
   @away.extend(other.away)

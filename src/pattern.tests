@@ -18,6 +18,17 @@ test "a merged pattern is familiar only if both were" {
   expect first.is_familiar == second.is_familiar
 }
 
+test "a merged pattern isn't familiar if the one that it took in has lost a word" {
+  line = Line { text: "a b c d", arrival: :existing }
+  var first = Pattern.new(line.template(), line, 0), second = copy first
+  first.widen(line.template().fold(Template.of_line("a b c")) else panic("they share three"))
+  first.set_familiar(true, ["a", "b", "c"])
+  second.set_familiar(true, ["a", "b", "c", "d"])
+  expect first.is_familiar and second.is_familiar
+  first.absorb(second)
+  expect not first.is_familiar
+}
+
 test "a merged pattern has the past of both" {
   var pattern = pattern_with([:live(25), :live(26)])
   pattern.absorb(pattern_with([:live(5)]))

@@ -264,14 +264,14 @@ test "a familiar pattern's burst is still lifted, but below what's new" {
   expect rows[0].ends_with("1 burst 1 new")
 }
 
-test "a mark in a frozen view moves nothing, and reaches a pattern that has since merged" {
+test "a mark in a frozen view moves nothing, and is lost with a word that a merge has taken" {
   var screen = open(["user ann bought figs today", "user bob bought nuts today", "tick"])
   screen.press(" ")
   screen.pass(1, ["user ann bought rice today"])
   screen.press("jf")
   expect screen.rows()[3] == "fam. 1 - - user bob bought nuts today"
   screen.press(" ")
-  expect screen.rows()[3] == "fam. 3 1.0 - ▇ user __ bought __ today"
+  expect screen.rows()[2] == "3 1.0 - ▇ user __ bought __ today"
 }
 
 type Step = key(u8) | write(List<Word>)
