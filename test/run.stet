@@ -4,26 +4,10 @@
 // tested with a ui.Session.
 import exec
 import io
-import net
 import random
 import settings
-import tasks
 import extra/tui
-
-// Plays the program's output on `screen`, which is a terminal emulator, until that shows `text`.
-fn wait_for(terminal: net.Conn, edit screen: tui.Pane, text: Str) {
-  while not screen.frame(0).text().contains(text) {
-    output = tasks.limit_waits(60s, () => terminal.next()) catch _ { none }
-    _ = screen.push(output else panic("it didn't show {text}, but {screen.frame(0).text()}"))
-  }
-}
-
-// Spells the number in letters, since digits would be blanked.
-fn unique_word(number: Int) -> Text {
-  var word = "id"
-  for digit in "{number}".bytes { word.push(digit - '0' + 'a') }
-  word
-}
+import ./common { on_terminal, quit, unique_word, wait_for }
 
 // Lines of 5 to 24 words, drawn from 20,000 about as unevenly as a language's are.
 fn free_text(line_count: Size) -> Text {
@@ -38,16 +22,6 @@ fn free_text(line_count: Size) -> Text {
   }
 
   text
-}
-
-fn on_terminal() -> exec.Start {
-  exec.Start {
-    input: :terminal,
-    output: :terminal,
-    rows: 24,
-    columns: 80,
-    input_permit: exec.any_input(),
-  }
 }
 
 fn follow_floods() {
@@ -93,11 +67,7 @@ fn follow_floods() {
   if screen.frame(0).text().contains("GET /orders") { panic("it was in sight before e") }
   terminal.add("e".bytes)
   wait_for(terminal, edit screen, "GET /orders")
-  terminal.add("q".bytes)
-
-  // Read to the end, since it can't end while the terminal's buffer is full.
-  while tasks.limit_waits(60s, () => terminal.next()) is not none {}
-  if not exec.wait_for_end(child) is :exited(0) { panic("it didn't end cleanly") }
+  quit(child, terminal)
 }
 
 // The onset is as far back as it can be, in a rotated log of 450,000 lines.
@@ -122,9 +92,7 @@ fn look_back_a_day() {
   var screen = tui.Pane.new(80, 24, 0)
   wait_for(terminal, edit screen, "LIVE  453,600 lines in 2 patterns  1 new  since ")
   wait_for(terminal, edit screen, "NEW     3,600")
-  terminal.add("q".bytes)
-  while tasks.limit_waits(60s, () => terminal.next()) is not none {}
-  if not exec.wait_for_end(child) is :exited(0) { panic("it didn't end cleanly") }
+  quit(child, terminal)
 }
 
 fn main() {

@@ -1,0 +1,38 @@
+// What the scripts share.
+import exec
+import net
+import tasks
+import extra/tui
+
+pub fn on_terminal() -> exec.Start {
+  exec.Start {
+    input: :terminal,
+    output: :terminal,
+    rows: 24,
+    columns: 80,
+    input_permit: exec.any_input(),
+  }
+}
+
+// Plays the program's output on `screen`, which is a terminal emulator, until that shows `text`.
+pub fn wait_for(terminal: net.Conn, edit screen: tui.Pane, text: Str) {
+  while not screen.frame(0).text().contains(text) {
+    output = tasks.limit_waits(60s, () => terminal.next()) catch _ { none }
+    _ = screen.push(output else panic("it didn't show {text}, but {screen.frame(0).text()}"))
+  }
+}
+
+pub fn quit(child: exec.Child, terminal: net.Conn) {
+  terminal.add("q".bytes)
+
+  // Read to the end, since it can't end while the terminal's buffer is full.
+  while tasks.limit_waits(60s, () => terminal.next()) is not none {}
+  if not exec.wait_for_end(child) is :exited(0) { panic("it didn't end cleanly") }
+}
+
+// Spells the number in letters, since digits would be blanked.
+pub fn unique_word(number: Int) -> Text {
+  var word = "id"
+  for digit in "{number}".bytes { word.push(digit - '0' + 'a') }
+  word
+}
