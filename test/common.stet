@@ -1,6 +1,7 @@
 // What the scripts share.
 import exec
 import net
+import random
 import tasks
 import extra/tui
 
@@ -35,4 +36,19 @@ pub fn unique_word(number: Int) -> Text {
   var word = "id"
   for digit in "{number}".bytes { word.push(digit - '0' + 'a') }
   word
+}
+
+// Lines of `fewest` to `most` words, drawn from `vocabulary` about as unevenly as a language's are.
+pub fn free_text(line_count: Size, fewest: Size, most: Size, vocabulary: Size) -> Text {
+  var rng = random.new(1), text = ""
+  for _ in 0..line_count {
+    text.add("INFO message:")
+    for _ in 0..fewest + rng.below(most - fewest + 1) {
+      text.add(" {unique_word(F64(vocabulary).pow(rng.float()).to_int_clamped(1, vocabulary))}")
+    }
+
+    text.add("\n")
+  }
+
+  text
 }

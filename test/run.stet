@@ -4,25 +4,9 @@
 // tested with a ui.Session.
 import exec
 import io
-import random
 import settings
 import extra/tui
-import ./common { on_terminal, quit, unique_word, wait_for }
-
-// Lines of 5 to 24 words, drawn from 20,000 about as unevenly as a language's are.
-fn free_text(line_count: Size) -> Text {
-  var rng = random.new(1), text = ""
-  for _ in 0..line_count {
-    text.add("INFO message:")
-    for _ in 0..5 + rng.below(20) {
-      text.add(" {unique_word(F64(20_000).pow(rng.float()).to_int_clamped(1, 20_000))}")
-    }
-
-    text.add("\n")
-  }
-
-  text
-}
+import ./common { free_text, on_terminal, quit, unique_word, wait_for }
 
 fn follow_floods() {
   program = settings.program("PROGRAM") else panic("PROGRAM isn't set")
@@ -56,7 +40,7 @@ fn follow_floods() {
 
   // Nearly each of these is a pattern of its own, and shares some words with most of the others.
   started = Clock.monotonic()
-  replacement.add(free_text(50_000))
+  replacement.add(free_text(50_000, 5, 24, 20_000))
   wait_for(terminal, edit screen, "370,004 lines")
   if Clock.monotonic() - started > 40s { panic("free text took {Clock.monotonic() - started}") }
 

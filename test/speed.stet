@@ -4,7 +4,7 @@ import io
 import settings
 import tasks
 import extra/tui
-import ./common { on_terminal, quit, wait_for }
+import ./common { free_text, on_terminal, quit, wait_for }
 
 // Panics unless the program's header says `header` within `limit`.
 fn read_within(limit: Duration, log: Str, header: Str) {
@@ -34,4 +34,11 @@ const prompts = """
 
 fn main() {
   read_within(20s, printed_by(prompts), "20,000 lines in 20,000 patterns")
+
+  // Free text is read in seconds, however long its lines are and however many words it draws on.
+  for (fewest, most) in [(40, 60), (5, 300), (190, 200)] {
+    for vocabulary in [2000, 200_000] {
+      read_within(15s, free_text(10_000, fewest, most, vocabulary), "10,000 lines")
+    }
+  }
 }
