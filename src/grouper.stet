@@ -1,6 +1,6 @@
 // Chooses a pattern for each line, and merges patterns that have become alike.
+import ./index { Index }
 import ./pattern { Line }
-import ./sketch { Sketch }
 import ./tally { Id, Tally }
 import ./template { Template }
 
@@ -8,14 +8,11 @@ import ./template { Template }
 // many, they're one message with several parts that change.
 const crowd = 4
 
-// `with_word` has the patterns that contain each word. Those that have no words are under "". Each
-// is listed with its sketch, so that a long list can be searched without looking anything up.
-//
 // `stages` has the words that a pattern has had, and those of the patterns that were merged into
 // it. A pattern that's still as it began has no entry.
 pub type Grouper {
   pub readonly tally: Tally = Tally.new(),
-  with_word: Map<Text, Map<Id, Sketch>> = Map(),
+  index: Index = Index.new(),
   stages: Map<Id, List<Stage>> = Map(),
 }
 
@@ -57,7 +54,7 @@ fn Grouper.place(edit self, take alone: Template, line: Line) -> Id {
 
   best = chosen else {
     id = @tally.start(alone, line)
-    @add_to_index(id)
+    @index.add(id, @tally.patterns[id].template)
     return id
   }
 
@@ -117,7 +114,7 @@ fn Grouper.merge_alike(edit self, changed: Id, number: Size) -> Id {
       prove found.both.covers(@template(older)) and found.both.covers(@template(newer))
 
       spec gone = @template(newer)
-      @remove_from_index(newer)
+      @index.remove(newer)
       stages = @take_stages(older) + @take_stages(newer)
       @stages[older] = stages.sorted_by(stage => stage.since)
       @widen(older, found.both, number)
@@ -144,45 +141,22 @@ fn Grouper.widen(edit self, id: Id, both: Template, number: Size) {
     @stages[id] = stages
   }
 
-  @remove_from_index(id)
   @tally.widen(id, both)
-  @add_to_index(id)
+  @index.widen(id, both)
 }
 
 fn Grouper.template(self, id: Id) -> read Template { @tally.patterns[id].template }
 
 // Returns every pattern that folds with `wanted`, the oldest first.
-fn Grouper.matches(self, wanted: Template) -> List<Match> {
+fn Grouper.matches(edit self, wanted: Template) -> List<Match> {
+  claim identical(@tally, old @tally)
   claim every found in result {
     @tally.patterns.has(found.id)
       and found.both.covers(@template(found.id))
       and found.both.covers(wanted)
   }
 
-  @candidates(wanted).sorted().filter_map(id => @match_with(id, wanted))
-}
-
-// Returns the patterns that have enough of the words to be worth comparing.
-//
-// A match can lack only so many of the words. So it has at least one of any selection that's larger
-// than that, and the rarest are the quickest to try. More words narrow it down, while they're
-// cheap.
-fn Grouper.candidates(self, wanted: Template) -> List<Id> {
-  may_lack = wanted.words.size - template.words_to_keep(wanted.longest)
-  sketch = Sketch.of(wanted)
-  var hits = Map<Id, Int>(), tried = 0
-  for word in index_words(wanted).sorted_by(each => @with_word.get(each)?.size else 0) {
-    if @with_word.get(word) is some(ids) {
-      if tried > may_lack and (hits.size <= 1 or ids.size > 2 * hits.size) { break }
-      for id, other in ids {
-        if sketch.may_fold(other) { hits.increment(id) }
-      }
-    }
-
-    tried += 1
-  }
-
-  hits.filter_map((id, count) => if tried - count <= may_lack { some(id) } else { none })
+  @index.candidates(wanted).filter_map(id => @match_with(id, wanted))
 }
 
 fn Grouper.match_with(self, id: Id, wanted: Template) -> Match? {
@@ -195,25 +169,4 @@ fn Grouper.match_with(self, id: Id, wanted: Template) -> Match? {
 
   both = try @template(id).fold(wanted)
   Match { id, is_close: @template(id).is_close(wanted, both), both }
-}
-
-const no_words: List<Text> = [""]
-
-fn index_words(of: Template) -> [Text] {
-  if of.words.is_empty() { no_words } else { of.words }
-}
-
-fn Grouper.add_to_index(edit self, id: Id) {
-  sketch = Sketch.of(@template(id))
-  for word in index_words(@tally.patterns[id].template) {
-    @with_word.get_or_insert(word, Map()).put(id, sketch)
-  }
-}
-
-fn Grouper.remove_from_index(edit self, id: Id) {
-  for word in index_words(@tally.patterns[id].template) {
-    edit ids = @with_word.get(word) else continue  // A word can be in a template twice.
-    ids.swap_remove(id)
-    if ids.is_empty() { @with_word.swap_remove(word) }
-  }
 }

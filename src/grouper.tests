@@ -99,7 +99,7 @@ test "the index finds all that a search of every pattern does" (
   lines: List<List<Word>>,
   last: List<Word>,
 ) {
-  grouper = grouped(lines.map(line => line.first_items(9).map(word => "{word}").join(" ")))
+  var grouper = grouped(lines.map(line => line.first_items(9).map(word => "{word}").join(" ")))
   wanted = Template.of_line(last.first_items(9).map(word => "{word}").join(" "))
   all = grouper.tally.patterns.filter((_, each) => each.template.fold(wanted) is not none)
   expect grouper.matches(wanted).map(found => found.id) == all.keys().sorted()
@@ -122,8 +122,8 @@ test "a line of free text is compared word by word with few patterns" (seed: u8)
   var rng = random.new(seed), lines = List<Text>()
   vocabulary = each(2000, 20_000)
   for _ in 0..500 { lines.push(free_text(edit rng, vocabulary)) }
-  grouper = grouped(lines[..400])
-  compared = lines[400..].sum(line => grouper.candidates(Template.of_line(line)).size)
+  var grouper = grouped(lines[..400])
+  compared = lines[400..].sum(line => grouper.index.candidates(Template.of_line(line)).size)
   expect compared < 100 * 400 / 100  // one pair in a hundred
 }
 
@@ -159,9 +159,9 @@ test "a line goes where it went before, whatever has come in between" (seed: u16
 
 test "nothing is kept for the different lines that a pattern already covers" {
   var grouper = grouped(["user ann logged in", "user bob logged in"])
-  before = (copy grouper.stages, copy grouper.with_word)
+  before = (copy grouper.stages, copy grouper.index)
   for letter in "cdefghijklm".chars { _ = grouper.place_text("user {letter} logged in") }
-  expect (grouper.stages, grouper.with_word) == before and grouper.tally.patterns.size == 1
+  expect (grouper.stages, grouper.index) == before and grouper.tally.patterns.size == 1
 }
 
 test "a line follows its pattern into a merge, though another has come to cover it" {
