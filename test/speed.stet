@@ -32,7 +32,20 @@ const prompts = """
       print("INFO prompt:", *random.choices(words, cum_weights=zipf, k=150))
   """
 
+const shuffled_json = """
+  import json, random
+  random.seed(1)
+  keys = "time host pid bytes duration user_id request_id peer region version retries tenant".split()
+  keys += "session port thread zone queue shard".split()
+  for _ in range(20000):
+      pairs = [("level", "info"), ("msg", "request completed")]
+      pairs += [(k, random.randrange(1000)) for k in keys]
+      random.shuffle(pairs)
+      print(json.dumps(dict(pairs)))
+  """
+
 fn main() {
+  read_within(20s, printed_by(shuffled_json), "20,000 lines in 9,504 patterns")
   read_within(20s, printed_by(prompts), "20,000 lines in 20,000 patterns")
 
   // Free text is read in seconds, however long its lines are and however many words it draws on.
