@@ -127,6 +127,41 @@ test "a line of free text is compared word by word with few patterns" (seed: u8)
   expect compared < 100 * 400 / 100  // one pair in a hundred
 }
 
+// Spells the number in letters, since digits would be blanked.
+fn spelled(number: Int) -> Text {
+  "{Char(u8('a' + number / 26))}{Char(u8('a' + number % 26))}x"
+}
+
+// The line with about half of its words moved, replaced or left out, so that it only just folds
+// with it or only just doesn't.
+fn disturbed(edit rng: random.Rng, line: [Text], vocabulary: Int) -> List<Text> {
+  var words = copy line
+  for _ in 0..rng.below(line.size + 1) {
+    word = words.remove(rng.below(words.size))
+    match rng.below(8) {
+      0 => {}
+      1..=2 => words.insert(rng.below(words.size + 1), spelled(rng.below(vocabulary)))
+      else => words.insert(rng.below(words.size + 1), word)
+    }
+  }
+
+  words
+}
+
+test "a line is compared word by word with just the patterns that it folds with" (seed: u16) {
+  set_time_limit(120s)
+  var rng = random.new(seed), grouper = Grouper.new()
+  (size, vocabulary) = (each(3, 23, 64, 65, 130, 200), [3, 30, 600][rng.below(3)])
+  line = List.filled_by(size, _ => spelled(rng.below(vocabulary)))
+  for _ in 0..10 {
+    text = disturbed(edit rng, line, vocabulary).join(" ")
+    wanted = Template.of_line(text)
+    all = grouper.tally.patterns.filter((_, each) => each.template.fold(wanted) is not none)
+    expect grouper.index.candidates(wanted) == all.keys().sorted()
+    _ = grouper.place_text(text)
+  }
+}
+
 fn Grouper.place_text(edit self, text: Str) -> Id {
   @place(Template.of_line(text), Line { text, arrival: :existing })
 }

@@ -53,5 +53,8 @@ fn main() {
     for vocabulary in [2000, 200_000] {
       read_within(15s, free_text(10_000, fewest, most, vocabulary), "10,000 lines")
     }
+
+    // With so few words, any two lines have most of them in common, and only their order differs.
+    read_within(15s, free_text(3000, fewest, most, 50), "3,000 lines")
   }
 }
