@@ -47,17 +47,18 @@ fn Grouper.place(edit self, take alone: Template, line: Line) -> Id {
 
   // Most lines have one match, and ranking it would search its stages for nothing.
   chosen = if matches.size == 1 {
-    matches.first()
+    some(0)
   } else {
-    matches.min_by(found => @rank(found, alone))
+    matches.find_min_by(found => @rank(found, alone))
   }
 
-  best = chosen else {
+  at = chosen else {
     id = @tally.start(alone, line)
     @index.add(id, @tally.patterns[id].template)
     return id
   }
 
+  best = matches[at]
   has_lost_words = @loses_words(best)
   number = @tally.lines_read
   @widen(best.id, best.both, number)

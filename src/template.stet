@@ -7,7 +7,7 @@ import ./shape
 
 // Comparing two lines takes time by the square of their words, so a line of thousands would stall
 // the screen. What comes after this many is one blank.
-const compared_words = 200
+pub const compared_words = 200
 
 // `gaps` holds the punctuation and blanks before, between and after the words. `longest` is the
 // number of words in the longest line that has been folded in, and `levels` are the log levels that

@@ -1,7 +1,9 @@
 // What the scripts share.
 import exec
+import io
 import net
 import random
+import settings
 import tasks
 import extra/tui
 
@@ -29,6 +31,17 @@ pub fn quit(child: exec.Child, terminal: net.Conn) {
   // Read to the end, since it can't end while the terminal's buffer is full.
   while tasks.limit_waits(60s, () => terminal.next()) is not none {}
   if not exec.wait_for_end(child) is :exited(0) { panic("it didn't end cleanly") }
+}
+
+// Panics unless the program's header says `header` within `limit`.
+pub fn read_within(limit: Duration, log: Str, header: Str) {
+  program = settings.program("PROGRAM") else panic("PROGRAM isn't set")
+  io.save("app.log", log)
+  :started(child) = exec.start("{program} app.log", on_terminal()) else panic("it didn't start")
+  terminal = Exec.stream(child, :input) else panic("it has no terminal")
+  var screen = tui.Pane.new(80, 24, 0)
+  tasks.limit_waits(limit, () => wait_for(terminal, edit screen, header))
+  quit(child, terminal)
 }
 
 // Spells the number in letters, since digits would be blanked.
