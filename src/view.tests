@@ -591,3 +591,31 @@ test "whatever is typed or written, a mark lasts just as long as the words that 
     }
   }
 }
+
+test "a JSON line has the color of its own level, and any other that of its first" {
+  (color, line) = each(
+    (tui.Color.red, `{"component":"trace","level":"error","msg":"export failed"}`),
+    (tui.Color.usual, `{"error":null,"level":"info","msg":"all well"}`),
+    (tui.Color.yellow, `{"error": "timeout", "level" : "WARN", "msg": "retrying"}`),
+    (tui.Color.red, `{"config":{"level":"debug"},"level":"fatal","msg":"cannot start"}`),
+    (tui.Color.red, `{"msg":"sent {\"level\":\"info\"}","level":"error"}`),
+    (tui.Color.red, `{"severity":"ERROR","config":{"level":"debug"}}`),
+    (tui.Color.red, `{"levelname":"ERROR","level":40}`),
+    (tui.Color.red, `{"level":"info","msg":"\"GET /a HTTP/1.1\" 503 12"}`),
+    (tui.Color.red, `ERROR bad setting {"level":"debug"}`),
+  )
+  expect open([line]).row_colors() == [color]
+}
+
+fn Screen.row_colors(self) -> List<tui.Color> {
+  @state.board.rows.map(row => cells.pattern_runs(row)[0].style.color)
+}
+
+test "JSON lines that name the same levels stay apart if their own differ in color" {
+  info = `{"error":null,"level":"info","msg":"the nightly export has ended"}`
+  error = `{"level":"error","info":null,"msg":"the nightly export has ended"}`
+  var screen = open([info, info, info, error, error])
+  expect screen.counts() == [3, 2] and screen.row_colors() == [:usual, :red]
+  screen.press("e")
+  expect screen.counts() == [2, 3] and screen.row_colors() == [:red, :usual]
+}
