@@ -1,3 +1,4 @@
+import random
 import ./grouper { Grouper }
 import ./pattern { Line }
 
@@ -77,4 +78,60 @@ test "errors come first among the lifted rows, and again among the untagged ones
     ("WARN steady", :usual),
     ("INFO no error", :usual),
   ]
+}
+
+const named_levels: [(Str, Urgency); 5] = [
+  ("trace", :ordinary),
+  ("Info", :ordinary),
+  ("WARN", :warning),
+  ("error", :error),
+  ("fatal", :error),
+]
+
+// A member of an object that names a level, but doesn't give the object's own.
+fn decoy(edit rng: random.Rng, name: Str) -> Text {
+  forms = [
+    `"@":null`,
+    `"kind":"@"`,
+    `"sublevel":"@"`,
+    `"x\"level":"@"`,
+    `"key":"level","@":1`,
+    `"inner":{"level":"@"}`,
+    `"inner":{"a":{},"b":"}","level":"@"}`,
+    `"list":["level",{"level":"@"},[]]`,
+    `"msg":"sent {\"level\":\"@\"}"`,
+    `"msg":"{[ @ \\"`,
+    `"msg":"é \",\"level\":\"@"`,
+    `"log":"{\"text\":\"@ \\u001b[0m\"}"`,
+  ]
+  forms[rng.below(forms.size)].replace("@", name)
+}
+
+// An object with some decoys and perhaps a level among them, and the color that it should have.
+fn json_line(edit rng: random.Rng) -> (Text, Urgency) {
+  var members = List<Text>(), first: Urgency? = none, own: Urgency? = none
+  for _ in 0..1 + rng.below(4) {
+    (name, urgency) = named_levels[rng.below(named_levels.size)]
+    if first is none { first = urgency }
+    if rng.below(3) == 0 {
+      members.push(`"level"` + [":", " : ", ":  "][rng.below(3)] + "\"{name}\"")
+      if own is none { own = urgency }
+    } else {
+      members.push(decoy(edit rng, name))
+    }
+  }
+
+  line =
+    "\{" + members.join([",", ", "][rng.below(2)]) + `,"end":"` + "the same words ".repeat(9) + `"}`
+  (line, own else first else panic("each member names a level"))
+}
+
+test "a row's color is that of each JSON line in it, whatever else they hold" (seed: u16) {
+  var rng = random.new(seed)
+  for _ in 0..10 {
+    lines = List.filled_by(5, _ => json_line(edit rng))
+    for row in rows(tally_after(lines.map(line => line.0[..]), [], 0), 0) {
+      for sample in row.pattern.samples { expect row.urgency() == lines[sample.number].1 }
+    }
+  }
 }
