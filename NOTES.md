@@ -17,12 +17,14 @@ None.
 11. Pressing e changes only the order: no row is lost or shown twice, and no count, rate or tag changes.
 12. A failed request is never counted in one pattern with a line that isn't one, such as a request that succeeded.
 13. A familiar pattern still has every word that it showed when I marked it.
+14. A pattern's color is that of every line in it.
 
 ## Other rules
 Patterns
 - A pattern always keeps more than half of each line's words. A line joins one at once if they share two thirds of the words of whichever has fewer. Between a half and two thirds, it joins only when it's that much like four patterns. So short messages behind a long common prefix, as in JSON logs with many keys, fold together unless their levels differ.
 - A word with a digit in it is a blank from the start, and doesn't count as a word. So a status of 200 and one of 404 don't separate two lines.
-- Lines fold only if they name the same levels (debug, info, warning, error and their usual synonyms, in any case). A pattern is red if its first level is an error, and yellow if that's a warning.
+- Lines fold only if they name the same levels (debug, info, warning, error and their usual synonyms, in any case), and have the same color. A line is red if its first level is an error, and yellow if that's a warning, unless it has a JSON level of its own or is a failed request.
+- A line that begins with `{` has a level of its own if the object's first `"level"` key, not nested or inside a string, has just a level's name in quotes. Spaces may be around the colon, and the closing quote has to be in the first 4,096 bytes. If that key has any other value, a later one doesn't count.
 - A failed request has, in a row: `HTTP/`, one or more digits and dots, `"` or `\"`, one space, three digits from 500 to 599, and a space or the line's end. It's red whatever other levels it names, though those still keep failed requests apart from each other. Other statuses are no level.
 - All of that, with the last space, has to be in the first 4,096 bytes. Where a longer line is cut isn't its end.
 - The levels are the names in src/level.stet, klog's `E0106 12:00:01`, Android's `E/Tag:`, syslog's `<3>`, a number under the JSON key `"level"`, read as syslog's (0 to 7) or pino's (10 to 60), and MongoDB's and Redis's.

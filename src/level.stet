@@ -1,6 +1,7 @@
 // Finds the log levels that a line names, so that an error can be kept apart from other lines.
 //
 // It reads the line and not its shape, where `app.ERROR` is one word and `local0.err` is a blank.
+import ./shape
 
 // A failed request is an error with a level of its own. Otherwise it would fold with a request that
 // succeeded and has a word like `error` in it.
@@ -9,12 +10,67 @@ pub type Level = debug | info | warning | error | failed_request
 // What a line's levels come to, from the most urgent to the least.
 pub type Urgency = error | warning | ordinary
 
-pub fn urgency_of(levels: [Level]) -> Urgency {
-  match levels.first() {
+// Takes a line as it was written, and the levels that it names.
+pub fn urgency_of(line: Str, named: [Level]) -> Urgency {
+  claim if named.has(:failed_request) { result is :error }
+
+  deciding = if named.has(:failed_request) {
+    some(Level.failed_request)
+  } else {
+    own_level(line) else named.first()
+  }
+
+  match deciding {
     some(:failed_request | :error) => :error
     some(:warning) => :warning
     some(:info | :debug) | none => :ordinary
   }
+}
+
+// The level that a JSON line names under its own first "level" key. Colors that are written out are
+// only taken from the value, since in JSON within JSON that would leave a stray backslash.
+fn own_level(line: Str) -> Level? {
+  json = shape.without_sequences(line)
+  value = try after_own_key(json, `"level"`)
+  (name, some(_)) = (try value.strip_prefix(`"`)).cut('"') else return none
+  of_name(shape.without_colors(name))
+}
+
+// If the text begins with an object that has this quoted key, returns it from the key's value on.
+fn after_own_key(json: Str, key: Str) -> Str? {
+  if not json.starts_with("\{") { return none }
+  var depth = 1, at = 1
+  while depth > 0 and at < json.size {
+    var end = at + 1
+    match json[at] {
+      '{' | '[' => depth += 1
+      '}' | ']' => depth -= 1
+      '"' => {
+        end = try string_end(json, at)
+        if depth == 1
+            and json[at..end] == key
+            and json[end..].trim_start().strip_prefix(":") is some(value) {
+          return value.trim_start()
+        }
+      }
+      else => {}
+    }
+
+    at = end
+  }
+
+  none
+}
+
+// Takes the place of a string's opening quote, and returns the one after its closing quote.
+fn string_end(json: Str, start: Size) -> Size? {
+  var at = start + 1
+  while json.get(at) is some(byte) {
+    if byte == '"' { return at + 1 }
+    at += if byte == '\\' { 2 } else { 1 }
+  }
+
+  none
 }
 
 const name_bytes = ascii_set_where(c => c is 'a'..='z' | 'A'..='Z' | '0'..='9' | '_')
@@ -25,7 +81,7 @@ const longest_name = 9
 // line must have no color codes. `is_cut` says that it's only the start of a longer one.
 pub fn named_in(line: Str, is_cut: Bool = false) -> List<Level> {
   claim result.has(:failed_request) == is_failed_request(line.bytes, is_cut)
-  claim if result.has(:failed_request) { urgency_of(result) is :error }
+  claim if result.has(:failed_request) { result.first() == some(Level.failed_request) }
 
   var levels = List<Level>(), start = 0
   if is_failed_request(line.bytes, is_cut) { levels.push(:failed_request) }

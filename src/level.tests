@@ -133,3 +133,22 @@ test "a failed request is a line's first level, whatever is around it" (before: 
   start = each("", "WARN ", "7:M 06 Jan 2027 06:00:01.123 * ", "HTTP/", `HTTP/1.1" 200 `)
   expect named_in("{start}{before}HTTP/1.1\" 503 {after}").first() == some(Level.failed_request)
 }
+
+test own_level {
+  `{"a":1,"level"  :  "eRRoR"}`           => :error
+  `{"level":"warn","level":"error"}`      => :warning
+  `{"level":"\u001b[31merror\u001b[39m"}` => :error
+  "\x1b[1m\{\x1b[34m\"level\"\x1b[0m:\x1b[32m\"error\"" => :error
+  `{"level":"loud","level":"error"}`      => none
+  `{"level":50,"level":"error"}`          => none
+  `{"level":"error "}`                    => none
+  `{"level":"error\" x"}`                 => none
+  `{"level":["error"]}`                   => none
+  `{"level":error}`                       => none
+  `{"level":"error`                       => none
+  `{"Level":"error"}`                     => none
+  `{"a":1} {"level":"error"}`             => none
+  `{"a":"\`                               => none
+  ` {"level":"error"}`                    => none
+  `[{"level":"error"}]`                   => none
+}

@@ -415,6 +415,17 @@ test "a request has failed only if its line's first 4,096 bytes say so" {
   })
 }
 
+test "a JSON line's own level counts only if it ends in the first 4,096 bytes" {
+  (size, color) = each((4096, tui.Color.red), (4097, tui.Color.usual))
+  ending = `"level":"error"`
+  Env.vars["TERM"] = "xterm"
+  append("a.log", `{"kind":"trace",`.pad_end(size - ending.size) + ending + "}\n")
+  while_running(() => {
+    runs = frame().runs().flat_map(row => row.filter(part => part.text.contains("kind")))
+    expect runs[0].style.color == color
+  })
+}
+
 test "requests that have begun to fail since the onset are new, with or without e" {
   var log = ""
   for second in -1800..0 {

@@ -48,6 +48,9 @@ pub type Pattern {
   // However it's widened or merged, it keeps most of each line's words and names the same levels.
   claim every alone in @originals { @template.covers(alone) }
 
+  // Its color is that of every line in it.
+  claim every alone in @originals { alone.urgency == @template.urgency }
+
   // A familiar pattern still has every word that it showed when it was marked.
   claim if @is_familiar { @template.words == @marked_words }
 

@@ -153,7 +153,7 @@ pub fn Row.with_familiar(self, is_familiar: Bool, now: Second) -> Row {
   Row { ..self, pattern: marked, standing: standing_for(marked, @trend, now, @timeline_now) }
 }
 
-pub fn Row.urgency(self) -> Urgency { level.urgency_of(@pattern.template.levels) }
+pub fn Row.urgency(self) -> Urgency { @pattern.template.urgency }
 
 pub fn Row.has_fixed_past(self) -> Bool { @timeline_now is not none and @pattern.timeline.is_old }
 

@@ -91,7 +91,8 @@ pub fn without_colors(line: Str) -> Text {
   without_sequences(line.replace(`\u001b`, "\x1b").replace(`\u001B`, "\x1b"))
 }
 
-fn without_sequences(line: Str) -> Text {
+// Removes only the sequences whose first byte isn't written out.
+pub fn without_sequences(line: Str) -> Text {
   var plain = "", rest = line
   while rest.find(escape) is some(at) {
     plain.add(rest[..at])

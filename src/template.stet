@@ -2,7 +2,7 @@
 // A single line is a template too, so one rule covers adding a line and merging two patterns.
 part proofs/template
 
-import ./level { Level }
+import ./level { Level, Urgency }
 import ./shape
 
 // Comparing two lines takes time by the square of their words, so a line of thousands would stall
@@ -10,15 +10,17 @@ import ./shape
 pub const compared_words = 200
 
 // `gaps` holds the punctuation and blanks before, between and after the words. `longest` is the
-// number of words in the longest line that has been folded in, and `levels` are the log levels that
-// each of its lines names.
+// number of words in the longest line that has been folded in. `levels` are the log levels that
+// each of its lines names, and `urgency` gives the color that each of them has.
 pub type Template {
   pub readonly words: List<Text>,
   pub readonly longest: Size,
   pub readonly levels: List<Level>,
+  pub readonly urgency: Urgency,
   gaps: List<Text>,
 }
   claim @gaps.size == @words.size + 1
+  claim if @levels.has(:failed_request) { @urgency is :error }
 
   // However often it's folded, it keeps most of its longest line's words. Without this, a pattern
   // could wear away a word at a time until it swallowed everything.
@@ -35,7 +37,8 @@ pub fn Template.of_line(line: Str, is_cut: Bool = false) -> Template {
     shape.add_blank(edit gaps[compared_words])
   }
 
-  Template { longest: words.size, levels: level.named_in(plain, is_cut), words, gaps }
+  levels = level.named_in(plain, is_cut)
+  Template { longest: words.size, urgency: level.urgency_of(line, levels), levels, words, gaps }
 }
 
 // The template as a shape, with `shape.blank` for each part that changes.
@@ -46,9 +49,13 @@ pub fn Template.text(self) -> Text {
 }
 
 // Whether this can stand for all the lines that `other` does. It has only words that they have, in
-// their order, and names their levels. By the type's claim, those are most of each line's words.
+// their order, and has their levels and color. By the type's claim, those are most of each line's
+// words.
 pub spec fn Template.covers(self, other: Template) -> Bool {
-  is_subsequence(@words, other.words) and @levels == other.levels and @longest >= other.longest
+  is_subsequence(@words, other.words)
+    and @levels == other.levels
+    and @urgency == other.urgency
+    and @longest >= other.longest
 }
 
 // Whether `words` is what's left of `all` when some are taken out.
@@ -84,7 +91,8 @@ pub fn Template.fold(self, other: Template) -> Template? {
 
   longest = max(@longest, other.longest)
   needed = words_to_keep(longest)
-  if @levels != other.levels or min(@words.size, other.words.size) < needed { return none }
+  if @levels != other.levels or @urgency != other.urgency { return none }
+  if min(@words.size, other.words.size) < needed { return none }
   pairs = shared_words(@words, other.words)
   if pairs.size < needed { return none }
 
@@ -96,7 +104,13 @@ pub fn Template.fold(self, other: Template) -> Template? {
     from = (mine + 1, theirs + 1)
   }
 
-  Template { words: pairs.map(pair => copy @words[pair.0]), longest, levels: @levels, gaps }
+  Template {
+    words: pairs.map(pair => copy @words[pair.0]),
+    longest,
+    levels: @levels,
+    urgency: @urgency,
+    gaps,
+  }
 }
 
 // Whether a fold that gave `both` kept two thirds of the words of the side that has fewer. If it

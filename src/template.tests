@@ -79,6 +79,13 @@ test "a failed request folds with another, but not with one that only names an e
   expect folded([failed, `ERROR "GET /api/orders HTTP/1.1" 200 12`]) is none
 }
 
+test "JSON lines of one color fold just when they name the same levels" {
+  rest = `,"msg":"the nightly export has ended"}`
+  expect folded([`{"level":"info"` + rest, `{"severity":"info"` + rest]) is not none
+  expect folded([`{"level":"info"` + rest, `{"level":"info","error":null` + rest]) is none
+  expect folded([`{"level":"info"` + rest, `{"level":"debug"` + rest]) is none
+}
+
 test "lines without words fold only with each other" {
   expect folded(["", "12:00 17"]) == "_"
   expect folded(["", "word"]) is none
