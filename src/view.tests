@@ -619,3 +619,25 @@ test "JSON lines that name the same levels stay apart if their own differ in col
   screen.press("e")
   expect screen.counts() == [2, 3] and screen.row_colors() == [:red, :usual]
 }
+
+test "part of a word with an accent is no level" {
+  (info, error) = ("INFO cache hit", "[tracé] ERROR export impossible")
+  var screen = open([info, info, info, error, error, "user Errázuriz logged in"])
+  screen.press("e")
+  expect screen.counts() == [2, 3, 1] and screen.row_colors() == [:red, :usual, :usual]
+}
+
+test "a level is found beside anything but a letter, with or without an accent" {
+  (color, line) = each(
+    (tui.Color.usual, "fichier écrit"),
+    (tui.Color.usual, "fichier e\u{301}crit"),
+    (tui.Color.usual, "le client a été alerté par courriel"),
+    (tui.Color.red, "GET /blog/infância ERROR database timeout now"),
+    (tui.Color.red, "café-info ERROR disk full"),
+    (tui.Color.red, "ERROR: café fermé"),
+    (tui.Color.red, "数据库ERROR连接失败"),
+    (tui.Color.red, "«error» disk full"),
+    (tui.Color.red, "app│error│disk full"),
+  )
+  expect open([line]).row_colors() == [color]
+}
