@@ -152,3 +152,42 @@ test own_level {
   ` {"level":"error"}`                    => none
   `[{"level":"error"}]`                   => none
 }
+
+// Each edge of the ticket's ranges, and some characters from well inside and outside of them.
+const letters = "ÀÖØöøéłɏḀệỿ\u{300}\u{301}\u{36f}"
+const others = "\u{80}\u{a0}«µ¿×÷ɐ\u{2ff}Ͱя\u{1dff}ἀ│数\u{fffd}❌𝐀"
+
+type Piece = name(Severity) | lower_name(Severity) | mark(u8) | wide(u8)
+
+test "wherever it is, a letter with an accent is like any letter, and the rest like a symbol" (
+  pieces: List<Piece>,
+) {
+  marks = [" ", "-", ".", "_", "@", "+", `\t`, "7", `"level":3`, "<3>", "E/", ":"]
+  wide = letters.char_list() + others.char_list()
+  var line = "", in_ascii = ""
+  for piece in pieces {
+    text = match piece {
+      :name(at) => copy at.word
+      :lower_name(at) => at.word.lower_ascii()
+      :mark(number) => copy marks[number % marks.size]
+      :wide(number) => "{wide[number % wide.size]}"
+    }
+
+    line.add(text)
+    in_ascii.add(if text.is_ascii() { text } else if letters.contains(text) { "q" } else { "~~" })
+  }
+
+  expect named_in(line) == named_in(in_ascii)
+}
+
+test "just the Latin letters and the combining accents go on with a word" {
+  for code in 0x80..0x3000 {
+    char = Char.of(u32(code)) else panic("the surrogates come later")
+    is_letter = (0xc0 <= code <= 0x24f and code != 0xd7 and code != 0xf7)
+      or 0x1e00 <= code <= 0x1eff
+      or 0x300 <= code <= 0x36f
+    for line in ["{char}error", "ERROR{char}", "{char}-error", "error.{char}"] {
+      expect named_in(line).is_empty() == is_letter
+    }
+  }
+}
