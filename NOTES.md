@@ -31,6 +31,7 @@ Patterns
 - In a line that begins `{"t":{"$date":`, as MongoDB's do, the first `"s"` key is a level: F and E are errors, W is a warning, I is info, and D or D1 to D5 is debug.
 - In a line that begins like Redis's `7:M 06 Jan 2027 06:00:01.123 # `, with the role M, S, C or X, the mark is a level: `#` is a warning, `*` is info, and `-` and `.` are debug.
 - A level also counts inside a longer word if it's in capitals or ends a dotted name, as in `01-ERROR-disk` and `daemon.err`, but not in `error.log` or `user-info`. Beside an underscore it has to be in capitals and come last, as in `LOG_ERR`.
+- In finding levels, U+00C0 to U+024F apart from × and ÷, U+1E00 to U+1EFF and the combining accents U+0300 to U+036F are letters of a word. Any other character that isn't ASCII ends one, so a level is found beside Chinese text, a quotation mark or a symbol.
 - Color codes, also when JSON has written them out, and extra spaces are ignored. Lines from different files share patterns.
 - A line of any length is counted. Only its first 4,096 bytes are kept, after any zero bytes that it begins with, and only its first 200 words are compared.
 - A line that several patterns cover goes to the one that covered it first, even if another keeps more of its words.

@@ -83,8 +83,35 @@ pub fn named_in(line: Str, is_cut: Bool = false) -> List<Level> {
   claim result.has(:failed_request) == is_failed_request(line.bytes, is_cut)
   claim if result.has(:failed_request) { result.first() == some(Level.failed_request) }
 
-  var levels = List<Level>(), start = 0
+  var levels = List<Level>()
   if is_failed_request(line.bytes, is_cut) { levels.push(:failed_request) }
+  if line.is_ascii() {
+    add_named(edit levels, line)
+  } else {
+    add_named(edit levels, with_ascii_letters(line))
+  }
+
+  levels
+}
+
+// Writes each Latin letter that isn't ASCII, and each combining accent, as an x, which is in no
+// level. So every rule below takes it for a letter. Other scripts still end a word, since some have
+// no spaces.
+fn with_ascii_letters(line: Str) -> Text {
+  var text = ""
+  for char in line.chars {
+    match char {
+      'À'..='Ö' | 'Ø'..='ö' | 'ø'..='\u{24f}' | '\u{300}'..='\u{36f}' | '\u{1e00}'..='\u{1eff}' =>
+        text.push('x')
+      else => text.push_char(char)
+    }
+  }
+
+  text
+}
+
+fn add_named(edit levels: List<Level>, line: Str) {
+  var start = 0
   if of_redis_header(line.bytes) is some(level) { levels.push(level) }
   mongo_at = mongo_level_at(line.bytes)
   while start < line.size {
@@ -100,8 +127,6 @@ pub fn named_in(line: Str, is_cut: Bool = false) -> List<Level> {
 
     start = end + 1
   }
-
-  levels
 }
 
 // An access log has the status after the quoted request, as in `"GET / HTTP/1.1" 503 512`.
