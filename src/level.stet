@@ -30,6 +30,7 @@ pub fn urgency_of(line: Str, named: [Level]) -> Urgency {
 // The level that a JSON line names under its own first "level" key. Colors that are written out are
 // only taken from the value, since in JSON within JSON that would leave a stray backslash.
 fn own_level(line: Str) -> Level? {
+  if not line.has('{') { return none }  // Most lines needn't be copied.
   json = shape.without_sequences(line)
   value = try after_own_key(json, `"level"`)
   (name, some(_)) = (try value.strip_prefix(`"`)).cut('"') else return none

@@ -22,8 +22,8 @@ const prompts = """
 const shuffled_json = """
   import json, random
   random.seed(1)
-  keys = "time host pid bytes duration user_id request_id peer region version retries tenant".split()
-  keys += "session port thread zone queue shard".split()
+  keys = "time host pid bytes duration user_id request_id peer region version retries".split()
+  keys += "tenant session port thread zone queue shard".split()
   for _ in range(20000):
       pairs = [("level", "info"), ("msg", "request completed")]
       pairs += [(k, random.randrange(1000)) for k in keys]
