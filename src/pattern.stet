@@ -124,6 +124,7 @@ pub fn Pattern.add(edit self, alone: Template, line: Line, number: Size) {
   claim @template == old @template and @originals == old @originals + [alone]
   claim @count == old @count + 1 and @arrivals == old @arrivals + [line.arrival]
   claim @timeline.stamps == old @timeline.stamps + line.stamps()
+  claim @is_familiar == old @is_familiar and @marked_words == old @marked_words
 
   // A line is in the rate of the second that it arrived in, unless it had piled up.
   claim match line.arrival {
@@ -192,7 +193,7 @@ pub fn Pattern.absorb(edit self, other: Pattern) {
     @lines_in(second) == (old self).lines_in(second) + other.lines_in(second)
   }
 
-  claim @away == old @away + other.away
+  claim @away == old @away + other.away and @marked_words == old @marked_words
   claim @timeline.stamps == old @timeline.stamps + other.timeline.stamps
 
   // A merge never makes lines familiar that the user hasn't marked, or keeps a mark without its

@@ -163,6 +163,10 @@ pub fn Watcher.sources(self) -> List<Source> { @latest_sources }
 pub fn Watcher.current_id(self, id: Id) -> Id { @grouper.tally.current_id(id) }
 
 pub fn Watcher.set_familiar(edit self, id: Id, is_familiar: Bool, shown: [Text]) {
+  claim before pattern.Pattern.set_familiar(_, mark, words) {
+    mark == is_familiar and words == shown
+  }
+
   @grouper.set_familiar(id, is_familiar, shown)
 }
 
