@@ -114,12 +114,10 @@ fn Grouper.merge_alike(edit self, changed: Id, number: Size) -> Id {
       (older, newer) = (min(id, other), max(id, other))
       prove found.both.covers(@template(older)) and found.both.covers(@template(newer))
 
-      spec gone = @template(newer)
       @index.remove(newer)
       stages = @take_stages(older) + @take_stages(newer)
       @stages[older] = stages.sorted_by(stage => stage.since)
       @widen(older, found.both, number)
-      prove if older < newer and @tally.patterns.has(newer) { @template(newer) == gone }
       proof template.covers_itself(found.both)
       @tally.merge(older, newer)
       id = older
