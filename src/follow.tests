@@ -1,10 +1,9 @@
 import file_details
 import system { FakeDisk }
 import tasks
+import ./scene { append, wait }
 
 with Fs, Disk, FileInfo, FileControl = FakeDisk.new()
-
-fn append(path: Path, text: Str) { io.open_to_write(path).add(text) }
 
 // Polls until there's nothing more to read, and returns the lines.
 fn Follower.drain(edit self) -> List<Text> {
@@ -76,15 +75,15 @@ test "a rotated file is closed once it has been quiet for a minute, but not a na
   append("a.log", "one\n")
   var follower = Follower.new(["a.log"])
   expect follower.drain() == ["one"]
-  _ = tasks.sleep(10m)
+  wait(10m)
   expect follower.drain() == []
   io.rename("a.log", "a.log.1")
   append("a.log", "two\n")
   expect follower.drain() == ["two"] and Fs.open_count() == 2
-  _ = tasks.sleep(59s)
+  wait(59s)
   append("a.log.1", "late\n")
   expect follower.drain() == ["late"] and Fs.open_count() == 2
-  _ = tasks.sleep(61s)
+  wait(61s)
   expect follower.drain() == [] and Fs.open_count() == 1
 }
 
@@ -113,9 +112,9 @@ test "a removed file is closed after just a minute" {
   var follower = Follower.new(["a.log"])
   expect follower.drain() == ["one"]
   io.remove("a.log")
-  _ = tasks.sleep(59.9s)
+  wait(59.9s)
   expect follower.drain() == [] and Fs.open_count() == 1
-  _ = tasks.sleep(200ms)
+  wait(200ms)
   expect follower.drain() == [] and Fs.open_count() == 0
 }
 
@@ -127,7 +126,7 @@ test "a file that was closed is read on from its place, when a link leads to it 
   expect follower.drain() == ["one"]
   io.remove("current")
   file_details.make_symlink("green.log", "current")
-  _ = tasks.sleep(2m)
+  wait(2m)
   expect follower.drain() == ["other"] and Fs.open_count() == 1
 
   append("blue.log", "o\n")
@@ -143,7 +142,7 @@ test "a new file that's given a closed one's inode is read from its start" {
   var follower = Follower.new(["a.log"])
   expect follower.drain() == ["one"]
   io.rename("a.log", "inode")
-  _ = tasks.sleep(2m)
+  wait(2m)
   expect follower.drain() == [] and Fs.open_count() == 0
 
   // If the system doesn't say when a file was made, only its text can show that it's another.
@@ -167,7 +166,7 @@ test "a file keeps its place, however long its name can't be looked up" {
   var follower = Follower.new(["logs/a.log"])
   expect follower.drain() == ["one"]
   file_details.chmod("logs", 0)
-  _ = tasks.sleep(10m)
+  wait(10m)
   expect follower.problems()[0] is not none
 
   file_details.chmod("logs", 0x1c0)
@@ -192,7 +191,7 @@ test "a rotated file stays open for as long as it's written to" {
   // Each write is within a minute of the one before, and some are only part of a line.
   var found = List<Text>()
   for text in ["two\n", "th", "r", "ee\n", "four\n"] {
-    _ = tasks.sleep(59s)
+    wait(59s)
     found.append(follower.drain())
     append("a.log.1", text)
     found.append(follower.drain())
@@ -269,7 +268,7 @@ test "lines have piled up if they're there at the first read, or after over 3 se
   var follower = Follower.new(["a.log"])
   expect follower.piled_up() == [true] and follower.piled_up() == [true]
   (pause, is_piled_up) = each((2.9s, false), (3.1s, true))
-  _ = tasks.sleep(pause)
+  wait(pause)
   append("a.log", "next\n")
   expect follower.piled_up() == [is_piled_up]
   append("a.log", "last\n")
@@ -280,7 +279,7 @@ test "a rewritten file's lines have piled up, and later ones are fresh" {
   append("a.log", "a long old line\n")
   var follower = Follower.new(["a.log"])
   expect follower.piled_up() == [true]
-  _ = tasks.sleep(each(0s, 1m))
+  wait(each(0s, 1m))
   io.open_to_write("a.log").resize(0)
   append("a.log", "new\n")
   expect follower.piled_up() + follower.piled_up() == [true]
@@ -350,7 +349,7 @@ test "a line is read once, however files move to and from the followed names" (m
         io.rename("./{other}", "./{one}")
         io.rename("spare", "./{other}")
       }
-      :wait => _ = tasks.sleep(2m)
+      :wait => wait(2m)
     }
 
     found.append(follower.drain())
@@ -377,7 +376,7 @@ test "no line is lost or repeated while the disk fails now and then" {
 
 test "a rotated file isn't closed as quiet while its reads are failing" {
   check_rotation((edit follower) => {
-    _ = tasks.sleep(2m)
+    wait(2m)
     Disk.read_at_yielding.answer_next(:failed(:other))
     follower.drain()
   })
@@ -402,7 +401,7 @@ test "an absence is over 3 seconds on the watch's clock, however long a pause wa
   var follower = follower_at_20()
   io.remove("a.log")
   expect follower.absences(21s) == []
-  _ = tasks.sleep(10m)
+  wait(10m)
   append("a.log", "next\n")
   (watched, away) = each<(Duration, (Int, Int)?)>((23.5s, none), (23.6s, (20, 23)))
   expect follower.absences(watched) == [away]
@@ -416,7 +415,7 @@ test "all of a backlog has its absence, and a later rotation's lines have none" 
   expect follower.absences(50s) == [(20, 50)] and follower.absences(51s) == [(20, 50)]
 
   // It goes away again before the rest has been read.
-  _ = tasks.sleep(9s)
+  wait(9s)
   expect follower.absences(60s) == [(20, 60)]
   append("a.log", "fresh\n")
   expect follower.absences(61s) == [none]
@@ -430,7 +429,7 @@ test "a file that was rewritten or renamed while its reads failed has its absenc
   append(if io.exists("b") { "b" } else { "a.log" }, "next\n")
   Disk.read_at_yielding.answer_next(:failed(:other))
   expect follower.absences(21s) == []
-  _ = tasks.sleep(29s)
+  wait(29s)
   expect follower.absences(50s) + follower.absences(50s) == [(20, 50)]
 }
 
@@ -444,7 +443,7 @@ test "a file that's overwritten during a read is read once, from its start" {
   (found, _) = tasks.all(
     () => follower.drain(),
     () => {
-      _ = tasks.sleep(delay)
+      wait(delay)
       log.write_at(0, "first\nsecond\nthird\n")
     },
   )
@@ -510,6 +509,6 @@ test "a compressed file is closed a minute after it has lost its name" {
   var follower = Follower.new(["a.log"])
   expect follower.problems() == ["it's compressed"]
   io.remove("a.log")
-  _ = tasks.sleep(61s)
+  wait(61s)
   expect follower.drain() == [] and Fs.open_count() == 0
 }

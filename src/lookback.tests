@@ -3,19 +3,15 @@ import clock { FakeClock }
 import io
 import sim
 import system { FakeDisk }
-import tasks
 import zone { Zone }
 import ./cells
 import ./follow
-import ./pattern
 import ./outage { flow, noon_ms, service_log }
+import ./pattern
+import ./scene { append, play, wait }
 import ./watch { Watch, Watcher }
 
 with Clock = FakeClock { ms: noon_ms }, Fs, Disk, FileInfo, FileControl = FakeDisk.new()
-
-fn append(path: Path, text: Str) { io.open_to_write(path).add(text) }
-
-fn wait(time: Duration) { _ = tasks.sleep(time) }
 
 fn watcher(has_onset: Bool = true) -> Watcher {
   onset = Onset.new(:ago(10m), Clock.now(), Zone.new_utc())
@@ -26,16 +22,13 @@ fn watcher(has_onset: Bool = true) -> Watcher {
 // Lets `scene` act from the first LIVE on. The test runner keeps each read's buffer, so this
 // usually reads just twice a second.
 fn while_reading(scene: fn(), tail_bytes: Size? = none, interval: Duration = 500ms) {
-  run_as_written()
   sim.set_max_delay(0ms)  // The seconds are counted by the lines that are written.
-  tasks.cancel_when(
-    () => {
-      wait(1ms)  // Otherwise the scene and the reads would tie, and either could come first.
-      while Watch.board(:usual).phase is :starting { wait(1ms) }
-      scene()
-    },
-    () => watch.keep_reading(["a.log", "b.log"], tail_bytes, interval),
-  )
+  play(() => watch.keep_reading(["a.log", "b.log"], tail_bytes, interval), wait_for_live, scene)
+}
+
+fn wait_for_live() {
+  wait(1ms)  // Otherwise the scene and the reads would tie, and either could come first.
+  while Watch.board(:usual).phase is :starting { wait(1ms) }
 }
 
 // Each row's tag, its comparison and the last word of its pattern.

@@ -5,6 +5,7 @@ import system { FakeDisk, FakeEnv, FakeLog, FakeStdin, FakeStdout }
 import unix { FakeTerminal }
 import extra/tui
 import ./outage { flow, noon_ms, request, service_log }
+import ./scene { append, play, wait }
 
 with Clock = FakeClock { ms: noon_ms },
   Env = FakeEnv { vars: Map(), arguments: ["a.log", "b.log"] },
@@ -15,10 +16,6 @@ with Clock = FakeClock { ms: noon_ms },
   Stdout, Console = FakeStdout.new(),
   Terminal = FakeTerminal.new()
 
-fn append(path: Path, text: Str) { io.open_to_write(path).add(text) }
-
-fn wait(time: Duration) { _ = tasks.sleep(time) }
-
 fn frame() -> tui.Frame {
   var pane = tui.Pane.new(80, 24, 0)
   _ = pane.push(Stdout.out)
@@ -27,17 +24,10 @@ fn frame() -> tui.Frame {
 
 fn screen() -> Text { frame().text() }
 
-// Runs the program, and lets `scene` act beside it.
-fn while_running(scene: fn()) {
-  run_as_written()
-  tasks.cancel_when(
-    () => {
-      wait(1s)
-      scene()
-    },
-    () => { _ = main() },
-  )
-}
+fn run_main() { _ = main() }
+
+// Lets `scene` act once the program has run for a second.
+fn while_running(scene: fn()) { play(run_main, () => wait(1s), scene) }
 
 test "lines are counted as they're written, and a missing file is named" {
   append("a.log", "started\n")
@@ -207,15 +197,10 @@ fn listed() -> List<Text> {
 }
 
 // Lets `scene` see the first LIVE screen.
-fn at_first_live(scene: fn()) {
-  run_as_written()
-  tasks.cancel_when(
-    () => {
-      while not screen().contains("LIVE") { wait(50ms) }
-      scene()
-    },
-    () => { _ = main() },
-  )
+fn at_first_live(scene: fn()) { play(run_main, wait_for_live, scene) }
+
+fn wait_for_live() {
+  while not screen().contains("LIVE") { wait(50ms) }
 }
 
 const outage_rows: List<Text> = [

@@ -1,4 +1,4 @@
-fn at(text: Str) -> Moment { time.parse(text) else panic("it isn't a time") }
+import ./outage { at }
 
 fn onset_of(text: Str, start: Str, rule: Str = "UTC0") -> Moment {
   local = zone.parse_posix(rule) else panic("it isn't a zone")

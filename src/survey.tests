@@ -1,15 +1,13 @@
 import file_details
 import io
 import system { FakeDisk }
-import time
 import zone { Zone }
 import ./follow { Follower }
+import ./outage { at }
 
 with Fs, Disk, FileInfo, FileControl = FakeDisk.new()
 
-fn at(clock: Str) -> Moment {
-  time.parse("2027-01-06T{clock}Z") else panic("it isn't a time")
-}
+const onset_time = "2027-01-06T11:50:00Z"
 
 fn line_at(clock: Str) -> Text { "2027-01-06T{clock}Z tick\n" }
 
@@ -21,10 +19,10 @@ fn reading(paths: [Path]) -> Reading {
 
 // Reads one round at noon, with the onset at 11:50, and says whether it caught up.
 fn Reading.poll(edit self) -> Bool {
-  onset = Onset { moment: at("11:50:00"), local: Zone.new_utc() }
+  onset = Onset { moment: at(onset_time), local: Zone.new_utc() }
   round = @follower.poll(Clock.monotonic(), 0s)
   for batch in round.batches {
-    @times.append(@survey.time_lines(batch, onset, at("12:00:00")))
+    @times.append(@survey.time_lines(batch, onset, at("2027-01-06T12:00:00Z")))
   }
 
   @survey.note_sources(round.sources, round.is_caught_up)
@@ -33,7 +31,7 @@ fn Reading.poll(edit self) -> Bool {
 
 fn Reading.finish(edit self) -> ShortLogs {
   while not @poll() {}
-  @survey.short_logs(at("11:50:00"))
+  @survey.short_logs(at(onset_time))
 }
 
 fn short_among(paths: [Path], tail: Size? = none) -> List<Text> {
@@ -47,7 +45,8 @@ test "a line with no time has that of the line before it in its own file, across
   io.save("b.log", "leftover\n" + line_at("11:30:00"))
   var both = reading(["a.log", "b.log"])
   _ = both.finish()
-  expect both.times == [none, at("11:00:00"), none, at("11:30:00"), at("11:00:00")]
+  (in_a, in_b) = (at("2027-01-06T11:00:00Z"), at("2027-01-06T11:30:00Z"))
+  expect both.times == [none, in_a, none, in_b, in_a]
 }
 
 test "a log has to have its first time at least 300 seconds before the onset" {

@@ -1,4 +1,4 @@
-fn at(text: Str) -> Moment { time.parse(text) else panic("it isn't a time") }
+import ./outage { at }
 
 fn zone_of(rule: Str) -> Zone { zone.parse_posix(rule) else panic("it isn't a zone") }
 

@@ -1,9 +1,9 @@
 // A Session runs the view with no terminal, and the tests stand in for the task that reads.
 import random
-import tasks
 import ./follow { Source }
 import ./outage { request }
 import ./pattern { Line }
+import ./scene { wait }
 import ./template { Template }
 import ./watch { Watcher }
 
@@ -38,7 +38,7 @@ fn Screen.pass(edit self, seconds: Int, lines: [Str] = [], sources: List<Source>
   for _ in 0..seconds {
     arrival = Watch.after_read(Clock.monotonic(), true, sources)
     for text in lines { Watch.add_line(Line { text, source: "app.log", arrival }) }
-    _ = tasks.sleep(1s)
+    wait(1s)
     _ = Watch.after_read(Clock.monotonic(), true, sources)
     @session.advance(1s)
     @press("")
@@ -117,7 +117,7 @@ test "a narrow screen leaves out the rates" {
 test "the header doesn't say LIVE while a flood outruns the reading" {
   var screen = open(["tick"])
   for _ in 0..4 {
-    _ = tasks.sleep(1s)
+    wait(1s)
     _ = Watch.after_read(Clock.monotonic(), false, [])
   }
 
@@ -131,7 +131,7 @@ test "the header doesn't say LIVE while a flood outruns the reading" {
 test "after a pause, a pattern that began in it is new, and a steady one is no burst" {
   var screen = open(["steady"])
   screen.pass(100, ["steady"])
-  _ = tasks.sleep(10m)
+  wait(10m)
   arrival = Watch.after_read(Clock.monotonic(), true, [])
   for text in List.filled(600, "steady") + ["began"] { Watch.add_line(Line { text, arrival }) }
   screen.session.advance(1s)
@@ -216,7 +216,7 @@ test "at any width, the peak is that of the time that the graph shows" (width: W
   var screen = open(["tick"], (width, 24))
   screen.pass(5, ["tick"])
   for _ in 0..2 * age {
-    _ = tasks.sleep(2.5s)
+    wait(2.5s)
     _ = Watch.after_read(Clock.monotonic(), true, [])
   }
 

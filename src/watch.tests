@@ -3,13 +3,10 @@ import file_details
 import io
 import sim
 import system { FakeDisk }
+import ./scene { append, play, wait }
 import ./trend
 
 with Fs, Disk, FileInfo, FileControl = FakeDisk.new(), Watch = Watcher.new(Clock.monotonic())
-
-fn append(path: Path, text: Str) { io.open_to_write(path).add(text) }
-
-fn wait(time: Duration) { _ = tasks.sleep(time) }
 
 // Follows a.log and b.log, and lets `scene` act once it has had a second to catch up.
 fn while_reading(scene: fn()) { while_reading_every(poll_interval, scene) }
@@ -19,14 +16,7 @@ fn while_reading(scene: fn()) { while_reading_every(poll_interval, scene) }
 const seldom = 500ms
 
 fn while_reading_every(interval: Duration, scene: fn()) {
-  run_as_written()
-  tasks.cancel_when(
-    () => {
-      wait(1s)
-      scene()
-    },
-    () => keep_reading(["a.log", "b.log"], none, interval),
-  )
+  play(() => keep_reading(["a.log", "b.log"], none, interval), () => wait(1s), scene)
 }
 
 test "every kind of line is counted, and a sample names its own file" {
