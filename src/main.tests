@@ -4,6 +4,7 @@ import sockets { FakeSignals }
 import system { FakeDisk, FakeEnv, FakeLog, FakeStdin, FakeStdout }
 import unix { FakeTerminal }
 import extra/tui
+import ./drawn
 import ./outage { flow, noon_ms, request, service_log }
 import ./scene { append, play, wait }
 
@@ -183,18 +184,9 @@ test "the line under the header names the logs that don't reach back" {
   })
 }
 
-// The screen's lines with single spaces.
-fn screen_lines() -> List<Text> { screen().lines().map(line => line.words().list().join(" ")) }
+fn screen_lines() -> List<Text> { drawn.lines(frame()) }
 
-// The rows of the list.
-fn listed() -> List<Text> {
-  lines = screen_lines()
-  top = lines.find_where(line => line.starts_with("COUNT")) else panic("there's no list")
-  lines[top + 1..]
-    .filter(line => not line.is_empty())
-    .split_where(line => line.starts_with("─"))[0]
-    .map(line => copy line)
-}
+fn listed() -> List<Text> { drawn.listed(frame()) }
 
 // Lets `scene` see the first LIVE screen.
 fn at_first_live(scene: fn()) { play(run_main, wait_for_live, scene) }
@@ -405,10 +397,7 @@ test "a JSON line's own level counts only if it ends in the first 4,096 bytes" {
   ending = `"level":"error"`
   Env.vars["TERM"] = "xterm"
   append("a.log", `{"kind":"trace",`.pad_end(size - ending.size) + ending + "}\n")
-  while_running(() => {
-    runs = frame().runs().flat_map(row => row.filter(part => part.text.contains("kind")))
-    expect runs[0].style.color == color
-  })
+  while_running(() => { expect drawn.colors(frame()) == [color] })
 }
 
 test "requests that have begun to fail since the onset are new, with or without e" {
@@ -429,7 +418,6 @@ test "requests that have begun to fail since the onset are new, with or without 
     expect screen_lines()[0] == "LIVE 54,000 lines in 2 patterns 1 new since 11:50:00"
     expect listed()[0].starts_with("NEW 5,400 18 ×1.0")
       and listed()[1].starts_with("48,600 12 ×0.4")
-    runs = frame().runs().flat_map(row => row.filter(part => part.text.contains("GET")))
-    expect runs[..2].map(part => part.style.color) == [:red, :usual]
+    expect drawn.colors(frame()) == [:red, :usual]
   })
 }

@@ -1,70 +1,15 @@
-// A Session runs the view with no terminal, and the tests stand in for the task that reads.
 import random
 import ./follow { Source }
 import ./outage { request }
 import ./pattern { Line }
 import ./scene { wait }
+import ./screen { Screen, color_of, escape, open }
 import ./template { Template }
 import ./watch { Watcher }
 
 with Watch = Watcher.new(Clock.monotonic())
 
 const down = "\x1b[B"
-const escape = "\x1b"
-
-type Screen { state: App, session: ui.Session, frame: tui.Frame }
-
-// Starts on files that hold these lines.
-fn open(existing: [Str], size: (Int, Int) = (80, 24)) -> Screen {
-  arrival = Watch.after_read(Clock.monotonic(), true, [])
-  for text in existing { Watch.add_line(Line { text, source: "old.log", arrival }) }
-  var screen = Screen {
-    state: App.new(),
-    session: ui.Session.new(size),
-    frame: tui.Frame.new(size),
-  }
-
-  screen.press("")
-  screen
-}
-
-fn Screen.press(edit self, keys: Str) {
-  @session.send_keys(keys)
-  @frame = @session.render((edit provider) => with ui.View = edit provider { show(edit @state) })
-}
-
-// Lets time pass, with these lines written in each second.
-fn Screen.pass(edit self, seconds: Int, lines: [Str] = [], sources: List<Source> = []) {
-  for _ in 0..seconds {
-    arrival = Watch.after_read(Clock.monotonic(), true, sources)
-    for text in lines { Watch.add_line(Line { text, source: "app.log", arrival }) }
-    wait(1s)
-    _ = Watch.after_read(Clock.monotonic(), true, sources)
-    @session.advance(1s)
-    @press("")
-  }
-}
-
-// The screen's rows that aren't blank, with single spaces.
-fn Screen.rows(self) -> List<Text> {
-  @frame.text().lines().map(row => row.words().list().join(" ")).filter(row => not row.is_empty())
-}
-
-fn Screen.shows(self, text: Str) -> Bool { @rows().any(row => row.contains(text)) }
-
-fn Screen.is_on(self, text: Str) -> Bool { ui.highlighted_text(@frame).contains(text) }
-
-// The list's COUNT column, from the top.
-fn Screen.counts(self) -> List<Int> {
-  rows = @rows()
-  listed = rows[2..].split_where(row => row.starts_with("─"))[0]
-  listed.map(row => row.words().filter_map(word => word.to_int())[0])
-}
-
-fn Screen.colors_of(self, word: Str) -> List<tui.Color> {
-  runs = @frame.runs().flat_map(row => copy row)
-  runs.filter(run => run.text.contains(word)).map(run => run.style.color)
-}
 
 test "the list shows each pattern's count and blanks, with a new one on top" {
   var screen = open(["user ann logged in", "user bob logged in", ""])
@@ -107,7 +52,7 @@ test "a pattern has the color of the first level that it names" {
     ("WARN disk had an error", tui.Color.yellow),
     ("INFO disk had no error", tui.Color.usual),
   )
-  expect open([line]).colors_of("disk") == [color, color]  // It's in the list, and again below it.
+  expect color_of(line) == color
 }
 
 test "a narrow screen leaves out the rates" {
@@ -318,8 +263,7 @@ test "MongoDB's fatal lines and Redis's warnings have their own patterns and col
     "7:M 06 Jan 2027 06:00:02.123 # Background saving terminated by signal 9",
   ])
   expect screen.shows("4 lines in 4 patterns")
-  expect screen.state.board.rows.map(row => cells.pattern_runs(row)[0].style.color)
-    == [:usual, :red, :usual, :yellow]
+  expect screen.colors() == [:usual, :red, :usual, :yellow]
 }
 
 test "a failed request is red" {
@@ -329,7 +273,7 @@ test "a failed request is red" {
     `INFO: 10.0.0.1:4711 - "GET /a HTTP/1.1" 502 Bad Gateway`,
     `{"log":"\"GET /a HTTP/1.1\" 503 12\n","stream":"stdout"}`,
   )
-  expect open([line]).colors_of("GET") == [:red, :red]
+  expect color_of(line) == :red
 }
 
 test "any other request has the usual color" {
@@ -340,7 +284,7 @@ test "any other request has the usual color" {
     `"GET /a HTTP/1.1" 5030 12`,
     "GET /a status 503",
   )
-  expect open([line]).colors_of("GET") == [:usual, :usual]
+  expect color_of(line) == :usual
 }
 
 test "an access log's failed requests are a pattern of their own" (seed: u8) {
@@ -351,9 +295,9 @@ test "an access log's failed requests are a pattern of their own" (seed: u8) {
   rng.shuffle(edit lines)
   var screen = open(lines.map(line => line[..]))
   expect screen.rows()[0] == "LIVE 117 lines in 2 patterns"
-  expect screen.counts() == [110, 7] and screen.colors_of("GET")[..2] == [:usual, :red]
+  expect screen.counts() == [110, 7] and screen.colors() == [:usual, :red]
   screen.press("e")
-  expect screen.counts() == [7, 110] and screen.colors_of("GET")[..2] == [:red, :usual]
+  expect screen.counts() == [7, 110] and screen.colors() == [:red, :usual]
 }
 
 fn open_levels() -> Screen {
@@ -448,11 +392,9 @@ table Kind | text: Str {
 type Message { kind: Kind, lines: Lines, is_old: Bool, is_familiar: Bool }
 type Lines = Int where 1 <= it <= 20
 
-// The ticket's three groups, each in the order that it had.
-fn by_color(rows: [Row]) -> List<Row> {
-  [tui.Color.red, :yellow, :usual].flat_map(
-    color => rows.filter(row => cells.pattern_runs(row)[0].style.color == color)
-  )
+// The red rows, then the yellow and then the rest, each in the order that they had.
+fn by_color(rows: [Row], colors: Map<Int, tui.Color>) -> List<Row> {
+  [tui.Color.red, :yellow, :usual].flat_map(color => rows.filter(row => colors[row.id] == color))
 }
 
 test "whatever the rows, e only regroups them, and another e undoes it" (drawn: List<Message>) {
@@ -461,7 +403,7 @@ test "whatever the rows, e only regroups them, and another e undoes it" (drawn: 
     "{Char(u8('a' + at))}x ".repeat(4) + messages[at].kind.text
   })
 
-  var screen = open([])
+  var screen = open([], (80, 32))  // It has room for all 26 rows.
   screen.pass(20)
   for at, message in messages {
     id = Watch.lines_read()
@@ -473,8 +415,13 @@ test "whatever the rows, e only regroups them, and another e undoes it" (drawn: 
   screen.pass(1)
   (before, usual) = (screen.rows(), copy screen.state.board.rows)
   expect usual.size == messages.size
-  expected = by_color(usual.filter(row => row.standing is not (:usual | :familiar)))
-    + by_color(usual.filter(row => row.standing is :usual))
+  var colors = Map<Int, tui.Color>()
+  if not usual.is_empty() {
+    for at, color in screen.colors() { colors[usual[at].id] = color }
+  }
+
+  expected = by_color(usual.filter(row => row.standing is not (:usual | :familiar)), colors)
+    + by_color(usual.filter(row => row.standing is :usual), colors)
     + usual.filter(row => row.standing is :familiar)
 
   screen.press("e")
@@ -500,11 +447,6 @@ fn error_saying(message: Str, time: Str = "11:55:00") -> Text {
 fn open_shop() -> Screen {
   error = error_saying("client closed connection")
   open(List.filled(5, error[..]) + List.filled(3, "INFO cache hit"[..]))
-}
-
-// Each row's tag and count, from the top.
-fn Screen.tags(self) -> List<(Text, Int)> {
-  @state.board.rows.map(row => (copy cells.tag(row.standing), Int(row.pattern.count)))
 }
 
 test "a mark comes off when a line takes one of its words, and only then" {
@@ -604,27 +546,23 @@ test "a JSON line has the color of its own level, and any other that of its firs
     (tui.Color.red, `{"level":"info","msg":"\"GET /a HTTP/1.1\" 503 12"}`),
     (tui.Color.red, `ERROR bad setting {"level":"debug"}`),
   )
-  expect open([line]).row_colors() == [color]
-}
-
-fn Screen.row_colors(self) -> List<tui.Color> {
-  @state.board.rows.map(row => cells.pattern_runs(row)[0].style.color)
+  expect color_of(line) == color
 }
 
 test "JSON lines that name the same levels stay apart if their own differ in color" {
   info = `{"error":null,"level":"info","msg":"the nightly export has ended"}`
   error = `{"level":"error","info":null,"msg":"the nightly export has ended"}`
   var screen = open([info, info, info, error, error])
-  expect screen.counts() == [3, 2] and screen.row_colors() == [:usual, :red]
+  expect screen.counts() == [3, 2] and screen.colors() == [:usual, :red]
   screen.press("e")
-  expect screen.counts() == [2, 3] and screen.row_colors() == [:red, :usual]
+  expect screen.counts() == [2, 3] and screen.colors() == [:red, :usual]
 }
 
 test "part of a word with an accent is no level" {
   (info, error) = ("INFO cache hit", "[tracé] ERROR export impossible")
   var screen = open([info, info, info, error, error, "user Errázuriz logged in"])
   screen.press("e")
-  expect screen.counts() == [2, 3, 1] and screen.row_colors() == [:red, :usual, :usual]
+  expect screen.counts() == [2, 3, 1] and screen.colors() == [:red, :usual, :usual]
 }
 
 test "a level is found beside anything but a letter, with or without an accent" {
@@ -639,5 +577,5 @@ test "a level is found beside anything but a letter, with or without an accent" 
     (tui.Color.red, "«error» disk full"),
     (tui.Color.red, "app│error│disk full"),
   )
-  expect open([line]).row_colors() == [color]
+  expect color_of(line) == color
 }
