@@ -1,9 +1,18 @@
 import random
 
-fn grouped(lines: [Text]) -> Grouper {
+pub fn grouped(lines: [Text]) -> Grouper {
   var grouper = Grouper.new()
   for text in lines { grouper.add_line(Line { text, arrival: :existing }) }
   grouper
+}
+
+// These two let index.tests search an index that a grouper has kept up through folds and merges.
+pub fn candidate_ids(edit grouper: Grouper, wanted: Template) -> List<Id> {
+  grouper.index.candidates(wanted)
+}
+
+pub fn match_ids(edit grouper: Grouper, wanted: Template) -> List<Id> {
+  grouper.matches(wanted).map(found => found.id)
 }
 
 // Each pattern's count and text, in the order of their text.
@@ -66,7 +75,7 @@ test "a crowd of loosely similar lines folds, though no value ever repeats" {
 fn are_close(a: Template, b: Template) -> Bool { a.fold(b) is some(both) and a.is_close(b, both) }
 
 // With so few words, generated lines often fold and their patterns often merge.
-type Word = ann | bob | cat | dog | eel | error
+pub type Word = ann | bob | cat | dog | eel | error
 
 test "whatever the lines, each is counted in a pattern that keeps most of it" (
   lines: List<List<Word>>,
@@ -92,73 +101,6 @@ test "whatever the lines, each is counted in a pattern that keeps most of it" (
     expect patterns.all(
       (other, rival) => other == id or not are_close(pattern.template, rival.template)
     )
-  }
-}
-
-test "the index finds all that a search of every pattern does" (
-  lines: List<List<Word>>,
-  last: List<Word>,
-) {
-  var grouper = grouped(lines.map(line => line.first_items(9).map(word => "{word}").join(" ")))
-  wanted = Template.of_line(last.first_items(9).map(word => "{word}").join(" "))
-  all = grouper.tally.patterns.filter((_, each) => each.template.fold(wanted) is not none)
-  expect grouper.matches(wanted).map(found => found.id) == all.keys().sorted()
-}
-
-// Some of the words are in most lines and most are in few, as in a language.
-fn free_text(edit rng: random.Rng, vocabulary: Int) -> Text {
-  var text = "INFO message:"
-  for _ in 0..5 + rng.below(20) {
-    text.add(" w")
-    rank = F64(vocabulary).pow(rng.float()).to_int_clamped(1, vocabulary)
-    for digit in "{rank}".bytes { text.push(digit - '0' + 'a') }
-  }
-
-  text
-}
-
-test "a line of free text is compared word by word with few patterns" (seed: u8) {
-  set_time_limit(120s)
-  var rng = random.new(seed), lines = List<Text>()
-  vocabulary = each(2000, 20_000)
-  for _ in 0..500 { lines.push(free_text(edit rng, vocabulary)) }
-  var grouper = grouped(lines[..400])
-  compared = lines[400..].sum(line => grouper.index.candidates(Template.of_line(line)).size)
-  expect compared < 100 * 400 / 100  // one pair in a hundred
-}
-
-// Spells the number in letters, since digits would be blanked.
-fn spelled(number: Int) -> Text {
-  "{Char(u8('a' + number / 26))}{Char(u8('a' + number % 26))}x"
-}
-
-// The line with about half of its words moved, replaced or left out, so that it only just folds
-// with it or only just doesn't.
-fn disturbed(edit rng: random.Rng, line: [Text], vocabulary: Int) -> List<Text> {
-  var words = copy line
-  for _ in 0..rng.below(line.size + 1) {
-    word = words.remove(rng.below(words.size))
-    match rng.below(8) {
-      0 => {}
-      1..=2 => words.insert(rng.below(words.size + 1), spelled(rng.below(vocabulary)))
-      else => words.insert(rng.below(words.size + 1), word)
-    }
-  }
-
-  words
-}
-
-test "a line is compared word by word with just the patterns that it folds with" (seed: u16) {
-  set_time_limit(120s)
-  var rng = random.new(seed), grouper = Grouper.new()
-  (size, vocabulary) = (each(3, 23, 64, 65, 130, 200), [3, 30, 600][rng.below(3)])
-  line = List.filled_by(size, _ => spelled(rng.below(vocabulary)))
-  for _ in 0..10 {
-    text = disturbed(edit rng, line, vocabulary).join(" ")
-    wanted = Template.of_line(text)
-    all = grouper.tally.patterns.filter((_, each) => each.template.fold(wanted) is not none)
-    expect grouper.index.candidates(wanted) == all.keys().sorted()
-    _ = grouper.place_text(text)
   }
 }
 

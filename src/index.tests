@@ -1,7 +1,11 @@
-// Spells the number in letters, since digits would be blanked.
-fn word(number: u8) -> Text { "{Char('a' + number / 16)}{Char('a' + number % 16)}x" }
+import random
+import /test/words { spelled }
+import ./grouper { Grouper, candidate_ids, grouped, match_ids }
+import ./pattern { Line }
 
-fn template_of(words: [u8]) -> Template { Template.of_line(words.map(word).join(" ")) }
+fn template_of(numbers: [u8]) -> Template {
+  Template.of_line(numbers.map(number => spelled(number)).join(" "))
+}
 
 fn finds(listed: Template, wanted: Template) -> Bool {
   var index = Index.new()
@@ -30,4 +34,49 @@ test "the longest lines fold at just over half of their words, however often tho
 
 test "a word that's repeated counts each time" {
   expect not finds(Template.of_line("a a a a b"), Template.of_line("a b b b b"))
+}
+
+// The slow way, which tries to fold with every pattern.
+fn full_search(among: Grouper, wanted: Template) -> List<Id> {
+  among.tally.patterns.filter((_, each) => each.template.fold(wanted) is not none).keys().sorted()
+}
+
+fn sentence(words: [grouper.Word]) -> Text { words.first_items(9).map(word => "{word}").join(" ") }
+
+test "the index finds all that a search of every pattern does" (
+  lines: List<List<grouper.Word>>,
+  last: List<grouper.Word>,
+) {
+  var all = grouped(lines.map(line => sentence(line)))
+  wanted = Template.of_line(sentence(last))
+  expect match_ids(edit all, wanted) == full_search(all, wanted)
+}
+
+// The line with about half of its words moved, replaced or left out, so that it only just folds
+// with it or only just doesn't.
+fn disturbed(edit rng: random.Rng, line: [Text], vocabulary: Int) -> List<Text> {
+  var words = copy line
+  for _ in 0..rng.below(line.size + 1) {
+    word = words.remove(rng.below(words.size))
+    match rng.below(8) {
+      0 => {}
+      1..=2 => words.insert(rng.below(words.size + 1), spelled(rng.below(vocabulary)))
+      else => words.insert(rng.below(words.size + 1), word)
+    }
+  }
+
+  words
+}
+
+test "a line is compared word by word with just the patterns that it folds with" (seed: u16) {
+  set_time_limit(120s)
+  var rng = random.new(seed), all = Grouper.new()
+  (size, vocabulary) = (each(3, 23, 64, 65, 130, 200), [3, 30, 600][rng.below(3)])
+  line = List.filled_by(size, _ => spelled(rng.below(vocabulary)))
+  for _ in 0..10 {
+    text = disturbed(edit rng, line, vocabulary).join(" ")
+    wanted = Template.of_line(text)
+    expect candidate_ids(edit all, wanted) == full_search(all, wanted)
+    all.add_line(Line { text, arrival: :existing })
+  }
 }

@@ -6,6 +6,7 @@ import random
 import settings
 import tasks
 import extra/tui
+import ./words { spelled }
 
 pub fn on_terminal() -> exec.Start {
   exec.Start {
@@ -44,20 +45,13 @@ pub fn read_within(limit: Duration, log: Str, header: Str) {
   quit(child, terminal)
 }
 
-// Spells the number in letters, since digits would be blanked.
-pub fn unique_word(number: Int) -> Text {
-  var word = "id"
-  for digit in "{number}".bytes { word.push(digit - '0' + 'a') }
-  word
-}
-
 // Lines of `fewest` to `most` words, drawn from `vocabulary` about as unevenly as a language's are.
 pub fn free_text(line_count: Size, fewest: Size, most: Size, vocabulary: Size) -> Text {
   var rng = random.new(1), text = ""
   for _ in 0..line_count {
     text.add("INFO message:")
     for _ in 0..fewest + rng.below(most - fewest + 1) {
-      text.add(" {unique_word(F64(vocabulary).pow(rng.float()).to_int_clamped(1, vocabulary))}")
+      text.add(" {spelled(F64(vocabulary).pow(rng.float()).to_int_clamped(1, vocabulary))}")
     }
 
     text.add("\n")

@@ -6,7 +6,8 @@ import exec
 import io
 import settings
 import extra/tui
-import ./common { free_text, on_terminal, quit, unique_word, wait_for }
+import ./common { free_text, on_terminal, quit, wait_for }
+import ./words { spelled }
 
 fn follow_floods() {
   program = settings.program("PROGRAM") else panic("PROGRAM isn't set")
@@ -34,7 +35,7 @@ fn follow_floods() {
   // The file is emptied, and then filled with lines that have nothing in common.
   replacement = io.open_to_write("app.log")
   replacement.resize(0)
-  replacement.add(List.filled_by(20_000, number => "{unique_word(number)}\n").join(""))
+  replacement.add(List.filled_by(20_000, number => "{spelled(number)}\n").join(""))
   terminal.add(" ".bytes)
   wait_for(terminal, edit screen, "320,004 lines in 20,004 patterns")
 
@@ -46,7 +47,7 @@ fn follow_floods() {
 
   // A single failed request is below all that's newer, until e is pressed.
   replacement.add("\"GET /orders HTTP/1.1\" 503 12\n")
-  replacement.add(List.filled_by(100, number => "late{unique_word(number)}\n").join(""))
+  replacement.add(List.filled_by(100, number => "late{spelled(number)}\n").join(""))
   wait_for(terminal, edit screen, "370,105 lines")
   if screen.frame(0).text().contains("GET /orders") { panic("it was in sight before e") }
   terminal.add("e".bytes)
