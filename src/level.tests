@@ -153,7 +153,7 @@ test own_level {
   `[{"level":"error"}]`                   => none
 }
 
-// Each edge of the ticket's ranges, and some characters from well inside and outside of them.
+// Each edge of the ranges of letters, and some characters from well inside and outside of them.
 const letters = "ÀÖØöøéłɏḀệỿ\u{300}\u{301}\u{36f}"
 const others = "\u{80}\u{a0}«µ¿×÷ɐ\u{2ff}Ͱя\u{1dff}ἀ│数\u{fffd}❌𝐀"
 

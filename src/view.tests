@@ -1,15 +1,17 @@
-import random
+// What the screen shows, and what each key does. The rules for marks are in marks.tests, and those
+// for colors in urgency.tests.
 import ./follow { Source }
-import ./outage { request }
 import ./pattern { Line }
 import ./scene { wait }
-import ./screen { Screen, color_of, escape, open }
+import ./screen { Screen, escape, open }
 import ./template { Template }
 import ./watch { Watcher }
 
 with Watch = Watcher.new(Clock.monotonic())
 
 const down = "\x1b[B"
+
+// The list
 
 test "the list shows each pattern's count and blanks, with a new one on top" {
   var screen = open(["user ann logged in", "user bob logged in", ""])
@@ -46,18 +48,17 @@ test "a long pattern is shown below the list, and Right and Left scroll it in it
   expect screen.is_on("a pattern")
 }
 
-test "a pattern has the color of the first level that it names" {
-  (line, color) = each(
-    ("EMERG disk is gone", tui.Color.red),
-    ("WARN disk had an error", tui.Color.yellow),
-    ("INFO disk had no error", tui.Color.usual),
-  )
-  expect color_of(line) == color
-}
-
 test "a narrow screen leaves out the rates" {
   expect open(["tick"], (50, 10)).rows()[1] == "COUNT LAST MINUTE PATTERN"
 }
+
+test "a screen of any size can show any line" (columns: u8, rows: u8, line: Text) {
+  var screen = open([line], (Int(columns), Int(rows)))
+  screen.pass(1, [line])
+  screen.press("\r")
+}
+
+// The header, and the lines under it
 
 test "the header doesn't say LIVE while a flood outruns the reading" {
   var screen = open(["tick"])
@@ -97,6 +98,8 @@ test "files that can't be read are named" {
   expect screen.shows("Waiting for a: gone (and 1 more)") and screen.shows("No complete lines yet.")
 }
 
+// The cursor
+
 test "the cursor stays on the top row, and anywhere else it follows its pattern" {
   var screen = open(["first", "second"])
   screen.pass(1, ["third"])
@@ -113,18 +116,7 @@ test "the cursor follows a pattern into a merge" {
   expect screen.is_on("user __ bought __ today")
 }
 
-test "a frozen list holds still, while the lines and their rates are still counted" {
-  var screen = open(["tick"])
-  screen.pass(20, ["tick"])
-  screen.press(" ")
-  before = screen.rows()
-  screen.pass(10, ["tick", "tick", "tick", "fresh"])
-  expect screen.rows()[0] == "FROZEN 21 lines in 1 pattern +40 lines since"
-  expect screen.rows()[1..] == before[1..]
-
-  screen.press(" ")
-  expect screen.shows("LIVE 61 lines in 2 patterns") and screen.shows("BURST 51 3.0 ×3.0")
-}
+// The samples page
 
 test "Enter shows a pattern's latest lines, and stays with it when another is lifted" {
   var screen = open(["user ann logged in"])
@@ -135,6 +127,13 @@ test "Enter shows a pattern's latest lines, and stays with it when another is li
 
   screen.press(each("\r", escape))
   expect screen.shows("fresh") and screen.is_on("logged in")
+}
+
+test "Enter does nothing on an empty list" {
+  var screen = open([])
+  screen.press("\r")
+  screen.pass(1, ["tick"])
+  expect screen.shows("PATTERN")
 }
 
 test "the details give both of the rates that are compared" {
@@ -173,6 +172,21 @@ test "at any width, the peak is that of the time that the graph shows" (width: W
   expect axis.contains(if 5 * age < seconds { "peak 1.0/s" } else { "peak 0/s" })
 }
 
+// Freezing
+
+test "a frozen list holds still, while the lines and their rates are still counted" {
+  var screen = open(["tick"])
+  screen.pass(20, ["tick"])
+  screen.press(" ")
+  before = screen.rows()
+  screen.pass(10, ["tick", "tick", "tick", "fresh"])
+  expect screen.rows()[0] == "FROZEN 21 lines in 1 pattern +40 lines since"
+  expect screen.rows()[1..] == before[1..]
+
+  screen.press(" ")
+  expect screen.shows("LIVE 61 lines in 2 patterns") and screen.shows("BURST 51 3.0 ×3.0")
+}
+
 test "a frozen view's samples hold still too" {
   var screen = open(["job 1 done"])
   screen.press(" ")
@@ -181,124 +195,7 @@ test "a frozen view's samples hold still too" {
   expect screen.shows("job 1 done") and not screen.shows("job 2 done")
 }
 
-test "Enter does nothing on an empty list" {
-  var screen = open([])
-  screen.press("\r")
-  screen.pass(1, ["tick"])
-  expect screen.shows("PATTERN")
-}
-
-test "f sinks a new pattern and leaves the cursor for the next, and f again brings it back" {
-  var screen = open(["old"])
-  screen.pass(1, ["first", "second"])
-  screen.press("f")
-  expect screen.rows()[2..5] == ["NEW 1 1.0 - ▇ first", "1 0 - old", "fam. 1 1.0 - ▇ second"]
-  expect screen.is_on("first")
-
-  screen.press("jjf")
-  expect screen.rows()[2] == "NEW 1 1.0 - ▇ second" and screen.is_on("second")
-}
-
-test "a familiar pattern's burst is still lifted, but below what's new" {
-  var screen = open(["known", "busy"])
-  screen.press("f")
-  screen.pass(20, ["busy", "busy", "busy"])
-  screen.pass(10, ["busy", "busy", "busy", "known", "fresh"])
-  rows = screen.rows()
-  expect rows[2].ends_with("fresh") and rows[3].starts_with("burst") and rows[4].ends_with("busy")
-  expect rows[0].ends_with("1 burst 1 new")
-}
-
-test "a mark in a frozen view moves nothing, and is lost with a word that a merge has taken" {
-  var screen = open(["user ann bought figs today", "user bob bought nuts today", "tick"])
-  screen.press(" ")
-  screen.pass(1, ["user ann bought rice today"])
-  screen.press("jf")
-  expect screen.rows()[3] == "fam. 1 - - user bob bought nuts today"
-  screen.press(" ")
-  expect screen.rows()[2] == "3 1.0 - ▇ user __ bought __ today"
-}
-
-type Step = key(u8) | write(List<Word>)
-type Word = ann | bob | cat | dog
-
-test "whatever is typed or written, the counts on the board add up" (steps: List<Step>) {
-  var screen = open([]), written = 0, shown = 0
-  for step in steps.first_items(40) {
-    match step {
-      :key(choice) => {
-        events = screen.session.active_events()
-        screen.session.send_event(events[choice % events.size])
-        screen.press("")
-        if screen.session.has_quit() { return }
-      }
-      :write(words) => {
-        before = screen.rows()
-        screen.pass(1, [words.first_items(6).map(word => "{word}").join(" ")])
-        if screen.state.is_frozen { expect screen.rows()[1..] == before[1..] }
-        written += 1
-      }
-    }
-
-    if not screen.state.is_frozen { shown = written }
-    expect screen.state.board.rows.sum(row => row.pattern.count) == shown
-    expect Watch.lines_read() == written
-    expect shown == 0 or screen.state.selected_row() is not none
-  }
-}
-
-test "a screen of any size can show any line" (columns: u8, rows: u8, line: Text) {
-  var screen = open([line], (Int(columns), Int(rows)))
-  screen.pass(1, [line])
-  screen.press("\r")
-}
-
-test "MongoDB's fatal lines and Redis's warnings have their own patterns and colors" {
-  date = `{"t":{"$date":"2027-01-06T06:00:01.000+00:00"},`
-  about = `"c":"STORAGE",  "id":22435,   "ctx":"conn7",`
-  screen = open([
-    date + `"s":"I",  ` + about + `"msg":"Checkpoint finished"}`,
-    date + `"s":"F",  ` + about + `"msg":"Data corruption detected"}`,
-    "7:M 06 Jan 2027 06:00:01.123 * Background saving terminated with success",
-    "7:M 06 Jan 2027 06:00:02.123 # Background saving terminated by signal 9",
-  ])
-  expect screen.shows("4 lines in 4 patterns")
-  expect screen.colors() == [:usual, :red, :usual, :yellow]
-}
-
-test "a failed request is red" {
-  line = each(
-    `"GET /a HTTP/2.0" 599`,
-    `"GET /a HTTP/2" 500 12`,
-    `INFO: 10.0.0.1:4711 - "GET /a HTTP/1.1" 502 Bad Gateway`,
-    `{"log":"\"GET /a HTTP/1.1\" 503 12\n","stream":"stdout"}`,
-  )
-  expect color_of(line) == :red
-}
-
-test "any other request has the usual color" {
-  line = each(
-    `"GET /a HTTP/1.1" 200 503`,
-    `"GET /a HTTP/1.1" 499 12`,
-    `"GET /a HTTP/1.1" 600 12`,
-    `"GET /a HTTP/1.1" 5030 12`,
-    "GET /a status 503",
-  )
-  expect color_of(line) == :usual
-}
-
-test "an access log's failed requests are a pattern of their own" (seed: u8) {
-  var lines = [(200, 100), (404, 10), (500, 3), (503, 4)].flat_map(
-    ((status, count)) => List.filled(count, request(status))
-  )
-  var rng = random.new(seed)
-  rng.shuffle(edit lines)
-  var screen = open(lines.map(line => line[..]))
-  expect screen.rows()[0] == "LIVE 117 lines in 2 patterns"
-  expect screen.counts() == [110, 7] and screen.colors() == [:usual, :red]
-  screen.press("e")
-  expect screen.counts() == [7, 110] and screen.colors() == [:red, :usual]
-}
+// Errors first
 
 fn open_levels() -> Screen {
   var lines = List<Str>()
@@ -397,6 +294,10 @@ fn by_color(rows: [Row], colors: Map<Int, tui.Color>) -> List<Row> {
   [tui.Color.red, :yellow, :usual].flat_map(color => rows.filter(row => colors[row.id] == color))
 }
 
+fn figures(row: Row) -> Text {
+  "{row.id} {cells.tag(row.standing)} {row.pattern.count} {cells.rate(row.trend.recent)} {cells.ratio(row.trend)}"
+}
+
 test "whatever the rows, e only regroups them, and another e undoes it" (drawn: List<Message>) {
   messages = drawn.first_items(26)
   texts = List.filled_by(messages.size, at => {
@@ -431,151 +332,32 @@ test "whatever the rows, e only regroups them, and another e undoes it" (drawn: 
   expect screen.rows() == before
 }
 
-fn figures(row: Row) -> Text {
-  "{row.id} {cells.tag(row.standing)} {row.pattern.count} {cells.rate(row.trend.recent)} {cells.ratio(row.trend)}"
-}
+// Any keys, in any order
 
-fn error_saying(message: Str, time: Str = "11:55:00") -> Text {
-  `{"time": "2027-01-06T`
-    + time
-    + `Z", "level": "error", "service": "shop", "msg": "`
-    + message
-    + `"}`
-}
+type Step = key(u8) | write(List<Word>)
+type Word = ann | bob | cat | dog
 
-// The cursor is on the errors' row.
-fn open_shop() -> Screen {
-  error = error_saying("client closed connection")
-  open(List.filled(5, error[..]) + List.filled(3, "INFO cache hit"[..]))
-}
-
-test "a mark comes off when a line takes one of its words, and only then" {
-  var screen = open_shop()
-  screen.press(each("f", "ef"))
-  screen.pass(1, [error_saying("client closed connection", "11:56:07")])
-  expect screen.tags() == [("", 3), ("fam.", 6)]
-  screen.pass(1, [error_saying("disk is full")])
-  expect screen.tags() == [("", 7), ("", 3)]
-
-  screen.press("f")
-  screen.pass(1, [error_saying("queue is stuck")])
-  expect screen.tags() == [("", 3), ("fam.", 8)]
-}
-
-test "a frozen view shows that a mark has come off when it's resumed" {
-  (before, after) = each(("f ", ""), (" f", ""), (" ", "f"))
-  var screen = open_shop()
-  screen.press(before)
-  frozen = screen.rows()
-  screen.pass(1, [error_saying("disk is full")])
-  expect screen.rows()[1..] == frozen[1..]
-  screen.press(after)
-  expect screen.tags().has(("fam.", 5))
-  screen.press(" ")
-  expect screen.tags() == [("", 6), ("", 3)]
-}
-
-test "a mark doesn't take if a word has gone since the live list was drawn" {
-  var screen = open_shop()
-  Watch.add_line(Line { text: error_saying("disk is full"), arrival: :existing })
-  screen.press("f")
-  expect screen.tags() == [("", 6), ("", 3)]
-}
-
-test "two marks come off when their patterns lose words by merging" {
-  start = "backup of the main store"
-  var screen = open(["{start} has finished cleanly", "{start} was stopped early"])
-  screen.press("ff")
-  expect screen.tags() == [("fam.", 1), ("fam.", 1)]
-  screen.pass(1, ["{start} has gone missing"])
-  expect screen.tags() == [("", 3)]
-}
-
-// Lines with the same start and one of a few endings, which widen and merge each other's patterns.
-fn backup_line(edit rng: random.Rng) -> Text {
-  ending = List.filled_by(2 + rng.below(3), _ => "{Word.all[rng.below(4)]}")
-  "{["backup", "ERROR restore"][rng.below(2)]} of the store {ending.join(" ")}"
-}
-
-test "whatever is typed or written, a mark lasts just as long as the words that it was for" (
-  seed: u16,
-) {
-  var rng = random.new(seed), screen = open([]), marks = Map<Int, List<Text>>()
-  for _ in 0..30 {
-    if rng.below(3) == 0 {
-      before = Watch.board(:usual).rows
-      number = Watch.lines_read()
-      Watch.add_line(Line { text: backup_line(edit rng), arrival: :existing })
-      after = Watch.board(:usual).rows
-
-      // A merge takes in a pattern that has just lost a word.
-      if after.size < before.size {
-        got_it = after.filter(row => row.pattern.samples.any(sample => sample.number == number))
-        marks.swap_remove(got_it[0].id)
+test "whatever is typed or written, the counts on the board add up" (steps: List<Step>) {
+  var screen = open([]), written = 0, shown = 0
+  for step in steps.first_items(40) {
+    match step {
+      :key(choice) => {
+        events = screen.session.active_events()
+        screen.session.send_event(events[choice % events.size])
+        screen.press("")
+        if screen.session.has_quit() { return }
       }
-    } else {
-      key = ["f", "f", "j", "k", " ", "e"][rng.below(6)]
-      if key == "f" and screen.state.selected_row() is some(row) {
-        id = Watch.current_id(row.id)
-        if row.pattern.is_familiar {
-          marks.swap_remove(id)
-        } else {
-          marks[id] = row.pattern.template.words
-        }
+      :write(words) => {
+        before = screen.rows()
+        screen.pass(1, [words.first_items(6).map(word => "{word}").join(" ")])
+        if screen.state.is_frozen { expect screen.rows()[1..] == before[1..] }
+        written += 1
       }
-
-      screen.press(key)
     }
 
-    for row in Watch.board(:usual).rows {
-      has_words = marks.get(row.id) is some(words) and row.pattern.template.has_in_order(words)
-      expect row.pattern.is_familiar == has_words
-    }
+    if not screen.state.is_frozen { shown = written }
+    expect screen.state.board.rows.sum(row => row.pattern.count) == shown
+    expect Watch.lines_read() == written
+    expect shown == 0 or screen.state.selected_row() is not none
   }
-}
-
-test "a JSON line has the color of its own level, and any other that of its first" {
-  (color, line) = each(
-    (tui.Color.red, `{"component":"trace","level":"error","msg":"export failed"}`),
-    (tui.Color.usual, `{"error":null,"level":"info","msg":"all well"}`),
-    (tui.Color.yellow, `{"error": "timeout", "level" : "WARN", "msg": "retrying"}`),
-    (tui.Color.red, `{"config":{"level":"debug"},"level":"fatal","msg":"cannot start"}`),
-    (tui.Color.red, `{"msg":"sent {\"level\":\"info\"}","level":"error"}`),
-    (tui.Color.red, `{"severity":"ERROR","config":{"level":"debug"}}`),
-    (tui.Color.red, `{"levelname":"ERROR","level":40}`),
-    (tui.Color.red, `{"level":"info","msg":"\"GET /a HTTP/1.1\" 503 12"}`),
-    (tui.Color.red, `ERROR bad setting {"level":"debug"}`),
-  )
-  expect color_of(line) == color
-}
-
-test "JSON lines that name the same levels stay apart if their own differ in color" {
-  info = `{"error":null,"level":"info","msg":"the nightly export has ended"}`
-  error = `{"level":"error","info":null,"msg":"the nightly export has ended"}`
-  var screen = open([info, info, info, error, error])
-  expect screen.counts() == [3, 2] and screen.colors() == [:usual, :red]
-  screen.press("e")
-  expect screen.counts() == [2, 3] and screen.colors() == [:red, :usual]
-}
-
-test "part of a word with an accent is no level" {
-  (info, error) = ("INFO cache hit", "[tracé] ERROR export impossible")
-  var screen = open([info, info, info, error, error, "user Errázuriz logged in"])
-  screen.press("e")
-  expect screen.counts() == [2, 3, 1] and screen.colors() == [:red, :usual, :usual]
-}
-
-test "a level is found beside anything but a letter, with or without an accent" {
-  (color, line) = each(
-    (tui.Color.usual, "fichier écrit"),
-    (tui.Color.usual, "fichier e\u{301}crit"),
-    (tui.Color.usual, "le client a été alerté par courriel"),
-    (tui.Color.red, "GET /blog/infância ERROR database timeout now"),
-    (tui.Color.red, "café-info ERROR disk full"),
-    (tui.Color.red, "ERROR: café fermé"),
-    (tui.Color.red, "数据库ERROR连接失败"),
-    (tui.Color.red, "«error» disk full"),
-    (tui.Color.red, "app│error│disk full"),
-  )
-  expect color_of(line) == color
 }
