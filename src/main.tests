@@ -25,10 +25,60 @@ fn frame() -> tui.Frame {
 
 fn screen() -> Text { frame().text() }
 
+fn screen_lines() -> List<Text> { drawn.lines(frame()) }
+
+fn listed() -> List<Text> { drawn.listed(frame()) }
+
+// The fake keyboard is next read when the screen is refreshed.
+fn press(keys: Str) {
+  Stdin.after(0s, keys)
+  wait(1s)
+}
+
 fn run_main() { _ = main() }
 
 // Lets `scene` act once the program has run for a second.
 fn while_running(scene: fn()) { play(run_main, () => wait(1s), scene) }
+
+// Lets `scene` see the first LIVE screen.
+fn at_first_live(scene: fn()) { play(run_main, wait_for_live, scene) }
+
+fn wait_for_live() {
+  while not screen().contains("LIVE") { wait(50ms) }
+}
+
+// Starting and stopping
+
+test "it needs a file" {
+  Env.arguments = []
+  expect main() == 2
+}
+
+test "it says so if there's no terminal" {
+  Terminal.attached = false
+  expect main() == 1 and Log.lines.any(line => line.contains("can't use the terminal"))
+}
+
+test "q quits, and the terminal is put back" {
+  run_as_written()  // If the q were lost, the program would rightly keep running.
+  Stdin.after(2s, "q")
+  expect main() == 0 and Terminal.mode is :normal
+}
+
+test "Ctrl-C isn't a success" {
+  run_as_written()
+  Stdin.after(1s, "\x03")
+  expect main() == 130
+}
+
+test "the terminal is put back after SIGTERM" {
+  run_as_written()  // If the signal were lost, the program would rightly keep running.
+  Signals.after(1s, :term)
+  _ = main()
+  expect Terminal.mode is :normal and Signals.exit_signal == :term
+}
+
+// Following files
 
 test "lines are counted as they're written, and a missing file is named" {
   append("a.log", "started\n")
@@ -75,35 +125,6 @@ test "--tail 1 counts the lines in the last million bytes" {
   while_running(() => { expect screen().contains("10 lines in 1 pattern") })
 }
 
-test "q quits, and the terminal is put back" {
-  run_as_written()  // If the q were lost, the program would rightly keep running.
-  Stdin.after(2s, "q")
-  expect main() == 0 and Terminal.mode is :normal
-}
-
-test "Ctrl-C isn't a success" {
-  run_as_written()
-  Stdin.after(1s, "\x03")
-  expect main() == 130
-}
-
-test "the terminal is put back after SIGTERM" {
-  run_as_written()  // If the signal were lost, the program would rightly keep running.
-  Signals.after(1s, :term)
-  _ = main()
-  expect Terminal.mode is :normal and Signals.exit_signal == :term
-}
-
-test "it says so if there's no terminal" {
-  Terminal.attached = false
-  expect main() == 1 and Log.lines.any(line => line.contains("can't use the terminal"))
-}
-
-test "it needs a file" {
-  Env.arguments = []
-  expect main() == 2
-}
-
 const compressed_starts: List<List<u8>> = [
   [0x1f, 0x8b, 8, 0],
   [0x28, 0xb5, 0x2f, 0xfd],
@@ -143,6 +164,38 @@ test "a file is judged by what it holds now, and not by its name" {
   })
 }
 
+// Where a long line is cut
+
+test "a request has failed only if its line's first 4,096 bytes say so" {
+  (size, ending, has_failed) = each(
+    (4095, " 12", true),
+    (4095, "\r", true),
+    (4096, "", true),
+    (4096, "\r", true),
+    (4095, "é", false),
+    (4096, "0 12", false),
+    (4096, " 12", false),
+    (4096, "\r\r", false),
+    (4097, "", false),
+  )
+  line = `"GET /a HTTP/1.1" 503`
+  append("a.log", "{line}\n{line.pad_start(size)}{ending}\n")
+  while_running(() => {
+    expect screen()
+      .contains(if has_failed { "2 lines in 1 pattern" } else { "2 lines in 2 patterns" })
+  })
+}
+
+test "a JSON line's own level counts only if it ends in the first 4,096 bytes" {
+  (size, color) = each((4096, tui.Color.red), (4097, tui.Color.usual))
+  ending = `"level":"error"`
+  Env.vars["TERM"] = "xterm"
+  append("a.log", `{"kind":"trace",`.pad_end(size - ending.size) + ending + "}\n")
+  while_running(() => { expect drawn.colors(frame()) == [color] })
+}
+
+// The onset that --since gives
+
 test "the header gives the onset in local time" {
   (when, rule, shown) = each(
     ("10m", "UTC", "11:50:00"),
@@ -174,26 +227,7 @@ test "a time zone that the machine doesn't have only matters to --since" {
   expect main() == 2 and Log.lines[0].contains("--since needs the local time zone")
 }
 
-test "the line under the header names the logs that don't reach back" {
-  Env.arguments = ["--since", "10m", "a.log", "b.log", "c.log"]
-  append("a.log", "2027-01-06T11:30:00Z started\n")
-  append("b.log", "2027-01-06T11:58:00Z started\n")
-  while_running(() => {
-    expect screen().lines()[1].trim() == "Doesn't reach back: b.log (and 1 more)"
-    expect screen().lines()[2].starts_with("Waiting for c.log")
-  })
-}
-
-fn screen_lines() -> List<Text> { drawn.lines(frame()) }
-
-fn listed() -> List<Text> { drawn.listed(frame()) }
-
-// Lets `scene` see the first LIVE screen.
-fn at_first_live(scene: fn()) { play(run_main, wait_for_live, scene) }
-
-fn wait_for_live() {
-  while not screen().contains("LIVE") { wait(50ms) }
-}
+// What --since lifts
 
 const outage_rows: List<Text> = [
   "BURST 4,104 8.0 ×40 ▇▇▇▇▇▇▇▇▇▇▇▇ __ WARN retrying call to billing",
@@ -228,6 +262,86 @@ test "with --since 0s, what's going on is the past" {
   })
 }
 
+test "a pattern that merges with an old one has its fixed past, and isn't new" {
+  append("a.log", flow("started", -1800, -1799) + flow("user ann logged in from home", -300, 0, 5))
+  append("b.log", flow("started", -1800, -1799) + flow("user bob logged in from home", -660, -600))
+  Env.arguments = ["--since", "10m"] + each<List<Text>>(["a.log", "b.log"], ["b.log", "a.log"])
+  at_first_live(() => {
+    expect listed()
+      == ["BURST 1,560 5.0 ×25 ▇▇▇▇▇▇▇▇▇▇▇▇ __ user __ logged in from home", "2 0 - __ started"]
+  })
+}
+
+fn write_crash(started: Str) {
+  Env.arguments = ["--since", "10m", "a.log"]
+  append(
+    "a.log",
+    """
+      leftover text
+      2027-01-06T{started}Z started
+      2027-01-06T11:49:59Z cache warmed
+      2027-01-06T11:50:00Z ERROR worker crashed
+        at Pool.take
+      2027-01-06T11:51:00Z ERROR worker crashed
+      2027-01-06T13:00:00Z WARN clock ahead
+
+      """,
+  )
+}
+
+test "what has no line before the onset is new, with the most lines first" {
+  Clock.ms += each(0, 900)
+  write_crash("11:45:00")
+  at_first_live(() => {
+    expect listed() == [
+      "NEW 2 0 - __ ERROR worker crashed",
+      "NEW 1 0 - at Pool.take",
+      "NEW 1 0 - __ WARN clock ahead",
+      "1 0 - leftover text",
+      "1 0 ×0 __ started",
+      "1 0 ×0 __ cache warmed",
+    ]
+  })
+}
+
+test "requests that have begun to fail since the onset are new, with or without e" {
+  var log = ""
+  for second in -1800..0 {
+    failures = if second >= -300 { 18 } else { 0 }
+    log.add("{request(200, second)}\n".repeat(30 - failures))
+    log.add("{request(503, second)}\n".repeat(failures))
+  }
+
+  Env.arguments = ["--since", "10m", "access.log"]
+  Env.vars["TERM"] = "xterm"  // Without one, nothing is drawn in color.
+  append("access.log", log)
+  is_on = each(true, false)
+  if is_on { Stdin.after(0s, "e") }
+  at_first_live(() => {
+    expect screen().contains(if is_on { "e usual order" } else { "e errors first" })
+    expect screen_lines()[0] == "LIVE 54,000 lines in 2 patterns 1 new since 11:50:00"
+    expect listed()[0].starts_with("NEW 5,400 18 ×1.0")
+      and listed()[1].starts_with("48,600 12 ×0.4")
+    expect drawn.colors(frame()) == [:red, :usual]
+  })
+}
+
+test "the samples page says when a new pattern began, and what an old one is compared with" {
+  Env.arguments = ["--since", "10m", "app.log"]
+  append("app.log", service_log(-1800, 0))
+  Stdin.after(700ms, " ")  // Nothing more is written, so the rates would fall.
+  at_first_live(() => {
+    press("\r")
+    expect screen().contains("against 0.2/s in the 300 s before the onset (×40)")
+    expect not screen().contains("first line") and screen().contains("peak 8.0/s")
+    for key in ["\r", "j", "\r"] { press(key) }
+    expect screen().contains("against 2.0/s in the 300 s before (×1.0)")
+    expect screen().contains("Its first line was at 11:53:00")
+  })
+}
+
+// Logs that reach back, and short ones
+
 fn rotate_outage() {
   append("app.log.1", service_log(-1800, -300))
   append("app.log", service_log(-300, 0))
@@ -254,35 +368,27 @@ test "without them it's short, and nothing is lifted" {
   })
 }
 
-test "a pattern that merges with an old one has its fixed past, and isn't new" {
-  append("a.log", flow("started", -1800, -1799) + flow("user ann logged in from home", -300, 0, 5))
-  append("b.log", flow("started", -1800, -1799) + flow("user bob logged in from home", -660, -600))
-  Env.arguments = ["--since", "10m"] + each<List<Text>>(["a.log", "b.log"], ["b.log", "a.log"])
+test "a log that begins a second too late lifts nothing, and gives no first line" {
+  write_crash("11:45:01")
   at_first_live(() => {
-    expect listed()
-      == ["BURST 1,560 5.0 ×25 ▇▇▇▇▇▇▇▇▇▇▇▇ __ user __ logged in from home", "2 0 - __ started"]
-  })
-}
-
-// The fake keyboard is next read when the screen is refreshed.
-fn press(keys: Str) {
-  Stdin.after(0s, keys)
-  wait(1s)
-}
-
-test "the samples page says when a new pattern began, and what an old one is compared with" {
-  Env.arguments = ["--since", "10m", "app.log"]
-  append("app.log", service_log(-1800, 0))
-  Stdin.after(700ms, " ")  // Nothing more is written, so the rates would fall.
-  at_first_live(() => {
+    expect screen_lines()[..2]
+      == ["LIVE 7 lines in 6 patterns since 11:50:00", "Doesn't reach back: a.log"]
     press("\r")
-    expect screen().contains("against 0.2/s in the 300 s before the onset (×40)")
-    expect not screen().contains("first line") and screen().contains("peak 8.0/s")
-    for key in ["\r", "j", "\r"] { press(key) }
-    expect screen().contains("against 2.0/s in the 300 s before (×1.0)")
-    expect screen().contains("Its first line was at 11:53:00")
+    expect screen().contains("worker crashed") and not screen().contains("first line")
   })
 }
+
+test "the line under the header names the logs that don't reach back" {
+  Env.arguments = ["--since", "10m", "a.log", "b.log", "c.log"]
+  append("a.log", "2027-01-06T11:30:00Z started\n")
+  append("b.log", "2027-01-06T11:58:00Z started\n")
+  while_running(() => {
+    expect screen().lines()[1].trim() == "Doesn't reach back: b.log (and 1 more)"
+    expect screen().lines()[2].starts_with("Waiting for c.log")
+  })
+}
+
+// The times in lines
 
 // Expects a line that begins with `start` to be the only new one and to have this time on its page,
 // or else nothing to be new.
@@ -328,96 +434,4 @@ test "a time with no zone is local, and so is the one on the samples page" {
 test "just after New Year, December is last year's" {
   Clock.ms = noon_ms - (5 * 24h + 11h + 58m).ms()
   check_fire("Dec 31 23:58:00", "23:58:00", first: "Dec 31 23:00:00")
-}
-
-fn write_crash(started: Str) {
-  Env.arguments = ["--since", "10m", "a.log"]
-  append(
-    "a.log",
-    """
-      leftover text
-      2027-01-06T{started}Z started
-      2027-01-06T11:49:59Z cache warmed
-      2027-01-06T11:50:00Z ERROR worker crashed
-        at Pool.take
-      2027-01-06T11:51:00Z ERROR worker crashed
-      2027-01-06T13:00:00Z WARN clock ahead
-
-      """,
-  )
-}
-
-test "what has no line before the onset is new, with the most lines first" {
-  Clock.ms += each(0, 900)
-  write_crash("11:45:00")
-  at_first_live(() => {
-    expect listed() == [
-      "NEW 2 0 - __ ERROR worker crashed",
-      "NEW 1 0 - at Pool.take",
-      "NEW 1 0 - __ WARN clock ahead",
-      "1 0 - leftover text",
-      "1 0 ×0 __ started",
-      "1 0 ×0 __ cache warmed",
-    ]
-  })
-}
-
-test "a log that begins a second too late lifts nothing, and gives no first line" {
-  write_crash("11:45:01")
-  at_first_live(() => {
-    expect screen_lines()[..2]
-      == ["LIVE 7 lines in 6 patterns since 11:50:00", "Doesn't reach back: a.log"]
-    press("\r")
-    expect screen().contains("worker crashed") and not screen().contains("first line")
-  })
-}
-
-test "a request has failed only if its line's first 4,096 bytes say so" {
-  (size, ending, has_failed) = each(
-    (4095, " 12", true),
-    (4095, "\r", true),
-    (4096, "", true),
-    (4096, "\r", true),
-    (4095, "é", false),
-    (4096, "0 12", false),
-    (4096, " 12", false),
-    (4096, "\r\r", false),
-    (4097, "", false),
-  )
-  line = `"GET /a HTTP/1.1" 503`
-  append("a.log", "{line}\n{line.pad_start(size)}{ending}\n")
-  while_running(() => {
-    expect screen()
-      .contains(if has_failed { "2 lines in 1 pattern" } else { "2 lines in 2 patterns" })
-  })
-}
-
-test "a JSON line's own level counts only if it ends in the first 4,096 bytes" {
-  (size, color) = each((4096, tui.Color.red), (4097, tui.Color.usual))
-  ending = `"level":"error"`
-  Env.vars["TERM"] = "xterm"
-  append("a.log", `{"kind":"trace",`.pad_end(size - ending.size) + ending + "}\n")
-  while_running(() => { expect drawn.colors(frame()) == [color] })
-}
-
-test "requests that have begun to fail since the onset are new, with or without e" {
-  var log = ""
-  for second in -1800..0 {
-    failures = if second >= -300 { 18 } else { 0 }
-    log.add("{request(200, second)}\n".repeat(30 - failures))
-    log.add("{request(503, second)}\n".repeat(failures))
-  }
-
-  Env.arguments = ["--since", "10m", "access.log"]
-  Env.vars["TERM"] = "xterm"  // Without one, nothing is drawn in color.
-  append("access.log", log)
-  is_on = each(true, false)
-  if is_on { Stdin.after(0s, "e") }
-  at_first_live(() => {
-    expect screen().contains(if is_on { "e usual order" } else { "e errors first" })
-    expect screen_lines()[0] == "LIVE 54,000 lines in 2 patterns 1 new since 11:50:00"
-    expect listed()[0].starts_with("NEW 5,400 18 ×1.0")
-      and listed()[1].starts_with("48,600 12 ×0.4")
-    expect drawn.colors(frame()) == [:red, :usual]
-  })
 }

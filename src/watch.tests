@@ -8,16 +8,42 @@ import ./trend
 
 with Fs, Disk, FileInfo, FileControl = FakeDisk.new(), Watch = Watcher.new(Clock.monotonic())
 
-// Follows a.log and b.log, and lets `scene` act once it has had a second to catch up.
-fn while_reading(scene: fn()) { while_reading_every(poll_interval, scene) }
-
 // The test runner keeps each read's buffer, so a scene that lasts for minutes has to read less
 // often.
 const seldom = 500ms
 
+// Follows a.log and b.log, and lets `scene` act once it has had a second to catch up.
+fn while_reading(scene: fn()) { while_reading_every(poll_interval, scene) }
+
 fn while_reading_every(interval: Duration, scene: fn()) {
   play(() => keep_reading(["a.log", "b.log"], none, interval), () => wait(1s), scene)
 }
+
+// Lets `write` act so many times a second, and expects no burst after any of those seconds.
+fn steadily(seconds: Int, rate: Int, write: fn()) {
+  for _ in 0..seconds {
+    for _ in 0..rate {
+      write()
+      wait(1s / rate)
+    }
+
+    expect Watch.board(:usual).rows.all(row => not row.trend.is_burst())
+  }
+}
+
+// Writes a line to the file twice a second.
+fn tick(path: Path, seconds: Int) {
+  for _ in 0..2 * seconds {
+    append(path, "tick\n")
+    wait(500ms)
+  }
+}
+
+fn fail_reads(seconds: Int, interval: Duration = poll_interval) {
+  for _ in 0..1000 * seconds / interval.ms() { Disk.read_at_yielding.answer_next(:failed(:other)) }
+}
+
+// Counting
 
 test "every kind of line is counted, and a sample names its own file" {
   append("a.log", "\n\r\n  \n\0\nsame\nsame\n17\n")
@@ -26,22 +52,6 @@ test "every kind of line is counted, and a sample names its own file" {
     rows = Watch.board(:usual).rows
     expect rows.map(row => (Int(row.pattern.count), row.pattern.samples[0].source))
       == [(5, "a.log"), (2, "a.log"), (1, "b.log")]
-  })
-}
-
-test "a large file's old lines are in no rate and aren't new, but the next line is both" {
-  // This takes three reads, and each has a pattern of its own.
-  for word in ["first", "second", "third"] {
-    append("a.log", "{word} {"-".repeat(1000)}\n".repeat(60))
-  }
-
-  append("b.log", "")
-  while_reading(() => {
-    append("b.log", "fresh\n")
-    wait(2s)
-    expect Watch.board(:usual).rows.map(row => (Int(row.pattern.count), row.trend.recent.lines))
-      == [(1, 1), (60, 0), (60, 0), (60, 0)]
-    expect Watch.board(:usual).rows.map(row => row.standing) == [:new, :usual, :usual, :usual]
   })
 }
 
@@ -77,16 +87,41 @@ test "the count is the number of line breaks, however the writes fall" (steps: L
   })
 }
 
-// Writes a line to the file twice a second.
-fn tick(path: Path, seconds: Int) {
-  for _ in 0..2 * seconds {
-    append(path, "tick\n")
-    wait(500ms)
-  }
+test "a steady message stays in its pattern when a rare line widens another" {
+  workers = "worker alpha has finished sending report via slow mail\n"
+    + "worker alpha has finished sending report by fast post\n"
+  cron = "cron job has finished sending report to billing team\n"
+  append("a.log", each(workers + cron, cron + workers))
+  while_reading(() => {
+    steady = "worker alpha has finished sending report to billing team\n"
+    steadily(30, 5, () => append("a.log", steady))
+    append("a.log", "night shift has finished sending report to billing team\n")
+    steadily(15, 5, () => append("a.log", steady))
+    expect Watch.board(:usual).rows
+        .map(row => (Int(row.pattern.count), row.pattern.template.text()))
+      == [
+        (227, "worker alpha has finished sending report 0"),
+        (2, "0 has finished sending report to billing team"),
+      ]
+  })
 }
 
-fn fail_reads(seconds: Int, interval: Duration = poll_interval) {
-  for _ in 0..1000 * seconds / interval.ms() { Disk.read_at_yielding.answer_next(:failed(:other)) }
+// Lines that piled up
+
+test "a large file's old lines are in no rate and aren't new, but the next line is both" {
+  // This takes three reads, and each has a pattern of its own.
+  for word in ["first", "second", "third"] {
+    append("a.log", "{word} {"-".repeat(1000)}\n".repeat(60))
+  }
+
+  append("b.log", "")
+  while_reading(() => {
+    append("b.log", "fresh\n")
+    wait(2s)
+    expect Watch.board(:usual).rows.map(row => (Int(row.pattern.count), row.trend.recent.lines))
+      == [(1, 1), (60, 0), (60, 0), (60, 0)]
+    expect Watch.board(:usual).rows.map(row => row.standing) == [:new, :usual, :usual, :usual]
+  })
 }
 
 test "lines that piled up while a file's reads were failing are counted, but aren't a burst" {
@@ -108,6 +143,40 @@ test "the old lines of a file that appears are counted and can be new, but aren'
     expect Watch.board(:usual).rows.map(row => (Int(row.pattern.count), row.standing))
       == [(1, :new), (564, :new)]
   })
+}
+
+fn requests(from: Int, to: Int) -> Text {
+  List.filled_by(to - from, at => "INFO request {from + at} served\n").join("")
+}
+
+// a.log starts with 1,000 requests and gets one a second for 45 seconds. `rewrite` acts at 30 s.
+fn count_with_rewrite(rewrite: fn()) -> Int {
+  append("a.log", requests(0, 1000))
+  var count = 0
+  while_reading_every(seldom, () => {
+    for number in 1000..1045 {
+      if number == 1030 { rewrite() }
+      steadily(1, 1, () => append("a.log", requests(number, number + 1)))
+    }
+
+    count = Watch.board(:usual).lines_read
+  })
+
+  count
+}
+
+test "a file that's cut back gives no burst" {
+  expect count_with_rewrite(() => io.open_to_write("a.log").resize(requests(0, 500).size)) == 1545
+}
+
+test "a file that's overwritten in place gives no burst" {
+  append("b.log", "INFO request 99999 served\n")
+  count = count_with_rewrite(() => {
+    io.open_to_write("b.log").write_at(0, io.read("a.log"))
+    io.open_to_write("a.log").resize(0)
+  })
+
+  expect count == 2076
 }
 
 type Trouble =
@@ -159,36 +228,7 @@ test "whatever befalls the files, a rate has only lines that were just written" 
   })
 }
 
-// Lets `write` act so many times a second, and expects no burst after any of those seconds.
-fn steadily(seconds: Int, rate: Int, write: fn()) {
-  for _ in 0..seconds {
-    for _ in 0..rate {
-      write()
-      wait(1s / rate)
-    }
-
-    expect Watch.board(:usual).rows.all(row => not row.trend.is_burst())
-  }
-}
-
-test "a steady message stays in its pattern when a rare line widens another" {
-  workers = "worker alpha has finished sending report via slow mail\n"
-    + "worker alpha has finished sending report by fast post\n"
-  cron = "cron job has finished sending report to billing team\n"
-  append("a.log", each(workers + cron, cron + workers))
-  while_reading(() => {
-    steady = "worker alpha has finished sending report to billing team\n"
-    steadily(30, 5, () => append("a.log", steady))
-    append("a.log", "night shift has finished sending report to billing team\n")
-    steadily(15, 5, () => append("a.log", steady))
-    expect Watch.board(:usual).rows
-        .map(row => (Int(row.pattern.count), row.pattern.template.text()))
-      == [
-        (227, "worker alpha has finished sending report 0"),
-        (2, "0 has finished sending report to billing team"),
-      ]
-  })
-}
+// Files that have been away
 
 // Ticks twice a second from the start, in a file that's away from 20 s to 90 s.
 fn tick_through_absence() {
@@ -305,38 +345,4 @@ test "a file that's missing from the start leaves its patterns with no past yet"
     steadily(3, 2, () => append("a.log", "tick\n"))
     expect trend_of("tick").has_past()
   })
-}
-
-fn requests(from: Int, to: Int) -> Text {
-  List.filled_by(to - from, at => "INFO request {from + at} served\n").join("")
-}
-
-// a.log starts with 1,000 requests and gets one a second for 45 seconds. `rewrite` acts at 30 s.
-fn count_with_rewrite(rewrite: fn()) -> Int {
-  append("a.log", requests(0, 1000))
-  var count = 0
-  while_reading_every(seldom, () => {
-    for number in 1000..1045 {
-      if number == 1030 { rewrite() }
-      steadily(1, 1, () => append("a.log", requests(number, number + 1)))
-    }
-
-    count = Watch.board(:usual).lines_read
-  })
-
-  count
-}
-
-test "a file that's cut back gives no burst" {
-  expect count_with_rewrite(() => io.open_to_write("a.log").resize(requests(0, 500).size)) == 1545
-}
-
-test "a file that's overwritten in place gives no burst" {
-  append("b.log", "INFO request 99999 served\n")
-  count = count_with_rewrite(() => {
-    io.open_to_write("b.log").write_at(0, io.read("a.log"))
-    io.open_to_write("a.log").resize(0)
-  })
-
-  expect count == 2076
 }
