@@ -109,6 +109,24 @@ test "lines are counted through a rotation while the view is frozen" {
   })
 }
 
+test "a frozen view still says which file it's waiting for" {
+  Env.arguments = ["a.log"]
+  append("a.log", "tick\n")
+  while_running(() => {
+    press(" ")
+    frozen = listed()
+    expect frozen.size == 1 and screen().contains("resume")
+    io.rename("a.log", "elsewhere")
+    wait(1s)
+    expect screen_lines()[1] == "Waiting for a.log: no such file or folder" and listed() == frozen
+
+    append("a.log", "tock\n")
+    wait(1s)
+    expect screen_lines()[0] == "FROZEN 1 line in 1 pattern +1 line since"
+    expect not screen().contains("Waiting") and listed() == frozen
+  })
+}
+
 test "--tail 0 counts only what's written from now on" {
   Env.arguments = ["--tail", "0", "a.log"]
   append("a.log", "old\n")
@@ -123,6 +141,12 @@ test "--tail 1 counts the lines in the last million bytes" {
   Env.arguments = ["--tail", "1", "a.log"]
   append("a.log", "{"-".repeat(99_999)}\n".repeat(12))
   while_running(() => { expect screen().contains("10 lines in 1 pattern") })
+}
+
+test "a bad --tail is refused before the screen is taken" {
+  run_as_written()
+  Env.arguments = ["--tail", each("-1", "1.5", "x"), "a.log"]
+  expect main() == 2 and Log.lines[0].contains("--tail") and Stdout.out.is_empty()
 }
 
 const compressed_starts: List<List<u8>> = [
@@ -365,6 +389,32 @@ test "without them it's short, and nothing is lifted" {
   at_first_live(() => {
     expect screen_lines()[..2]
       == ["LIVE 9,000 lines in 3 patterns since 11:50:00", "Doesn't reach back: app.log"]
+  })
+}
+
+// Only the rotated file reaches back.
+fn rotate_full_disk() {
+  append("app.log.1", "2027-01-06T11:00:00Z started\n")
+  append("app.log", "2027-01-06T11:55:00Z disk is full\n")
+}
+
+test "a new pattern's page still says when it began, once it's familiar" {
+  rotate_full_disk()
+  Env.arguments = ["--since", "10m", "app.log", "app.log.1"]
+  at_first_live(() => {
+    expect listed()[0] == "NEW 1 0 ×0 __ disk is full" and not screen().contains("reach back")
+    for key in ["\r", "f"] { press(key) }
+    expect screen().contains("1 line, familiar")
+    expect screen().contains("Its first line was at 11:55:00")
+  })
+}
+
+test "names are compared as they're typed" {
+  rotate_full_disk()
+  Env.arguments = ["--since", "10m", "./app.log", "app.log.1"]
+  at_first_live(() => {
+    expect screen_lines()[1] == "Doesn't reach back: ./app.log"
+    expect listed().map(row => row.starts_with("1 ")) == [true, true]  // No tag is before a count.
   })
 }
 

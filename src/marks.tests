@@ -1,7 +1,7 @@
 // Familiar marks, as `f` puts them on and takes them off.
 import random
 import ./pattern { Line }
-import ./screen { Screen, open }
+import ./screen { Screen, escape, open }
 import ./watch { Watch, Watcher }
 
 with Watch = Watcher.new(Clock.monotonic())
@@ -17,6 +17,18 @@ test "f sinks a new pattern and leaves the cursor for the next, and f again brin
 
   screen.press("jjf")
   expect screen.rows()[2] == "NEW 1 1.0 - ▇ second" and screen.is_on("second")
+}
+
+test "f on the samples page stays with its pattern, and so does the cursor" {
+  var screen = open(["tick", "tick", "tick", "other", "other"])
+  screen.pass(5)
+  screen.press("\r")
+  expect screen.title() == "3 lines" and screen.shows("f mark familiar")
+  expect screen.shows("0/s in the last 5 s, with too short a past to compare")
+  screen.press("f")
+  expect screen.shows("tick") and screen.title() == "3 lines, familiar" and screen.shows("f unmark")
+  screen.press(escape)
+  expect screen.rows()[2..4] == ["2 0 - other", "fam. 3 0 - tick"] and screen.is_on("fam.")
 }
 
 test "a familiar pattern's burst is still lifted, but below what's new" {
@@ -56,6 +68,13 @@ test "a mark comes off when a line takes one of its words, and only then" {
   screen.press("f")
   screen.pass(1, [error_saying("queue is stuck")])
   expect screen.tags() == [("", 3), ("fam.", 8)]
+}
+
+test "a mark stays on when a line only adds words" {
+  var screen = open(["job has ended"])
+  screen.press("f")
+  screen.pass(1, ["job has ended early"])
+  expect screen.tags() == [("fam.", 2)] and screen.rows()[2].ends_with("job has ended __")
 }
 
 test "a mark doesn't take if a word has gone since the live list was drawn" {

@@ -47,6 +47,12 @@ pub fn Screen.rows(self) -> List<Text> { drawn.lines(@frame).filter(row => not r
 
 pub fn Screen.shows(self, text: Str) -> Bool { @rows().any(row => row.contains(text)) }
 
+// The samples page's title, which is in its top border.
+pub fn Screen.title(self) -> Text {
+  border = @rows().first_where(row => row.contains("─")) else panic("there's no page")
+  border.chars.filter(char => Int(char) < 0x80).map(char => "{char}").join("").trim()
+}
+
 pub fn Screen.is_on(self, text: Str) -> Bool { ui.highlighted_text(@frame).contains(text) }
 
 // The list's COUNT column, from the top.

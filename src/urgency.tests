@@ -70,6 +70,17 @@ test "a JSON line has the color of its own level, and any other that of its firs
   expect color_of(line) == color
 }
 
+test "a level's number counts at any depth, and only an object's own name comes before the first" {
+  (color, line) = each(
+    (tui.Color.red, `{"req":{"level":50},"msg":"x"}`),
+    (tui.Color.usual, `{"req":{"level":50},"level":"info"}`),
+    (tui.Color.red, `app: {"level":50,"msg":"x"}`),
+    (tui.Color.usual, `app: {"kind":"trace","level":"error"}`),
+    (tui.Color.yellow, `{"t":{"$date":"2027-01-06T06:00:01Z"},"s":"E","level":"warn"}`),
+  )
+  expect color_of(line) == color
+}
+
 test "JSON lines that name the same levels stay apart if their own differ in color" {
   info = `{"error":null,"level":"info","msg":"the nightly export has ended"}`
   error = `{"level":"error","info":null,"msg":"the nightly export has ended"}`

@@ -1,5 +1,6 @@
 // What the screen shows, and what each key does. The rules for marks are in marks.tests, and those
 // for colors in urgency.tests.
+import /test/words { spelled }
 import ./follow { Source }
 import ./pattern { Line }
 import ./scene { wait }
@@ -10,6 +11,10 @@ import ./watch { Watcher }
 with Watch = Watcher.new(Clock.monotonic())
 
 const down = "\x1b[B"
+const home = "\x1b[H"
+const end = "\x1b[F"
+const page_up = "\x1b[5~"
+const page_down = "\x1b[6~"
 
 // The list
 
@@ -116,6 +121,22 @@ test "the cursor follows a pattern into a merge" {
   expect screen.is_on("user __ bought __ today")
 }
 
+// The count in the row that the cursor is on.
+fn Screen.chosen_count(self) -> Int? { ui.highlighted_text(@frame).words().first()?.to_int() }
+
+test "End, Home, Page Down and Page Up move the cursor through a long list" {
+  lines = List.filled_by(60, at => List.filled(60 - at, spelled(at))).flat_map(same => copy same)
+  var screen = open(lines.map(line => line[..]))
+  screen.press(end)
+  expect screen.chosen_count() == 1
+  screen.press(home)
+  expect screen.chosen_count() == 60
+  screen.press(page_down)
+  expect screen.chosen_count() is some(count) and 1 < count < 59
+  screen.press(page_up)
+  expect screen.chosen_count() == 60
+}
+
 // The samples page
 
 test "Enter shows a pattern's latest lines, and stays with it when another is lifted" {
@@ -134,6 +155,21 @@ test "Enter does nothing on an empty list" {
   screen.press("\r")
   screen.pass(1, ["tick"])
   expect screen.shows("PATTERN")
+}
+
+test "the page's title says that a pattern is new or in a burst, even if it's familiar" {
+  var screen = open(["tick"])
+  screen.pass(1, ["fresh"])
+  screen.press("\r")
+  expect screen.title() == "1 line, new"
+  screen.press(escape)
+  screen.pass(25)
+  screen.pass(1, List.filled(10, "tick"[..]))
+  screen.pass(1)
+  screen.press("\r")
+  expect screen.title() == "11 lines, in a burst"
+  screen.press("f")
+  expect screen.title() == "11 lines, familiar but in a burst"
 }
 
 test "the details give both of the rates that are compared" {
