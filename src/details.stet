@@ -2,8 +2,8 @@
 import extra/term_ui as ui
 import extra/tui { Run, Style }
 import ./cells
-import ./history { Second }
 import ./onset { Onset }
+import ./pace { WatchSecond }
 import ./ranking { Row }
 import ./shape
 import ./trend
@@ -14,7 +14,7 @@ const graph_column_seconds = 5
 
 const muted = Style { dim: true }
 
-pub fn show(row: Row, now: Second, onset: Onset?) {
+pub fn show(row: Row, now: WatchSecond, onset: Onset?) {
   ui.panel(title(row), height: :fill, padding: (1, 0), () => ui.scroll("details", () => {
     ui.styled_text(cells.pattern_runs(row))
     ui.text(comparison(row), style: cells.style(row.standing))
@@ -55,7 +55,7 @@ fn comparison(row: Row) -> Text {
   "{recent}, against {cells.rate(of.past)}/s in the {of.past.seconds} s before{end}{ratio}"
 }
 
-fn graph(row: Row, now: Second) {
+fn graph(row: Row, now: WatchSecond) {
   ui.with_size(height: :fixed(5), (room, _) => {
     columns = min(room, graph_columns)
     counts = row.periods(now, columns, graph_column_seconds)

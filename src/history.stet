@@ -1,7 +1,8 @@
 // How many lines a pattern had in each of the last few minutes' seconds.
 import ./absence { Absence }
 
-// Whole seconds since the watch began.
+// A whole second on either of the two clocks. Code that knows which one it has says so, with
+// pace.stet's WatchSecond or timeline.stet's UnixSecond.
 pub type Second = Size
 
 // A history remembers at least this many seconds before its latest line.
@@ -9,6 +10,8 @@ pub const kept_seconds = 310
 
 type Bucket { second: Second, count: Size }
 
+// All of its seconds are on one clock.
+//
 // Only seconds that had lines take room, since most patterns are rare. After a merge the buckets
 // are in no order, and a second may have several.
 pub type History { buckets: List<Bucket> = [] }

@@ -2,15 +2,18 @@
 // burst in every pattern, so they get no time, and the watch's clock stands still meanwhile.
 import ./history { Second }
 
+// A second on the watch's clock, which starts at 0 when the reading has first caught up.
+pub type WatchSecond = Second
+
 // A longer pause between reads means that the program was suspended, or that the disk was stuck.
 pub const longest_pause = 3s
 
 pub type Arrival =
-  | existing      // It was in a file before the watch had first caught up.
-  | late(Second)  // It had piled up unread, and was found at this second.
-  | live(Second)
+  | existing           // It was in a file before the watch had first caught up.
+  | late(WatchSecond)  // It had piled up unread, and was found at this second.
+  | live(WatchSecond)
 
-pub fn Arrival.second(self) -> Second? {
+pub fn Arrival.second(self) -> WatchSecond? {
   match self {
     :existing => none
     :late(second) | :live(second) => some(second)
@@ -39,7 +42,7 @@ pub fn Pace.new(now: MonotonicTime) -> Pace {
   Pace { last_read: now, last_caught_up: now }
 }
 
-pub fn Pace.second(self) -> Second { @watched.seconds() }
+pub fn Pace.second(self) -> WatchSecond { @watched.seconds() }
 
 // What the clock will say if the next round of reads ends at `now`.
 pub fn Pace.watched_by(self, now: MonotonicTime) -> Duration {

@@ -1,7 +1,7 @@
 // All that's known about one group of similar lines.
 import ./absence { Absence }
-import ./history { History, Second }
-import ./pace { Arrival }
+import ./history { History }
+import ./pace { Arrival, WatchSecond }
 import ./template { Template }
 import ./timeline { Outlook, Stamp, Timeline }
 import ./trend { Trend }
@@ -34,7 +34,7 @@ pub type Pattern {
   pub readonly template: Template,
   pub readonly is_familiar: Bool = false,
   pub readonly count: Size,
-  pub readonly first_seen: Second?,
+  pub readonly first_seen: WatchSecond?,
   pub readonly history: History,
   pub readonly away: List<Absence>,
   pub readonly timeline: Timeline,
@@ -82,7 +82,7 @@ spec fn has_none_after(arrivals: [Arrival], now: Int) -> Bool {
   }
 }
 
-spec fn Pattern.lines_in(self, second: Second) -> Int {
+spec fn Pattern.lines_in(self, second: WatchSecond) -> Int {
   @history.total_between(second, second + 1, [])
 }
 
@@ -128,7 +128,7 @@ pub fn Pattern.add(edit self, alone: Template, line: Line, number: Size) {
 
   // A line is in the rate of the second that it arrived in, unless it had piled up.
   claim match line.arrival {
-    :live(now) => every second: Second {
+    :live(now) => every second: WatchSecond {
       if second >= now - history.kept_seconds {
         @lines_in(second) == (old self).lines_in(second) + (if second == now { 1 } else { 0 })
       }
@@ -189,7 +189,7 @@ pub fn Pattern.absorb(edit self, other: Pattern) {
 
   claim @template == old @template and @originals == old @originals + other.originals
   claim @count == old @count + other.count and @arrivals == old @arrivals + other.arrivals
-  claim every second: Second {
+  claim every second: WatchSecond {
     @lines_in(second) == (old self).lines_in(second) + other.lines_in(second)
   }
 
@@ -218,9 +218,9 @@ pub fn Pattern.absorb(edit self, other: Pattern) {
 }
 
 // None stands for a time before the start.
-fn earlier(a: Second?, b: Second?) -> Second? { min(try a, try b) }
+fn earlier(a: WatchSecond?, b: WatchSecond?) -> WatchSecond? { min(try a, try b) }
 
-pub fn Pattern.trend(self, now: Second) -> Trend {
+pub fn Pattern.trend(self, now: WatchSecond) -> Trend {
   // It compares this pattern's last ten seconds with as much of five minutes as it had before them,
   // less the seconds in which its file was away and the lines in those.
   spec age = max(min(now - 10 - (@first_seen else 0), 300), 0)

@@ -1,9 +1,9 @@
 // Puts the patterns in the order that they deserve attention.
-import ./history { Second }
 import ./level { Urgency }
+import ./pace { WatchSecond }
 import ./pattern { Pattern }
 import ./tally { Id, Tally }
-import ./timeline { Outlook }
+import ./timeline { Outlook, UnixSecond }
 import ./trend { Trend }
 
 const new_seconds = 60
@@ -17,20 +17,20 @@ pub type Standing = burst | new | familiar_burst | usual | familiar
 pub data Row {
   id: Id,
   pattern: Frozen<Pattern>,
-  timeline_now: Second?,
+  timeline_now: UnixSecond?,
   trend: Trend,
   standing: Standing,
 }
 
 // There's an `outlook` with --since, from the first LIVE on.
-pub fn rows(tally: Tally, now: Second, outlook: Outlook? = none) -> List<Row> {
+pub fn rows(tally: Tally, now: WatchSecond, outlook: Outlook? = none) -> List<Row> {
   claim result.size == tally.patterns.size
   claim result.sum(row => row.pattern.count) == tally.lines_read
   claim every row in result { identical(tally.patterns.get(row.id), some(row.pattern)) }
 
   // Without --since, or with a line from a short log, a row doesn't go by its timeline.
   claim every row in result {
-    if outlook is some(since) and row.pattern.timeline.reaches_back(since) {
+    if outlook is some(since) and not row.pattern.timeline.has_line_from(since.short) {
       row.timeline_now == since.now and row.trend == row.pattern.trend_since(since)
     } else {
       row.timeline_now is none and row.trend == row.pattern.trend(now)
@@ -108,7 +108,7 @@ spec fn may_be_above(upper: Row, lower: Row) -> Bool {
   }
 }
 
-pub spec fn needs_attention(row: Row, now: Second) -> Bool {
+pub spec fn needs_attention(row: Row, now: WatchSecond) -> Bool {
   row.trend.is_burst()
     or (not row.pattern.is_familiar
       and not row.pattern.timeline.is_old
@@ -116,8 +116,8 @@ pub spec fn needs_attention(row: Row, now: Second) -> Bool {
         or (row.pattern.first_seen is some(second) and now < second + 60)))
 }
 
-fn row_for(id: Id, pattern: Frozen<Pattern>, now: Second, outlook: Outlook?) -> Row {
-  if outlook is some(since) and pattern.timeline.reaches_back(since) {
+fn row_for(id: Id, pattern: Frozen<Pattern>, now: WatchSecond, outlook: Outlook?) -> Row {
+  if outlook is some(since) and not pattern.timeline.has_line_from(since.short) {
     trend = pattern.trend_since(since)
     standing = standing_for(pattern, trend, now, since.now)
     return Row { id, pattern, timeline_now: since.now, trend, standing }
@@ -130,8 +130,8 @@ fn row_for(id: Id, pattern: Frozen<Pattern>, now: Second, outlook: Outlook?) -> 
 fn standing_for(
   pattern: Frozen<Pattern>,
   trend: Trend,
-  now: Second,
-  timeline_now: Second?,
+  now: WatchSecond,
+  timeline_now: UnixSecond?,
 ) -> Standing {
   is_recent = pattern.first_seen is some(second) and now - second < new_seconds
   is_new = not pattern.timeline.is_old and (timeline_now is not none or is_recent)
@@ -147,7 +147,7 @@ table standing_of(is_familiar: Bool, is_burst: Bool, is_new: Bool) -> Standing {
 }
 
 // The same row with its mark changed, for a board that's frozen.
-pub fn Row.with_familiar(self, is_familiar: Bool, now: Second) -> Row {
+pub fn Row.with_familiar(self, is_familiar: Bool, now: WatchSecond) -> Row {
   var marked = @pattern
   marked.edit_value(each => each.set_familiar(is_familiar, @pattern.template.words))
   Row { ..self, pattern: marked, standing: standing_for(marked, @trend, now, @timeline_now) }
@@ -167,7 +167,7 @@ pub fn Row.began_at(self) -> Moment? {
 }
 
 // For a graph, the lines in each of the last `count` periods of `seconds`.
-pub fn Row.periods(self, now: Second, count: Size, seconds: Size) -> List<Int> {
+pub fn Row.periods(self, now: WatchSecond, count: Size, seconds: Size) -> List<Int> {
   match @timeline_now {
     some(second) => @pattern.timeline.history.periods(second, count, seconds)
     none => @pattern.history.periods(now, count, seconds)

@@ -3,10 +3,10 @@ import ./grouper { Grouper }
 import ./pattern { Line }
 
 // A line that's written so many times in each second from `from` until `to`.
-type Flow { text: Text, from: Second, to: Second, rate: Size = 1 }
+type Flow { text: Text, from: WatchSecond, to: WatchSecond, rate: Size = 1 }
 
 // Every line of `existing` was in the file at the start.
-fn tally_after(existing: [Str], flows: [Flow], now: Second) -> Tally {
+fn tally_after(existing: [Str], flows: [Flow], now: WatchSecond) -> Tally {
   var grouper = Grouper.new()
   for text in existing { grouper.add_line(Line { text, arrival: :existing }) }
   for second in 0..=now {
@@ -21,7 +21,7 @@ fn tally_after(existing: [Str], flows: [Flow], now: Second) -> Tally {
   grouper.tally
 }
 
-fn order(tally: Tally, now: Second, wanted: Order = :usual) -> List<(Text, Standing)> {
+fn order(tally: Tally, now: WatchSecond, wanted: Order = :usual) -> List<(Text, Standing)> {
   in_order(rows(tally, now), wanted).map(row => (row.pattern.template.text(), row.standing))
 }
 

@@ -2,28 +2,31 @@
 // when its lines were written.
 //
 // This is kept beside the pattern's own history, which has to be as it would be without --since in
-// case a line comes from a short log. Its seconds are Unix time's, since many logs give no
-// fraction, and they stand still when the watch's clock does.
+// case a line comes from a short log.
 import ./absence { Absence }
 import ./history { History, Second }
 import ./onset { past_length }
 import ./survey { ShortLogs }
 import ./trend { Rate, Trend }
 
+// A second on a timeline's clock. That's Unix time, since many logs give no fraction, except that
+// it stands still when the watch's clock does.
+pub type UnixSecond = Second
+
 // When a line came, by the wall clock and in a timeline's seconds. A pause sets the two apart.
-pub data Start { time: Moment, second: Second }
+pub data Start { time: Moment, second: UnixSecond }
 
 // A line that's `just_before` the onset is in the fixed past.
 pub type Era = long_before | just_before | after(Start)
 
 // `source` is the number of the line's followed name. It has a `second` if it's in a rate.
-pub data Stamp { source: Size, era: Era, second: Second? }
+pub data Stamp { source: Size, era: Era, second: UnixSecond? }
 
 // What the timelines are judged by. `start` is the second in which the watch's clock started.
-pub data Outlook { start: Second, now: Second, short: ShortLogs }
+pub data Outlook { start: UnixSecond, now: UnixSecond, short: ShortLogs }
 
 // The wall clock is never before 1970, but a line can say that it is.
-pub fn second_of(time: Moment) -> Second { max(time.seconds(), 0) }
+pub fn second_of(time: Moment) -> UnixSecond { max(time.seconds(), 0) }
 
 // The stamp of a line that's read before the first LIVE, at `now`. It has no `time` if it's before
 // its file's first.
@@ -122,11 +125,10 @@ fn earlier(first: Start?, other: Start) -> Start {
   Start { time: min(known.time, other.time), second: min(known.second, other.second) }
 }
 
-// Whether a pattern is judged by this timeline, which it isn't if it has a line from a short log.
-pub fn Timeline.reaches_back(self, outlook: Outlook) -> Bool {
-  claim result == every stamp in @stamps { not outlook.short.sources.has(stamp.source) }
+pub fn Timeline.has_line_from(self, short: ShortLogs) -> Bool {
+  claim result == any stamp in @stamps { short.sources.has(stamp.source) }
 
-  not @sources.any(source => outlook.short.sources.has(source))
+  @sources.any(source => short.sources.has(source))
 }
 
 // The seconds of a timeline that an absence on the watch's clock has any part of.
@@ -135,7 +137,7 @@ pub fn Outlook.seconds_of(self, away: Absence) -> Absence {
 }
 
 // An old pattern has its fixed past, and a new one has the usual moving past, less `away`.
-pub fn Timeline.trend(self, now: Second, away: [Absence]) -> Trend {
+pub fn Timeline.trend(self, now: UnixSecond, away: [Absence]) -> Trend {
   claim if @stamps.any(stamp => stamp.era is not :after(_)) {
     result.past.seconds == 300
       and result.past.lines == @stamps.count(stamp => stamp.era is :just_before)

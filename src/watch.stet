@@ -4,11 +4,10 @@ import tasks
 import ./absence { Absence }
 import ./follow { Batch, Follower, Round, Source }
 import ./grouper { Grouper }
-import ./history { Second }
 import ./lines { Kept }
 import ./lookback { Lookback }
 import ./onset { Onset }
-import ./pace { Arrival, Pace, Phase }
+import ./pace { Arrival, Pace, Phase, WatchSecond }
 import ./pattern { Line }
 import ./ranking { Order, Row }
 import ./tally { Id }
@@ -20,7 +19,7 @@ const poll_interval = 100ms
 pub type Board {
   pub readonly rows: List<Row>,
   pub readonly lines_read: Size,
-  pub readonly now: Second,
+  pub readonly now: WatchSecond,
   pub readonly phase: Phase,
   pub readonly is_behind: Bool,
   pub readonly onset: Onset?,
