@@ -3,7 +3,6 @@ import extra/term_ui as ui
 import extra/tui { Run, Style }
 import ./cells
 import ./onset { Onset }
-import ./pace { WatchSecond }
 import ./ranking { Row }
 import ./shape
 import ./trend
@@ -14,7 +13,7 @@ const graph_column_seconds = 5
 
 const muted = Style { dim: true }
 
-pub fn show(row: Row, now: WatchSecond, onset: Onset?) {
+pub fn show(row: Row, onset: Onset?) {
   ui.panel(title(row), height: :fill, padding: (1, 0), () => ui.scroll("details", () => {
     ui.styled_text(cells.pattern_runs(row))
     ui.text(comparison(row), style: cells.style(row.standing))
@@ -22,7 +21,7 @@ pub fn show(row: Row, now: WatchSecond, onset: Onset?) {
       ui.label("Its first line was at {since.clock_text(time)}")
     }
 
-    graph(row, now)
+    graph(row)
     ui.separator()
     ui.label("Latest lines, the newest first", style: muted)
     for _, sample in reverse row.pattern.samples {
@@ -55,10 +54,10 @@ fn comparison(row: Row) -> Text {
   "{recent}, against {cells.rate(of.past)}/s in the {of.past.seconds} s before{end}{ratio}"
 }
 
-fn graph(row: Row, now: WatchSecond) {
+fn graph(row: Row) {
   ui.with_size(height: :fixed(5), (room, _) => {
     columns = min(room, graph_columns)
-    counts = row.periods(now, columns, graph_column_seconds)
+    counts = row.periods(columns, graph_column_seconds)
     peak = trend.Rate { lines: counts.max() else return, seconds: graph_column_seconds }
     ui.column(width: :fixed(columns), () => {
       ui.sparkline(

@@ -278,7 +278,7 @@ test "--since changes no count and no pattern, and nothing at all for a short lo
       and row.pattern.template == other.pattern.template
     if row.pattern.samples.any(sample => sample.source == "b.log") {
       expect row.standing == other.standing and row.trend == other.trend
-      expect row.periods(since.now, 60, 5) == other.periods(plain.now, 60, 5)
+      expect row.periods(60, 5) == other.periods(60, 5)
     }
   }
 }

@@ -13,14 +13,14 @@ pub type Order = usual | errors_first
 // From the top of the list to the bottom, in the usual order.
 pub type Standing = burst | new | familiar_burst | usual | familiar
 
-// If it's judged by its pattern's timeline, `timeline_now` is the second that's under way there.
-pub data Row {
-  id: Id,
-  pattern: Frozen<Pattern>,
-  timeline_now: UnixSecond?,
-  trend: Trend,
-  standing: Standing,
-}
+// What a row is judged by, and the second that's under way on that clock. The last two go by the
+// pattern's timeline.
+pub type Basis =
+  | as_read(WatchSecond)     // There's no outlook, or it has a line from a short log.
+  | fixed_past(UnixSecond)   // It has a line before the onset.
+  | since_onset(UnixSecond)  // It has begun since the onset.
+
+pub data Row { id: Id, pattern: Frozen<Pattern>, basis: Basis, trend: Trend, standing: Standing }
 
 // There's an `outlook` with --since, from the first LIVE on.
 pub fn rows(tally: Tally, now: WatchSecond, outlook: Outlook? = none) -> List<Row> {
@@ -31,9 +31,12 @@ pub fn rows(tally: Tally, now: WatchSecond, outlook: Outlook? = none) -> List<Ro
   // Without --since, or with a line from a short log, a row doesn't go by its timeline.
   claim every row in result {
     if outlook is some(since) and not row.pattern.timeline.has_line_from(since.short) {
-      row.timeline_now == since.now and row.trend == row.pattern.trend_since(since)
+      row.basis is :fixed_past(second) | :since_onset(second)
+        and second == since.now
+        and (row.basis is :fixed_past(_)) == row.pattern.timeline.is_old
+        and row.trend == row.pattern.trend_since(since)
     } else {
-      row.timeline_now is none and row.trend == row.pattern.trend(now)
+      row.basis == :as_read(now) and row.trend == row.pattern.trend(now)
     }
   }
 
@@ -112,29 +115,38 @@ pub spec fn needs_attention(row: Row, now: WatchSecond) -> Bool {
   row.trend.is_burst()
     or (not row.pattern.is_familiar
       and not row.pattern.timeline.is_old
-      and (row.timeline_now is not none
+      and (row.basis is not :as_read(_)
         or (row.pattern.first_seen is some(second) and now < second + 60)))
 }
 
 fn row_for(id: Id, pattern: Frozen<Pattern>, now: WatchSecond, outlook: Outlook?) -> Row {
-  if outlook is some(since) and not pattern.timeline.has_line_from(since.short) {
-    trend = pattern.trend_since(since)
-    standing = standing_for(pattern, trend, now, since.now)
-    return Row { id, pattern, timeline_now: since.now, trend, standing }
-  }
+  claim identical(result.pattern, pattern)
+  claim (result.standing is :burst | :new | :familiar_burst) == needs_attention(result, now)
 
-  trend = pattern.trend(now)
-  Row { id, pattern, timeline_now: none, trend, standing: standing_for(pattern, trend, now, none) }
+  (basis, trend) = judge(pattern, now, outlook)
+  Row { id, pattern, basis, trend, standing: standing_for(pattern, basis, trend) }
 }
 
-fn standing_for(
-  pattern: Frozen<Pattern>,
-  trend: Trend,
-  now: WatchSecond,
-  timeline_now: UnixSecond?,
-) -> Standing {
-  is_recent = pattern.first_seen is some(second) and now - second < new_seconds
-  is_new = not pattern.timeline.is_old and (timeline_now is not none or is_recent)
+// Chooses what a pattern is judged by, and gives its trend by that.
+fn judge(pattern: Frozen<Pattern>, now: WatchSecond, outlook: Outlook?) -> (Basis, Trend) {
+  if outlook is some(since) and not pattern.timeline.has_line_from(since.short) {
+    is_old = pattern.timeline.is_old
+    basis: Basis = if is_old { :fixed_past(since.now) } else { :since_onset(since.now) }
+    (basis, pattern.trend_since(since))
+  } else {
+    (:as_read(now), pattern.trend(now))
+  }
+}
+
+fn standing_for(pattern: Frozen<Pattern>, basis: Basis, trend: Trend) -> Standing {
+  is_new = match basis {
+    :as_read(now) => not pattern.timeline.is_old
+      and pattern.first_seen is some(first)
+      and now - first < new_seconds
+    :fixed_past(_) => false
+    :since_onset(_) => true
+  }
+
   standing_of(pattern.is_familiar, trend.is_burst(), is_new)
 }
 
@@ -147,30 +159,26 @@ table standing_of(is_familiar: Bool, is_burst: Bool, is_new: Bool) -> Standing {
 }
 
 // The same row with its mark changed, for a board that's frozen.
-pub fn Row.with_familiar(self, is_familiar: Bool, now: WatchSecond) -> Row {
+pub fn Row.with_familiar(self, is_familiar: Bool) -> Row {
   var marked = @pattern
   marked.edit_value(each => each.set_familiar(is_familiar, @pattern.template.words))
-  Row { ..self, pattern: marked, standing: standing_for(marked, @trend, now, @timeline_now) }
+  Row { ..self, pattern: marked, standing: standing_for(marked, @basis, @trend) }
 }
 
 pub fn Row.urgency(self) -> Urgency { @pattern.template.urgency }
 
-pub fn Row.has_fixed_past(self) -> Bool { @timeline_now is not none and @pattern.timeline.is_old }
+pub fn Row.has_fixed_past(self) -> Bool { @basis is :fixed_past(_) }
 
 // The time of its earliest line, if it has begun since the onset.
 pub fn Row.began_at(self) -> Moment? {
-  if @timeline_now is none or @pattern.timeline.is_old {
-    none
-  } else {
-    @pattern.timeline.first?.time
-  }
+  if @basis is :since_onset(_) { @pattern.timeline.first?.time } else { none }
 }
 
 // For a graph, the lines in each of the last `count` periods of `seconds`.
-pub fn Row.periods(self, now: WatchSecond, count: Size, seconds: Size) -> List<Int> {
-  match @timeline_now {
-    some(second) => @pattern.timeline.history.periods(second, count, seconds)
-    none => @pattern.history.periods(now, count, seconds)
+pub fn Row.periods(self, count: Size, seconds: Size) -> List<Int> {
+  match @basis {
+    :as_read(now) => @pattern.history.periods(now, count, seconds)
+    :fixed_past(now) | :since_onset(now) => @pattern.timeline.history.periods(now, count, seconds)
   }
 }
 

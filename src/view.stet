@@ -39,7 +39,7 @@ pub fn show(edit state: App) {
   short_logs(state.board.short_logs)
   file_problems()
   if state.shows_details and state.selected_row() is some(row) {
-    details.show(row, state.board.now, state.board.onset)
+    details.show(row, state.board.onset)
     if ui.is_pressed(:escape, help: "back") or ui.is_pressed(:enter) { state.shows_details = false }
   } else {
     ui.with_size((room, _) => pattern_list(edit state, room))
@@ -156,7 +156,7 @@ fn cell(row: Row, column: Column, state: App) {
     :rate => ui.label(cells.rate(row.trend.recent), align: :right)
     :ratio => ui.label(cells.ratio(row.trend), style: style, align: :right)
     :graph => {
-      counts = row.periods(state.board.now, graph_columns, graph_column_seconds)
+      counts = row.periods(graph_columns, graph_column_seconds)
       ui.label(cells.graph(counts), style: style)
     }
     :pattern =>

@@ -39,7 +39,7 @@ pub spec fn Board.differs_only_in_marks(self, other: Board) -> Bool {
         and row.pattern.count == was.pattern.count
         and row.pattern.template == was.pattern.template
         and row.pattern.history == was.pattern.history
-        and row.timeline_now == was.timeline_now
+        and row.basis == was.basis
         and identical(row.pattern.timeline, was.pattern.timeline)
         and row.pattern.samples == was.pattern.samples
     }
@@ -49,7 +49,7 @@ pub spec fn Board.differs_only_in_marks(self, other: Board) -> Bool {
 pub fn Board.set_familiar(edit self, at: Size, is_familiar: Bool) {
   claim @differs_only_in_marks(old self)
 
-  @rows[at] = @rows[at].with_familiar(is_familiar, @now)
+  @rows[at] = @rows[at].with_familiar(is_familiar)
 }
 
 pub shared port Watch = Watcher {
