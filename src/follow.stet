@@ -20,7 +20,8 @@ const overlap_bytes = 1024
 // has lost its name is only closed when it has been quiet for this long.
 const linger_time = 60s
 
-// A name from the command line, why it can't be read just now, and the file that it leads to.
+// A name from the command line, why it can't be read just now, and the file that it led to when it
+// could last be looked up.
 pub data Source { name: Text, problem: Text? = none, file: FileId? = none }
 
 // The complete lines that one read found, from `offset` on. `is_piled_up` says that they may have
@@ -46,9 +47,8 @@ type Compressed {}
 // A device and an inode. No other file can take them over while this one is open.
 pub type FileId = (Int, Int)
 
-// `file` is what the name led to when it could last be looked up. `present_at` is the watch's clock
-// when it last had no problem.
-type Name { path: Path, source: Source, file: FileId? = none, present_at: Duration = 0s }
+// `present_at` is the watch's clock when it last had no problem.
+type Name { path: Path, source: Source, present_at: Duration = 0s }
 
 // `created` tells a file from a later one that's given its inode, if the system reports it. What
 // comes before the offset `piled_up_to` was written while the file wasn't being read, and `absence`
@@ -137,7 +137,7 @@ pub fn Follower.poll(edit self, now: MonotonicTime, watched: Duration) -> Round 
       }
 
       for edit name in @names {
-        if name.file == some(id) { name.source.problem = problem }
+        if name.source.file == some(id) { name.source.problem = problem }
       }
 
       continue
@@ -152,8 +152,7 @@ pub fn Follower.poll(edit self, now: MonotonicTime, watched: Duration) -> Round 
   }
 
   @close_quiet(now)
-  sources = @names.map(name => Source { ..name.source, file: name.file })
-  Round { batches, sources, is_caught_up }
+  Round { batches, sources: @names.map(name => copy name.source), is_caught_up }
 }
 
 fn Follower.close_quiet(edit self, now: MonotonicTime) {
@@ -177,7 +176,7 @@ fn Follower.close_quiet(edit self, now: MonotonicTime) {
 }
 
 fn OpenLog.is_wanted(self, id: FileId, names: [Name], now: MonotonicTime) -> Bool {
-  now - @last_active < linger_time or names.any(name => name.file == some(id))
+  now - @last_active < linger_time or names.any(name => name.source.file == some(id))
 }
 
 fn Name.look_up(
@@ -198,12 +197,12 @@ fn Name.look_up(
 
   id = @open_once(edit logs, closed, now) catch e {
     // After any other failure the file may well be there still, so it keeps its place.
-    if e.reason is :missing { @file = none }
+    if e.reason is :missing { @source.file = none }
     @source.problem = "{e.reason}"
     return
   }
 
-  @file = id
+  @source.file = id
   @source.problem = none
   logs[id].last_active = now
 }
