@@ -5,9 +5,9 @@
 import io
 import unix { FileInfo }
 import ./absence { Absence }
+import ./backlog { Backlog }
 import ./compression { is_compressed }
 import ./lines { Kept, Splitter }
-import ./pace
 
 // Each file gets a read of this size in turn, so that a flood in one doesn't starve the others.
 const chunk_bytes = 65_536
@@ -50,20 +50,14 @@ pub type FileId = (Int, Int)
 // `present_at` is the watch's clock when it last had no problem.
 type Name { path: Path, source: Source, present_at: Duration = 0s }
 
-// `created` tells a file from a later one that's given its inode, if the system reports it. What
-// comes before the offset `piled_up_to` was written while the file wasn't being read, and `absence`
-// lasts until that has been read. `present_at` is the watch's clock at the last read of this file,
-// or before its first, of the name that led to it.
+// `created` tells a file from a later one that's given its inode, if the system reports it.
 type OpenLog {
   id: FileId,
   file: io.File,
   created: Int?,
   name: Text,
   last_active: MonotonicTime,
-  last_read: MonotonicTime? = none,
-  present_at: Duration,
-  piled_up_to: Size = 0,
-  absence: Absence? = none,
+  backlog: Backlog,
   place: Place = Place {},
 }
 
@@ -234,7 +228,7 @@ fn Name.open_once(
       created,
       name: @source.name,
       last_active: now,
-      present_at: @present_at,
+      backlog: Backlog.new(@present_at),
       place,
     }
   }
@@ -295,24 +289,25 @@ fn OpenLog.read_chunk(edit self, now: MonotonicTime, watched: Duration) -> Batch
   // All that a file holds when it's first read, or after over 3 seconds unread, has piled up.
   claim if succeeds {
     if Place.advance returned none {
-      @piled_up_to == 0
+      @backlog.end == 0
     } else {
-      result.is_piled_up == ((old @place).offset < @piled_up_to)
-        and if old @last_read is some(then) and now - then <= 3s {
-          @piled_up_to == old @piled_up_to
+      result.is_piled_up == ((old @place).offset < @backlog.end)
+        and if (old @backlog).last_read is :read_at(then) and now - then <= 3s {
+          @backlog.end == (old @backlog).end
         } else {
-          last io.File.size returned size and @piled_up_to == size
+          last io.File.size returned size and @backlog.end == size
         }
     }
   }
 
   // A file that has been rewritten or refused is like one that has never been read.
   claim if succeeds {
-    @last_read == if Place.advance returned none { none } else { some(now) }
+    @backlog.last_read == if Place.advance returned none { :found_rewritten } else { :read_at(now) }
   }
 
   claim if fails {
-    @last_read == if fails Compressed(_) { none } else { old @last_read }
+    @backlog.last_read
+      == if fails Compressed(_) { :found_compressed } else { (old @backlog).last_read }
   }
 
   // A file is refused just when a read from its start shows that it's compressed.
@@ -326,10 +321,9 @@ fn OpenLog.read_chunk(edit self, now: MonotonicTime, watched: Duration) -> Batch
     last io.File.read_at(_, at, buffer) returned size and at == 0 and is_compressed(buffer[..size])
   }
 
-  is_watched = @last_read is some(then) and now - then <= pace.longest_pause
-  if not is_watched { @piled_up_to = @file.size() }
+  if not @backlog.is_up_to_date(now) { @backlog.set_end(@file.size()) }
   offset = @place.offset
-  is_piled_up = offset < @piled_up_to
+  is_piled_up = @backlog.has(offset)
 
   known = @place.overlap.size
   var buffer = List.filled(known + chunk_bytes, u8(0))
@@ -339,37 +333,19 @@ fn OpenLog.read_chunk(edit self, now: MonotonicTime, watched: Duration) -> Batch
   is_torn = size > known and @file.read_exact(@place.offset - known, known) != some(@place.overlap)
   bytes = buffer[..if is_torn { 0 } else { size }]
   if @place.is_in_compressed(bytes) {
-    @last_read = none
+    @backlog.note_compressed()
     fail Compressed {}
   }
 
   if bytes != @place.overlap { @last_active = now }
   lines = @place.advance(bytes) else {
-    @piled_up_to = 0   // That was an offset in the old text.
-    @last_read = none  // So all of the new text has piled up.
+    @backlog.note_rewritten()
     return Batch { source: @name, file: @id, offset, lines: [], ending: :rewritten, is_piled_up }
   }
 
-  @last_read = now
-  away = @note_read(watched, is_piled_up)
+  away = @backlog.note_read(offset, @place.offset, now, watched)
   ending: Ending = if size < buffer.size { :end } else { :more }
   Batch { source: @name, file: @id, offset, lines, ending, is_piled_up, absence: away }
-}
-
-// Call this after a read has moved the place. Returns the absence that its lines piled up in.
-fn OpenLog.note_read(edit self, watched: Duration, is_piled_up: Bool) -> Absence? {
-  // If it went away again before its backlog was read, the two absences are one.
-  if watched - @present_at > pace.longest_pause {
-    @absence = Absence {
-      first: @absence?.first else @present_at.seconds(),
-      last: watched.seconds(),
-    }
-  }
-
-  @present_at = watched
-  away = if is_piled_up { @absence } else { none }
-  if @place.offset >= @piled_up_to { @absence = none }
-  away
 }
 
 // Whether what the file now has from the overlap's start on shows it to be compressed. If it has
