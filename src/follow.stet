@@ -72,6 +72,9 @@ type Place {
   has_missed_start: Bool = false,
 }
 
+// What a file now has from a place's overlap on, and whether the read reached the file's end.
+type Chunk { bytes: List<u8>, is_last: Bool }
+
 // `logs` has the oldest first, so a rotated file is read before the one that replaced it.
 // `closed` has where each file was when it was last closed, since a name may lead to it again.
 pub type Follower {
@@ -253,42 +256,26 @@ fn Name.identify(self, stat: io.Stat) -> FileId {
   }
 }
 
-// Returns the lines that the next chunk completes.
+// Reads on from the file's place, and says whether the lines that it finds had piled up.
 fn OpenLog.read_chunk(edit self, now: MonotonicTime, watched: Duration) -> Batch {
-  claim before io.File.read_at(_, at, _) { at == (old @place).offset - (old @place).overlap.size }
+  // It reads on once, from where it was, and the lines come back as they are.
+  claim before Place.read_on(place, _) { identical(place, old @place) }
   claim if fails { identical(@place, old @place) }
-
-  // The bytes that were read go to `advance`, and its lines come back as they are. But new ones
-  // only do if the overlap is still there after they were read.
-  claim before Place.advance(place, bytes) {
-    last io.File.read_at(_, at, buffer) returned size
-      and if size <= place.overlap.size {
-        bytes == buffer[..size]
-      } else {
-        last io.File.read_exact(_, from, _) returned again
-          and from == at
-          and bytes == if again == some(place.overlap) { buffer[..size] } else { [] }
-      }
-  }
-
   claim if succeeds {
-    Place.advance.calls.size == 1
-      and every Place.advance returned lines { result.lines == (lines else []) }
+    Place.read_on.calls.size == 1
+      and every Place.read_on returned found { found == (result.lines, result.ending) }
   }
 
-  // Each read asks for new bytes, and has reached the end just when it gets fewer than that.
-  claim before io.File.read_at(_, _, buffer) { buffer.size > (old @place).overlap.size }
-  claim if succeeds {
-    last io.File.read_at(_, _, buffer) returned size
-      and (result.ending is :end) == (size < buffer.size and Place.advance returned some(_))
-  }
+  claim if fails Compressed(_) { Place.read_on failed Compressed(_) }
+  claim never uses Place.advance except [Place.read_on]
+  claim never uses io.File.read_at except [Place.next_chunk]
 
   // A file that's still being written is never taken for a quiet one.
   claim if @place.offset != (old @place).offset { @last_active == now }
 
   // All that a file holds when it's first read, or after over 3 seconds unread, has piled up.
   claim if succeeds {
-    if Place.advance returned none {
+    if result.ending is :rewritten {
       @backlog.end == 0
     } else {
       result.is_piled_up == ((old @place).offset < @backlog.end)
@@ -302,12 +289,53 @@ fn OpenLog.read_chunk(edit self, now: MonotonicTime, watched: Duration) -> Batch
 
   // A file that has been rewritten or refused is like one that has never been read.
   claim if succeeds {
-    @backlog.last_read == if Place.advance returned none { :found_rewritten } else { :read_at(now) }
+    @backlog.last_read == if result.ending is :rewritten { :found_rewritten } else { :read_at(now) }
   }
 
   claim if fails {
     @backlog.last_read
       == if fails Compressed(_) { :found_compressed } else { (old @backlog).last_read }
+  }
+
+  if not @backlog.is_up_to_date(now) { @backlog.set_end(@file.size()) }
+  offset = @place.offset
+  is_piled_up = @backlog.has(offset)
+  (lines, ending) = @place.read_on(@file) catch Compressed(refusal) {
+    @backlog.note_compressed()
+    fail refusal
+  }
+
+  if ending is :rewritten or @place.offset != offset { @last_active = now }
+  var batch = Batch { source: @name, file: @id, offset, lines, ending, is_piled_up }
+  if ending is :rewritten {
+    @backlog.note_rewritten()
+  } else {
+    batch.absence = @backlog.note_read(offset, @place.offset, now, watched)
+  }
+
+  batch
+}
+
+// Moves past the file's next chunk, and returns the lines that it completes.
+fn Place.read_on(edit self, file: io.File) -> (List<Kept>, Ending) {
+  claim before Place.next_chunk(place, _) { identical(place, old self) }
+  claim if fails { identical(self, old self) }
+
+  // The bytes that were read go to `advance`, and its lines come back as they are.
+  claim before Place.advance(place, bytes) {
+    identical(place, old self) and last Place.next_chunk returned chunk and bytes == chunk.bytes
+  }
+
+  claim if succeeds {
+    Place.advance.calls.size == 1
+      and every Place.advance returned lines {
+        result.0 == (lines else []) and (result.1 is :rewritten) == (lines is none)
+      }
+  }
+
+  claim if succeeds {
+    last Place.next_chunk returned chunk
+      and (result.1 is :end) == (chunk.is_last and Place.advance returned some(_))
   }
 
   // A file is refused just when a read from its start shows that it's compressed.
@@ -318,34 +346,45 @@ fn OpenLog.read_chunk(edit self, now: MonotonicTime, watched: Duration) -> Batch
   }
 
   claim if fails Compressed(_) {
-    last io.File.read_at(_, at, buffer) returned size and at == 0 and is_compressed(buffer[..size])
+    @offset == @overlap.size and last Place.next_chunk returned chunk and is_compressed(chunk.bytes)
   }
 
-  if not @backlog.is_up_to_date(now) { @backlog.set_end(@file.size()) }
-  offset = @place.offset
-  is_piled_up = @backlog.has(offset)
+  chunk = @next_chunk(file)
+  if @is_in_compressed(chunk.bytes) { fail Compressed {} }
+  lines = @advance(chunk.bytes) else return ([], :rewritten)
+  (lines, if chunk.is_last { :end } else { :more })
+}
 
-  known = @place.overlap.size
-  var buffer = List.filled(known + chunk_bytes, u8(0))
-  size = @file.read_at(@place.offset - known, edit buffer)
-
-  // A read can take several calls, so it may have an old text's overlap and a new one's end.
-  is_torn = size > known and @file.read_exact(@place.offset - known, known) != some(@place.overlap)
-  bytes = buffer[..if is_torn { 0 } else { size }]
-  if @place.is_in_compressed(bytes) {
-    @backlog.note_compressed()
-    fail Compressed {}
+// Reads the overlap again, and what has come after it.
+fn Place.next_chunk(self, file: io.File) -> Chunk {
+  // It asks for new bytes, and has reached the end just when it gets fewer than it asked for.
+  claim before io.File.read_at(_, at, buffer) {
+    at == @offset - @overlap.size and buffer.size > @overlap.size
   }
 
-  if bytes != @place.overlap { @last_active = now }
-  lines = @place.advance(bytes) else {
-    @backlog.note_rewritten()
-    return Batch { source: @name, file: @id, offset, lines: [], ending: :rewritten, is_piled_up }
+  // It returns what was read. But new bytes only count if the overlap is still there after them.
+  claim if succeeds {
+    last io.File.read_at(_, at, buffer) returned size
+      and result.is_last == (size < buffer.size)
+      and if size <= @overlap.size {
+        result.bytes == buffer[..size]
+      } else {
+        last io.File.read_exact(_, from, _) returned again
+          and from == at
+          and result.bytes == if again == some(@overlap) { buffer[..size] } else { [] }
+      }
   }
 
-  away = @backlog.note_read(offset, @place.offset, now, watched)
-  ending: Ending = if size < buffer.size { :end } else { :more }
-  Batch { source: @name, file: @id, offset, lines, ending, is_piled_up, absence: away }
+  known = @overlap.size
+  var bytes = List.filled(known + chunk_bytes, u8(0))
+  size = file.read_at(@offset - known, edit bytes)
+  is_last = size < bytes.size
+
+  // A read can take several calls, so it may have an old text's overlap and a new one's end. With
+  // no bytes, it's taken for the rewrite that it is.
+  is_torn = size > known and file.read_exact(@offset - known, known) != some(@overlap)
+  bytes.truncate(if is_torn { 0 } else { size })
+  Chunk { bytes, is_last }
 }
 
 // Whether what the file now has from the overlap's start on shows it to be compressed. If it has
