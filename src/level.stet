@@ -3,25 +3,18 @@
 // It reads the line and not its shape, where `app.ERROR` is one word and `local0.err` is a blank.
 import ./shape
 
-// A failed request is an error with a level of its own. Otherwise it would fold with a request that
-// succeeded and has a word like `error` in it.
-pub type Level = debug | info | warning | error | failed_request
+pub type Level = debug | info | warning | error
 
 // What a line's levels come to, from the most urgent to the least.
 pub type Urgency = error | warning | ordinary
 
 // Takes a line as it was written, and the levels that it names.
-pub fn urgency_of(line: Str, named: [Level]) -> Urgency {
-  claim if named.has(:failed_request) { result is :error }
+pub fn urgency_of(line: Str, named: [Level], is_failed_request: Bool) -> Urgency {
+  claim if is_failed_request { result is :error }
 
-  deciding = if named.has(:failed_request) {
-    some(Level.failed_request)
-  } else {
-    own_level(line) else named.first()
-  }
-
-  match deciding {
-    some(:failed_request | :error) => :error
+  if is_failed_request { return :error }
+  match own_level(line) else named.first() {
+    some(:error) => :error
     some(:warning) => :warning
     some(:info | :debug) | none => :ordinary
   }
@@ -78,14 +71,9 @@ const name_bytes = ascii_set_where(c => c is 'a'..='z' | 'A'..='Z' | '0'..='9' |
 
 const longest_name = 9
 
-// Returns the levels in the order that they're named, except that a failed request comes first. The
-// line must have no color codes. `is_cut` says that it's only the start of a longer one.
-pub fn named_in(line: Str, is_cut: Bool = false) -> List<Level> {
-  claim result.has(:failed_request) == is_failed_request(line.bytes, is_cut)
-  claim if result.has(:failed_request) { result.first() == some(Level.failed_request) }
-
+// Returns the levels in the order that they're named. The line must have no color codes.
+pub fn named_in(line: Str) -> List<Level> {
   var levels = List<Level>()
-  if is_failed_request(line.bytes, is_cut) { levels.push(:failed_request) }
   if line.is_ascii() {
     add_named(edit levels, line)
   } else {
@@ -128,28 +116,6 @@ fn add_named(edit levels: List<Level>, line: Str) {
 
     start = end + 1
   }
-}
-
-// An access log has the status after the quoted request, as in `"GET / HTTP/1.1" 503 512`.
-fn is_failed_request(line: [u8], is_cut: Bool) -> Bool {
-  var rest = line
-  while rest.cut_bytes("HTTP/") is (_, some(after)) {
-    match from_status(after) {
-      some(['5', '0'..='9', '0'..='9', ' ', ..]) => return true
-      some(['5', '0'..='9', '0'..='9']) => return not is_cut  // The number may go on after a cut.
-      else => rest = after
-    }
-  }
-
-  false
-}
-
-// Takes what follows `HTTP/`, and skips to the status. JSON puts a backslash before the quote.
-fn from_status(text: [u8]) -> [u8]? {
-  version_end = text.skip(0, ascii_set("0123456789."))
-  if version_end == 0 { return none }
-  rest = text[version_end..]
-  rest.strip_prefix(`" `) else rest.strip_prefix(`\" `)
 }
 
 fn of_word(before: [u8], word: [u8], after: [u8]) -> Level? {

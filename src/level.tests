@@ -102,38 +102,6 @@ test "a Redis line's mark is its level, if all that's before it is Redis's" (
   expect named_in("{process}:Q 06 Jan 2027 06:00:01.123 {mark} ") == []
 }
 
-test "just the statuses from 500 to 599 are a level" {
-  (quote, ending) = (each(`"`, `\"`), each("", " ", " 503"))
-  for status in 0..6000 {
-    expected: List<Level> = if 500 <= status <= 599 { [:failed_request] } else { [] }
-    expect named_in("{quote}GET /a HTTP/1.1{quote} {status}{ending}") == expected
-  }
-}
-
-test "a status in any other form is no level" {
-  line = each(
-    `HTTP/" 503`,
-    `HTTP/1.x" 503`,
-    `http/1.1" 503`,
-    `HTTP/1.1 503`,
-    `HTTP/1.1"503`,
-    `HTTP/1.1"  503`,
-    `HTTP/1.1\\" 503`,
-    `HTTP/1.1" 0503`,
-    `HTTP/1.1" 5xx`,
-    `HTTP/1.1" 503,`,
-    `HTTP/1.1" 503.5`,
-    "HTTP/1.1\" 503\t12",
-    "HTTP/",
-  )
-  expect named_in(line) == []
-}
-
-test "a failed request is a line's first level, whatever is around it" (before: Text, after: Text) {
-  start = each("", "WARN ", "7:M 06 Jan 2027 06:00:01.123 * ", "HTTP/", `HTTP/1.1" 200 `)
-  expect named_in("{start}{before}HTTP/1.1\" 503 {after}").first() == some(Level.failed_request)
-}
-
 test own_level {
   `{"a":1,"level"  :  "eRRoR"}`           => :error
   `{"level":"warn","level":"error"}`      => :warning

@@ -2,6 +2,7 @@
 // A single line is a template too, so one rule covers adding a line and merging two patterns.
 part proofs/template
 
+import ./access_log
 import ./level { Level, Urgency }
 import ./shape
 
@@ -10,17 +11,19 @@ import ./shape
 pub const compared_words = 200
 
 // `gaps` holds the punctuation and blanks before, between and after the words. `longest` is the
-// number of words in the longest line that has been folded in. `levels` are the log levels that
-// each of its lines names, and `urgency` gives the color that each of them has.
+// number of words in the longest line that has been folded in. The other three hold for each of its
+// lines: the log levels that it names, whether it's a failed request, and its color. A failed
+// request needs more than its color to keep it from one that succeeded and has a word like `error`.
 pub type Template {
   pub readonly words: List<Text>,
   pub readonly longest: Size,
   pub readonly levels: List<Level>,
+  pub readonly is_failed_request: Bool,
   pub readonly urgency: Urgency,
   gaps: List<Text>,
 }
   claim @gaps.size == @words.size + 1
-  claim if @levels.has(:failed_request) { @urgency is :error }
+  claim if @is_failed_request { @urgency is :error }
 
   // However often it's folded, it keeps most of its longest line's words. Without this, a pattern
   // could wear away a word at a time until it swallowed everything.
@@ -28,6 +31,7 @@ pub type Template {
 
 pub fn Template.of_line(line: Str, is_cut: Bool = false) -> Template {
   claim result.longest == result.words.size
+  claim result.is_failed_request == access_log.is_failed_request(shape.without_colors(line), is_cut)
 
   plain = shape.without_colors(line)
   var (words, gaps) = shape.split(shape.of(plain))
@@ -37,8 +41,16 @@ pub fn Template.of_line(line: Str, is_cut: Bool = false) -> Template {
     shape.add_blank(edit gaps[compared_words])
   }
 
-  levels = level.named_in(plain, is_cut)
-  Template { longest: words.size, urgency: level.urgency_of(line, levels), levels, words, gaps }
+  levels = level.named_in(plain)
+  is_failed_request = access_log.is_failed_request(plain, is_cut)
+  Template {
+    longest: words.size,
+    urgency: level.urgency_of(line, levels, is_failed_request),
+    levels,
+    is_failed_request,
+    words,
+    gaps,
+  }
 }
 
 // The template as a shape, with `shape.blank` for each part that changes.
@@ -49,11 +61,12 @@ pub fn Template.text(self) -> Text {
 }
 
 // Whether this can stand for all the lines that `other` does. It has only words that they have, in
-// their order, and has their levels and color. By the type's claim, those are most of each line's
-// words.
+// their order, and by the type's claim those are most of each line's words. It has their levels and
+// color, and is a failed request just if they are.
 pub spec fn Template.covers(self, other: Template) -> Bool {
   is_subsequence(@words, other.words)
     and @levels == other.levels
+    and @is_failed_request == other.is_failed_request
     and @urgency == other.urgency
     and @longest >= other.longest
 }
@@ -92,6 +105,7 @@ pub fn Template.fold(self, other: Template) -> Template? {
   longest = max(@longest, other.longest)
   needed = words_to_keep(longest)
   if @levels != other.levels or @urgency != other.urgency { return none }
+  if @is_failed_request != other.is_failed_request { return none }
   if min(@words.size, other.words.size) < needed { return none }
   pairs = shared_words(@words, other.words)
   if pairs.size < needed { return none }
@@ -108,6 +122,7 @@ pub fn Template.fold(self, other: Template) -> Template? {
     words: pairs.map(pair => copy @words[pair.0]),
     longest,
     levels: @levels,
+    is_failed_request: @is_failed_request,
     urgency: @urgency,
     gaps,
   }
