@@ -1,71 +1,10 @@
 // Finds the log levels that a line names, so that an error can be kept apart from other lines.
+// They also help to decide its color, by the rule in urgency.stet.
 //
 // It reads the line and not its shape, where `app.ERROR` is one word and `local0.err` is a blank.
-import ./shape
+import ./json_key
 
 pub type Level = debug | info | warning | error
-
-// What a line's levels come to, from the most urgent to the least.
-pub type Urgency = error | warning | ordinary
-
-// Takes a line as it was written, and the levels that it names.
-pub fn urgency_of(line: Str, named: [Level], is_failed_request: Bool) -> Urgency {
-  claim if is_failed_request { result is :error }
-
-  if is_failed_request { return :error }
-  match own_level(line) else named.first() {
-    some(:error) => :error
-    some(:warning) => :warning
-    some(:info | :debug) | none => :ordinary
-  }
-}
-
-// The level that a JSON line names under its own first "level" key. Colors that are written out are
-// only taken from the value, since in JSON within JSON that would leave a stray backslash.
-fn own_level(line: Str) -> Level? {
-  if not line.has('{') { return none }  // Most lines needn't be copied.
-  json = shape.without_sequences(line)
-  value = try after_own_key(json, `"level"`)
-  (name, some(_)) = (try value.strip_prefix(`"`)).cut('"') else return none
-  of_name(shape.without_colors(name))
-}
-
-// If the text begins with an object that has this quoted key, returns it from the key's value on.
-fn after_own_key(json: Str, key: Str) -> Str? {
-  if not json.starts_with("\{") { return none }
-  var depth = 1, at = 1
-  while depth > 0 and at < json.size {
-    var end = at + 1
-    match json[at] {
-      '{' | '[' => depth += 1
-      '}' | ']' => depth -= 1
-      '"' => {
-        end = try string_end(json, at)
-        if depth == 1
-            and json[at..end] == key
-            and json[end..].trim_start().strip_prefix(":") is some(value) {
-          return value.trim_start()
-        }
-      }
-      else => {}
-    }
-
-    at = end
-  }
-
-  none
-}
-
-// Takes the place of a string's opening quote, and returns the one after its closing quote.
-fn string_end(json: Str, start: Size) -> Size? {
-  var at = start + 1
-  while json.get(at) is some(byte) {
-    if byte == '"' { return at + 1 }
-    at += if byte == '\\' { 2 } else { 1 }
-  }
-
-  none
-}
 
 const name_bytes = ascii_set_where(c => c is 'a'..='z' | 'A'..='Z' | '0'..='9' | '_')
 
@@ -139,7 +78,7 @@ fn of_word(before: [u8], word: [u8], after: [u8]) -> Level? {
 fn is_in_capitals(word: [u8]) -> Bool { word.all(byte => byte is 'A'..='Z') }
 
 // These are the names of syslog and of the common logging libraries, some of which shorten them.
-fn of_name(word: [u8]) -> Level? {
+pub fn of_name(word: [u8]) -> Level? {
   // This runs for every word of every line, so it doesn't allocate.
   var lower = [u8(0); longest_name]
   if word.size > longest_name { return none }
@@ -215,14 +154,8 @@ fn after_redis_time(text: [u8]) -> [u8]? {
 
 // If it's one of MongoDB's lines, returns where the text under its first "s" key begins.
 fn mongo_level_at(line: [u8]) -> Int? {
-  var rest = try line.strip_prefix(`{"t":{"$date":`)
-  loop {
-    (before, after) = rest.cut_bytes(`"s"`)
-    rest = try after
-    if before.trim_end() is [.., '{' | ','] and rest.trim_start().strip_prefix(":") is some(value) {
-      return line.size - (try value.trim_start().strip_prefix(`"`)).size
-    }
-  }
+  value = try json_key.after_first(try line.strip_prefix(`{"t":{"$date":`), `"s"`)
+  line.size - (try value.strip_prefix(`"`)).size
 }
 
 fn of_mongo_code(word: [u8], after: [u8]) -> Level? {
@@ -247,7 +180,7 @@ fn of_letter(letter: u8) -> Level? {
 // logs have a severity as their "level", or else one of pino's and Bunyan's tens.
 fn of_number(before: [u8], word: [u8], after: [u8]) -> Level? {
   if before is ['<'] and after is ['>', ..] { return of_severity((try word.parse_digits(10)) % 8) }
-  if not before.trim_end().ends_with(`"level":`) { return none }
+  if not json_key.is_at_value(before, `"level"`) { return none }
   match try word.parse_digits(10) {
     10 | 20 => :debug
     30 => :info

@@ -102,25 +102,6 @@ test "a Redis line's mark is its level, if all that's before it is Redis's" (
   expect named_in("{process}:Q 06 Jan 2027 06:00:01.123 {mark} ") == []
 }
 
-test own_level {
-  `{"a":1,"level"  :  "eRRoR"}`           => :error
-  `{"level":"warn","level":"error"}`      => :warning
-  `{"level":"\u001b[31merror\u001b[39m"}` => :error
-  "\x1b[1m\{\x1b[34m\"level\"\x1b[0m:\x1b[32m\"error\"" => :error
-  `{"level":"loud","level":"error"}`      => none
-  `{"level":50,"level":"error"}`          => none
-  `{"level":"error "}`                    => none
-  `{"level":"error\" x"}`                 => none
-  `{"level":["error"]}`                   => none
-  `{"level":error}`                       => none
-  `{"level":"error`                       => none
-  `{"Level":"error"}`                     => none
-  `{"a":1} {"level":"error"}`             => none
-  `{"a":"\`                               => none
-  ` {"level":"error"}`                    => none
-  `[{"level":"error"}]`                   => none
-}
-
 // Each edge of the ranges of letters, and some characters from well inside and outside of them.
 const letters = "ÀÖØöøéłɏḀệỿ\u{300}\u{301}\u{36f}"
 const others = "\u{80}\u{a0}«µ¿×÷ɐ\u{2ff}Ͱя\u{1dff}ἀ│数\u{fffd}❌𝐀"

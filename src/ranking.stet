@@ -1,10 +1,10 @@
 // Puts the patterns in the order that they deserve attention.
-import ./level { Urgency }
 import ./pace { WatchSecond }
 import ./pattern { Pattern }
 import ./tally { Id, Tally }
 import ./timeline { Outlook, UnixSecond }
 import ./trend { Trend }
+import ./urgency { Urgency }
 
 const new_seconds = 60
 

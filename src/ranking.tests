@@ -111,11 +111,11 @@ fn decoy(edit rng: random.Rng, name: Str) -> Text {
 fn json_line(edit rng: random.Rng) -> (Text, Urgency) {
   var members = List<Text>(), first: Urgency? = none, own: Urgency? = none
   for _ in 0..1 + rng.below(4) {
-    (name, urgency) = named_levels[rng.below(named_levels.size)]
-    if first is none { first = urgency }
+    (name, color) = named_levels[rng.below(named_levels.size)]
+    if first is none { first = color }
     if rng.below(3) == 0 {
       members.push(`"level"` + [":", " : ", ":  "][rng.below(3)] + "\"{name}\"")
-      if own is none { own = urgency }
+      if own is none { own = color }
     } else {
       members.push(decoy(edit rng, name))
     }

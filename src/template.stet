@@ -3,8 +3,9 @@
 part proofs/template
 
 import ./access_log
-import ./level { Level, Urgency }
+import ./level { Level }
 import ./shape
+import ./urgency { Urgency }
 
 // Comparing two lines takes time by the square of their words, so a line of thousands would stall
 // the screen. What comes after this many is one blank.
@@ -45,7 +46,7 @@ pub fn Template.of_line(line: Str, is_cut: Bool = false) -> Template {
   is_failed_request = access_log.is_failed_request(plain, is_cut)
   Template {
     longest: words.size,
-    urgency: level.urgency_of(line, levels, is_failed_request),
+    urgency: urgency.of(line, levels, is_failed_request),
     levels,
     is_failed_request,
     words,

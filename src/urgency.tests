@@ -90,6 +90,25 @@ test "JSON lines that name the same levels stay apart if their own differ in col
   expect screen.counts() == [2, 3] and screen.colors() == [:red, :usual]
 }
 
+test own_level {
+  `{"a":1,"level"  :  "eRRoR"}`           => :error
+  `{"level":"warn","level":"error"}`      => :warning
+  `{"level":"\u001b[31merror\u001b[39m"}` => :error
+  "\x1b[1m\{\x1b[34m\"level\"\x1b[0m:\x1b[32m\"error\"" => :error
+  `{"level":"loud","level":"error"}`      => none
+  `{"level":50,"level":"error"}`          => none
+  `{"level":"error "}`                    => none
+  `{"level":"error\" x"}`                 => none
+  `{"level":["error"]}`                   => none
+  `{"level":error}`                       => none
+  `{"level":"error`                       => none
+  `{"Level":"error"}`                     => none
+  `{"a":1} {"level":"error"}`             => none
+  `{"a":"\`                               => none
+  ` {"level":"error"}`                    => none
+  `[{"level":"error"}]`                   => none
+}
+
 // Failed requests
 
 test "a failed request is red" {
