@@ -1,5 +1,5 @@
 // Three ways to find a key in a line of JSON, from the strictest to the loosest. Each takes the key
-// with its quotes. They differ on purpose, and one in place of another would change some colors.
+// with its quotes. Using one in place of another would change some lines' levels or colors.
 //
 //                  Used for          A nested key  Text before the object  Space before the colon
 //   after_own      a level's name    is skipped    rules it out            is allowed
@@ -56,8 +56,8 @@ pub fn after_first(json: [u8], key: [u8]) -> [u8]? {
   }
 }
 
-// Whether what comes after `before` is this key's value. It looks no further back than the key, so
-// every such key counts, and not just the first.
-pub fn is_at_value(before: [u8], key: [u8]) -> Bool {
-  before.trim_end().strip_suffix(":") is some(to_key) and to_key.ends_with(key)
+// Whether a value of this key comes next. It looks no further back than the key, so every such key
+// counts, and not just the first.
+pub fn is_at_value(before: [u8], key_and_colon: [u8]) -> Bool {
+  before.trim_end().ends_with(key_and_colon)
 }

@@ -86,6 +86,10 @@ test "a MongoDB line's first s is its level, and no other is" (message: Text) {
   expect named_in(each(`{"t":{"date":1},`, " {mongo_start}") + rest) == named_in(" {message}")
 }
 
+test "MongoDB's level keeps its place among the line's other levels" {
+  expect named_in(mongo_start + `"c":"trace","s":"E","msg":"warn"}`) == [:debug, :error, :warning]
+}
+
 test "a Redis line's mark is its level, if all that's before it is Redis's" (
   process: u32,
   spoiled: u8,
