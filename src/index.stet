@@ -1,4 +1,6 @@
-// Finds the few patterns that a template may fold with, and never leaves out one that it does.
+// Finds exactly the patterns that share enough words with a template, in the same order, to fold
+// with it. It knows only their words. Template.fold has the last say, since it also compares their
+// levels, their colors and whether they're failed requests.
 //
 // Where lines share many words, each is tried against most of the patterns. So words and patterns
 // are numbered here, and nothing is hashed or allocated for a pair.
@@ -16,12 +18,13 @@ const cost_of_fetching = 50
 // each time, and a pattern that has it once gets one hit for it.
 type Use = (Word, Size)
 
-// `with_word[word][before]` has the patterns with that use, in order. Those that have no words are
-// under "". `entries` are in the order of their ids. `hits` is room for a search to count each
-// pattern's words in, and is all 0 between searches.
+// `with_word[word][before]` has the patterns with that use, in order. No word leads to those that
+// have none, so they're in `wordless`. `entries` are in the order of their ids. `hits` is room for
+// a search to count each pattern's words in, and is all 0 between searches.
 pub type Index {
   numbers: Map<Text, Word> = Map(),
   with_word: List<List<List<Slot>>> = [],
+  wordless: List<Id> = [],
   entries: List<Entry> = [],
   hits: List<u8> = [],
   overlap: Overlap = Overlap.new(),
@@ -42,6 +45,7 @@ pub fn Index.add(edit self, id: Id, template: Template) {
     if before == lists.size { lists.push([slot]) } else { lists[before].push(slot) }
   }
 
+  if words.is_empty() { @wordless.push(id) }
   @entries.push(Entry { id, words, longest: template.longest })
   @hits.push(0)
 }
@@ -53,7 +57,13 @@ pub fn Index.widen(edit self, id: Id, wider: Template) {
   @entries[slot].longest = wider.longest
 }
 
-pub fn Index.remove(edit self, id: Id) { @keep_words(@slot_of(id), []) }
+// The pattern's entry stays, since taking it out would change every later slot in all the lists.
+// It's left with no words, so no search can return it.
+pub fn Index.remove(edit self, id: Id) {
+  slot = @slot_of(id)
+  if @entries[slot].words.is_empty() { @wordless.retain(other => other != id) }
+  @keep_words(slot, [])
+}
 
 fn Index.slot_of(self, id: Id) -> Slot { Slot(@entries.partition_point(entry => entry.id < id)) }
 
@@ -77,14 +87,8 @@ fn uses_of(words: [Word]) -> List<Use> {
   all
 }
 
-const no_words: List<Text> = [""]
-
-fn listed_words(of: Template) -> [Text] {
-  if of.words.is_empty() { no_words } else { of.words }
-}
-
 fn Index.number_words(edit self, of: Template) -> List<Word> {
-  listed_words(of).map(text => {
+  of.words.map(text => {
     word = @numbers.get_or_insert(text, Word(@with_word.size))
     if word == @with_word.size { @with_word.push([]) }
     word
@@ -93,9 +97,11 @@ fn Index.number_words(edit self, of: Template) -> List<Word> {
 
 // Returns just the patterns that share enough words with it in the same order, oldest first.
 pub fn Index.candidates(edit self, wanted: Template) -> List<Id> {
+  if wanted.words.is_empty() { return @wordless }
+
   // No pattern has a word that isn't numbered.
-  words = listed_words(wanted).filter_map(text => @numbers.get(text))
-  found = @with_enough(words, max(template.words_to_keep(wanted.longest), 1))
+  words = wanted.words.filter_map(text => @numbers.get(text))
+  found = @with_enough(words, template.words_to_keep(wanted.longest))
   @overlap.compare_with(words, @with_word.size)
   var ids = found.filter_map(slot => {
     entry = @entries[slot]

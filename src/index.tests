@@ -36,6 +36,15 @@ test "a word that's repeated counts each time" {
   expect not finds(Template.of_line("a a a a b"), Template.of_line("a b b b b"))
 }
 
+test "a pattern is found until it's removed, and one with no words only by a line with none" {
+  (wordless, worded) = (Template.of_line("12:00"), Template.of_line("a b"))
+  var index = Index.new()
+  for id, listed in [wordless, worded, wordless, worded] { index.add(id, listed) }
+  expect index.candidates(wordless) == [0, 2] and index.candidates(worded) == [1, 3]
+  for id in [0, 1] { index.remove(id) }
+  expect index.candidates(wordless) == [2] and index.candidates(worded) == [3]
+}
+
 // The slow way, which tries to fold with every pattern.
 fn full_search(among: Grouper, wanted: Template) -> List<Id> {
   among.tally.patterns.filter((_, each) => each.template.fold(wanted) is not none).keys().sorted()
