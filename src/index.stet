@@ -4,14 +4,14 @@
 //
 // Where lines share many words, each is tried against most of the patterns. So words and patterns
 // are numbered here, and nothing is hashed or allocated for a pair.
+import ./hits { Hits, Slot }
 import ./overlap { Overlap, Word }
 import ./tally { Id }
 import ./template { Template }
 
-// A pattern's place in `entries`.
-type Slot = u32
-
-// Comparing with a pattern costs about as much as counting a hit for each word, and this many more.
+// In weighing two ways to search, the unit is the time to count one hit. Comparing with a pattern
+// takes about one for each word, and this many to fetch its entry and its words from wherever they
+// are in memory. It's a rough figure. Another would change the speed, but never what's found.
 const cost_of_fetching = 50
 
 // A word, and how many times it has come before in its template. So one that's repeated is rarer
@@ -19,14 +19,14 @@ const cost_of_fetching = 50
 type Use = (Word, Size)
 
 // `with_word[word][before]` has the patterns with that use, in order. No word leads to those that
-// have none, so they're in `wordless`. `entries` are in the order of their ids. `hits` is room for
-// a search to count each pattern's words in, and is all 0 between searches.
+// have none, so they're in `wordless`. `entries` are in the order of their ids, and a pattern's
+// slot is its place there. `hits` and `overlap` are room for a search to work in.
 pub type Index {
   numbers: Map<Text, Word> = Map(),
   with_word: List<List<List<Slot>>> = [],
   wordless: List<Id> = [],
   entries: List<Entry> = [],
-  hits: List<u8> = [],
+  hits: Hits = Hits.new(),
   overlap: Overlap = Overlap.new(),
 }
 
@@ -47,7 +47,7 @@ pub fn Index.add(edit self, id: Id, template: Template) {
 
   if words.is_empty() { @wordless.push(id) }
   @entries.push(Entry { id, words, longest: template.longest })
-  @hits.push(0)
+  @hits.add_slot()
 }
 
 // Gives a pattern a template that covers the one that it had.
@@ -79,6 +79,7 @@ fn Index.keep_words(edit self, slot: Slot, take kept: List<Word>) {
 
 fn uses_of(words: [Word]) -> List<Use> {
   var all = List<Use>()
+  all.reserve(words.size)
   for word in words.sorted() {
     before = if all.last() is some((last, earlier)) and last == word { earlier + 1 } else { 0 }
     all.push((word, before))
@@ -118,64 +119,36 @@ pub fn Index.candidates(edit self, wanted: Template) -> List<Id> {
 //
 // One that does can lack only so many of them. So it has at least one of any selection that's
 // larger than that, and the rarest are the quickest to try. More words narrow it down, while
-// they're cheap.
-fn Index.with_enough(edit self, words: [Word], needed: Size) -> List<Slot> {
-  var rarest_first = List<[Slot]>()
-  for (word, before) in uses_of(words) {
-    if before < @with_word[word].size { rarest_first.push(@with_word[word][before][..]) }
-  }
-
+// they're cheap. It's inline since a call here measured up to 3% more instructions in all.
+inline fn Index.with_enough(edit self, words: [Word], needed: Size) -> List<Slot> {
+  rarest_first = lists_for(words, @with_word)
   if rarest_first.size < needed { return [] }
   may_lack = rarest_first.size - needed
-  rarest_first.sort_by(slots => slots.size)
 
   // A word that most patterns have would rule out too few.
   common = @entries.size / 2
   if rarest_first[0].size > common { return List.filled_by(@entries.size, at => Slot(at)) }
 
+  for slots in rarest_first[..may_lack + 1] { @hits.count_all(slots) }
+
   cost_of_comparing = words.size + cost_of_fetching
-  var found = List<Slot>()
-  for tried, slots in rarest_first {
-    if tried <= may_lack {
-      count_all(edit @hits, slots, edit found)
-    } else if found.size > 1 and slots.size <= min(cost_of_comparing * found.size, common) {
-      count_found(edit @hits, slots)
-      drop_below(tried + 1 - may_lack, edit @hits, edit found)
-    } else {
-      break
-    }
+  for tried in may_lack + 1..rarest_first.size {
+    (slots, left) = (rarest_first[tried], @hits.found_count())
+    if left <= 1 or slots.size > min(cost_of_comparing * left, common) { break }
+    @hits.narrow(slots, tried + 1 - may_lack)
   }
 
-  for slot in found { @hits[slot] = 0 }
-  found
+  @hits.finish()
 }
 
-// Most of a search's time is in these three. They don't branch, since the hits can't be predicted.
-fn count_all(edit hits: [u8], slots: [Slot], edit found: List<Slot>) {
-  var size = found.size
-  found.grow_by(slots.size, 0)
-  for slot in slots {
-    found[size] = slot
-    size += Int(hits[slot] == 0)
-    hits[slot] += 1
+// For each use of a word, the patterns that have it too. The shortest lists come first.
+fn lists_for(words: [Word], with_word: [List<List<Slot>>]) -> List<[Slot]> {
+  var lists = List<[Slot]>()
+  lists.reserve(words.size)
+  for (word, before) in uses_of(words) {
+    if before < with_word[word].size { lists.push(with_word[word][before][..]) }
   }
 
-  found.truncate(size)
-}
-
-fn count_found(edit hits: [u8], slots: [Slot]) {
-  for slot in slots { hits[slot] += u8(hits[slot] > 0) }
-}
-
-fn drop_below(fewest: Int, edit hits: [u8], edit found: List<Slot>) {
-  var size = 0
-  for at in 0..found.size {
-    slot = found[at]
-    is_kept = hits[slot] >= fewest
-    found[size] = slot
-    size += Int(is_kept)
-    hits[slot] *= u8(is_kept)
-  }
-
-  found.truncate(size)
+  lists.sort_by(slots => slots.size)
+  lists
 }

@@ -34,19 +34,21 @@ pub fn Overlap.count(self, other: [Word]) -> Int {
 }
 
 fn Overlap.count_in_parts<parts>(self, other: [Word]) -> Int {
-  // A bit is clear at each place where one more of `words` is shared with what's been seen of
-  // `other`. The sum moves a clear bit down to the first place of this word since the one before.
-  var flat = [u64.max_value(); parts]
+  // Going along a row of that table, the count rises by one at some places in `words` and stays the
+  // same at the rest. `no_rise` is the row for what's been seen of `other`, with a bit set where it
+  // stays the same, so its clear bits add up to the count. The sum moves each rise down to the
+  // first place of this word since the rise before.
+  var no_rise = [u64.max_value(); parts]
   for word in other {
     places = @places[word]
     var carry = u64(0)
     for part in 0..parts {
-      found = flat[part] & places[part]
-      sum = flat[part] +% found +% carry
-      carry = (found | (flat[part] & ~sum)) >> 63
-      flat[part] = sum | (flat[part] & ~places[part])
+      found = no_rise[part] & places[part]
+      sum = no_rise[part] +% found +% carry
+      carry = (found | (no_rise[part] & ~sum)) >> 63
+      no_rise[part] = sum | (no_rise[part] & ~places[part])
     }
   }
 
-  flat.sum(part => (~part).count_ones())
+  no_rise.sum(part => (~part).count_ones())
 }
