@@ -59,15 +59,17 @@ pub fn App.toggle_familiar(edit self) {
   claim if @is_frozen { @board.differs_only_in_marks(old @board) }
 
   // A mark is for the words in the row under the cursor.
-  claim before Watch.set_familiar(id, _, shown) {
+  claim before Watch.mark(id, shown) {
     (old self).selected_row() is some(seen)
       and id == seen.id
       and shown == seen.pattern.template.words
   }
 
+  claim before Watch.unmark(id) { (old self).selected_row() is some(seen) and id == seen.id }
+
   row = @selected_row() else return
   is_familiar = not row.pattern.is_familiar
-  Watch.set_familiar(row.id, is_familiar, row.pattern.template.words)
+  if is_familiar { Watch.mark(row.id, row.pattern.template.words) } else { Watch.unmark(row.id) }
   if @is_frozen {
     @board.edit_value(board => board.set_familiar(@selected, is_familiar))
     return

@@ -30,9 +30,9 @@ pub fn Grouper.add_line(edit self, line: Line) {
   _ = @place(line.template(), line)
 }
 
-pub fn Grouper.set_familiar(edit self, id: Id, is_familiar: Bool, shown: [Text]) {
-  @tally.set_familiar(id, is_familiar, shown)
-}
+pub fn Grouper.mark(edit self, id: Id, shown: [Text]) { @tally.mark(id, shown) }
+
+pub fn Grouper.unmark(edit self, id: Id) { @tally.unmark(id) }
 
 // Counts a line in the pattern that suits it best, or else in a new one, and returns that pattern.
 fn Grouper.place(edit self, take alone: Template, line: Line) -> Id {

@@ -57,9 +57,7 @@ test "a burst stays lifted while it lasts, and a new pattern stays new until it'
         expect summary() == lifted
       }
 
-      for row in Watch.board(:usual).rows[..2] {
-        Watch.set_familiar(row.id, true, row.pattern.template.words)
-      }
+      for row in Watch.board(:usual).rows[..2] { Watch.mark(row.id, row.pattern.template.words) }
 
       expect summary() == ["burst ×40 billing", "×1.0 in", "fam. ×1.0 refused"]
     })

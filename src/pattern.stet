@@ -157,17 +157,27 @@ pub fn Pattern.add(edit self, alone: Template, line: Line, number: Size) {
   @samples.push(line.sample(number))
 }
 
+// A mark is for the words that the user saw, and goes when one of them does. A pattern never gains
+// a word, so any difference is a loss.
+fn keeps_mark(now: Template, seen: [Text]) -> Bool { now.words == seen }
+
 // `shown` are the words that the user saw, on a board that may be out of date.
-pub fn Pattern.set_familiar(edit self, is_familiar: Bool, shown: [Text]) {
-  claim @is_familiar == (is_familiar and @template.words == shown) and @marked_words == shown
+pub fn Pattern.mark(edit self, shown: [Text]) {
+  claim @is_familiar == (@template.words == shown) and @marked_words == shown
   claim identical(self, Pattern {
     ..old self,
     is_familiar: @is_familiar,
     marked_words: @marked_words,
   })
 
-  @is_familiar = is_familiar and @template.words == shown
+  @is_familiar = keeps_mark(@template, shown)
   @marked_words = proof_only(copy shown)
+}
+
+pub fn Pattern.unmark(edit self) {
+  claim identical(self, Pattern { ..old self, is_familiar: false })
+
+  @is_familiar = false
 }
 
 pub fn Pattern.widen(edit self, take wider: Template) {
@@ -180,7 +190,7 @@ pub fn Pattern.widen(edit self, take wider: Template) {
     template.covering_carries_over(wider, @template, alone)
   }
 
-  if wider.words != @template.words { @is_familiar = false }
+  @is_familiar = @is_familiar and keeps_mark(wider, @template.words)
   @template = wider
 }
 
@@ -208,7 +218,7 @@ pub fn Pattern.absorb(edit self, other: Pattern) {
   @count += other.count
   @originals = proof_only(@originals + other.originals)
   @arrivals = proof_only(@arrivals + other.arrivals)
-  @is_familiar = @is_familiar and other.is_familiar and @template.words == other.template.words
+  @is_familiar = @is_familiar and other.is_familiar and keeps_mark(@template, other.template.words)
   @first_seen = earlier(@first_seen, other.first_seen)
   @history.merge(other.history)
   @away.extend(other.away)

@@ -12,8 +12,9 @@ test "lines that had piled up are in the count, but in no rate" {
 
 test "a merged pattern is familiar only if both were" {
   var first = pattern_with([:existing]), second = pattern_with([:existing])
-  first.set_familiar(true, ["tick"])
-  second.set_familiar(each(true, false), ["tick"])
+  first.mark(["tick"])
+  second.mark(["tick"])
+  if each(true, false) { second.unmark() }
   first.absorb(second)
   expect first.is_familiar == second.is_familiar
 }
@@ -22,8 +23,8 @@ test "a merged pattern isn't familiar if the one that it took in has lost a word
   line = Line { text: "a b c d", arrival: :existing }
   var first = Pattern.new(line.template(), line, 0), second = copy first
   first.widen(line.template().fold(Template.of_line("a b c")) else panic("they share three"))
-  first.set_familiar(true, ["a", "b", "c"])
-  second.set_familiar(true, ["a", "b", "c", "d"])
+  first.mark(["a", "b", "c"])
+  second.mark(["a", "b", "c", "d"])
   expect first.is_familiar and second.is_familiar
   first.absorb(second)
   expect not first.is_familiar

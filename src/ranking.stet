@@ -161,7 +161,8 @@ table standing_of(is_familiar: Bool, is_burst: Bool, is_new: Bool) -> Standing {
 // The same row with its mark changed, for a board that's frozen.
 pub fn Row.with_familiar(self, is_familiar: Bool) -> Row {
   var marked = @pattern
-  marked.edit_value(each => each.set_familiar(is_familiar, @pattern.template.words))
+  shown = @pattern.template.words
+  marked.edit_value(each => if is_familiar { each.mark(shown) } else { each.unmark() })
   Row { ..self, pattern: marked, standing: standing_for(marked, @basis, @trend) }
 }
 

@@ -66,7 +66,7 @@ test "errors come first among the lifted rows, and again among the untagged ones
     Flow { text: "FATAL rare", from: 0, to: 1 },
   ]
   var tally = tally_after(["ERROR known", "INFO sharp", "WARN mild", "ERROR stale"], flows, 100)
-  tally.set_familiar(0, true, ["ERROR", "known"])
+  tally.mark(0, ["ERROR", "known"])
   expect order(tally, 100, :errors_first) == [
     ("ERROR new", :new),
     ("ERROR known", :familiar_burst),

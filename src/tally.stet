@@ -74,10 +74,16 @@ pub fn Tally.merge(edit self, older: Id, newer: Id) {
   @merged_into[newer] = older
 }
 
-pub fn Tally.set_familiar(edit self, id: Id, is_familiar: Bool, shown: [Text]) {
+pub fn Tally.mark(edit self, id: Id, shown: [Text]) {
   claim @lines_read == old @lines_read
 
-  @patterns[@current_id(id)].edit_value(each => each.set_familiar(is_familiar, shown))
+  @patterns[@current_id(id)].edit_value(each => each.mark(shown))
+}
+
+pub fn Tally.unmark(edit self, id: Id) {
+  claim @lines_read == old @lines_read
+
+  @patterns[@current_id(id)].edit_value(each => each.unmark())
 }
 
 // Returns the pattern that now has the lines of the one that had this id.

@@ -346,7 +346,7 @@ test "whatever the rows, e only regroups them, and another e undoes it" (drawn: 
     id = Watch.lines_read()
     if message.is_old { Watch.add_line(Line { text: texts[at], arrival: :existing }) }
     for _ in 0..message.lines { Watch.add_line(Line { text: texts[at], arrival: :live(20) }) }
-    Watch.set_familiar(id, message.is_familiar, Template.of_line(texts[at]).words)
+    if message.is_familiar { Watch.mark(id, Template.of_line(texts[at]).words) }
   }
 
   screen.pass(1)

@@ -62,7 +62,8 @@ pub shared port Watch = Watcher {
   lines_read,
   sources,
   current_id,
-  set_familiar,
+  mark,
+  unmark,
 }
 
 pub type Watcher {
@@ -161,12 +162,17 @@ pub fn Watcher.sources(self) -> List<Source> { @latest_sources }
 
 pub fn Watcher.current_id(self, id: Id) -> Id { @grouper.tally.current_id(id) }
 
-pub fn Watcher.set_familiar(edit self, id: Id, is_familiar: Bool, shown: [Text]) {
-  claim before pattern.Pattern.set_familiar(_, mark, words) {
-    mark == is_familiar and words == shown
-  }
+pub fn Watcher.mark(edit self, id: Id, shown: [Text]) {
+  claim before pattern.Pattern.mark(_, words) { words == shown }
+  claim pattern.Pattern.unmark never called
 
-  @grouper.set_familiar(id, is_familiar, shown)
+  @grouper.mark(id, shown)
+}
+
+pub fn Watcher.unmark(edit self, id: Id) {
+  claim pattern.Pattern.mark never called
+
+  @grouper.unmark(id)
 }
 
 // Counts the files' lines until the task is canceled. With `tail_bytes`, it starts that far from
