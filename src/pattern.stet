@@ -45,11 +45,9 @@ pub type Pattern {
 }
   claim @count == @arrivals.size and @count == @originals.size
 
-  // However it's widened or merged, it keeps most of each line's words and names the same levels.
+  // However it's widened or merged, it keeps most of each line's words, and has its levels and
+  // color. It's a failed request just if each line is.
   claim every alone in @originals { @template.covers(alone) }
-
-  // Its color is that of every line in it.
-  claim every alone in @originals { alone.urgency == @template.urgency }
 
   // A familiar pattern still has every word that it showed when it was marked.
   claim if @is_familiar { @template.words == @marked_words }

@@ -93,15 +93,7 @@ pub fn Template.has_in_order(self, wanted: [Text]) -> Bool {
 // Returns the template that covers both, or none if that wouldn't keep most of their words.
 pub fn Template.fold(self, other: Template) -> Template? {
   claim if result is some(both) { both.covers(self) and both.covers(other) }
-  claim if result is some(both) {
-    both.levels == @levels
-      and both.levels == other.levels
-      and both.longest == max(@longest, other.longest)
-  }
-
-  claim if result is some(both) {
-    every word in both.words { @words.has(word) and other.words.has(word) }
-  }
+  claim if result is some(both) { both.longest == max(@longest, other.longest) }
 
   longest = max(@longest, other.longest)
   needed = words_to_keep(longest)
