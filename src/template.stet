@@ -12,9 +12,9 @@ import ./urgency { Urgency }
 pub const compared_words = 200
 
 // `gaps` holds the punctuation and blanks before, between and after the words. `longest` is the
-// number of words in the longest line that has been folded in. The other three hold for each of its
-// lines: the log levels that it names, whether it's a failed request, and its color. A failed
-// request needs more than its color to keep it from one that succeeded and has a word like `error`.
+// number of words in the longest line that has been folded in. Each of its lines has its `levels`,
+// `is_failed_request` and `urgency`. Color alone wouldn't keep a failed request apart from one that
+// succeeded and has a word like `error` in it.
 pub type Template {
   pub readonly words: List<Text>,
   pub readonly longest: Size,
